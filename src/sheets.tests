@@ -1,0 +1,27 @@
+fn sizes_in(text: Str) -> List<(Text, F64)> {
+  var sheet = Sheet.open("t.csv", text, ["item", "size"]), sizes = List<(Text, F64)>()
+  while sheet.next() { sizes.push((sheet.name(), sheet.number("size"))) }
+  sizes
+}
+
+fn problem_in(text: Str) -> Text {
+  _ = sizes_in(text) catch e { return e.message }
+  "no problem"
+}
+
+test "reads a table as a spreadsheet saves it" {
+  expect sizes_in("\u{feff}Size, Item ,note\r\n 1.5 ,\"a, b\",x\r\n,,\r\n\r\n-2e1,c,\r\n")
+    == [("a, b", 1.5), ("c", -20.0)]
+}
+
+test "each problem names its file and line" {
+  expect problem_in("") == `t.csv: there is no column "item"`
+  expect problem_in("item\n") == `t.csv: there is no column "size"`
+  expect problem_in("item,size\na,1\n a,2") == `t.csv line 3: item "a" is listed twice`
+  expect problem_in("item,size\n,1") == `t.csv line 2: item should be a name, not ""`
+  expect problem_in("item,size\na,nan") == `t.csv line 2: size should be a number, not "nan"`
+  expect problem_in("item,size\n\"a\nb\",1").contains("no control characters")
+  expect problem_in("item,size\na,\"1") == "t.csv line 2: a quote isn't closed"
+  expect problem_in("item,size,SIZE\n").starts_with("t.csv line 1: ")
+  expect problem_in("item,size\na,1,5").starts_with("t.csv line 2: ")
+}
