@@ -1,0 +1,125 @@
+// The team's scans, markers and links, read from their tables into the standard convention. Each
+// list is sorted by name, so that no result depends on the order of the rows.
+import vectors { vec3 }
+import ./conventions { Axes, Convention, Point, Unit }
+import ./placements { max_coordinate }
+import ./poses { Pose, Rotation }
+import ./sheets { Sheet }
+
+// A scan or a marker. Only a marker has a fixed pose in the site.
+pub data Frame { name: Text, convention: Convention, fixed: Pose? }
+
+// Says that the frame `scan` stands at `pose` in the frame `reference`.
+pub data Link { name: Text, scan: Size, reference: Size, pose: Pose, error_micrometres: Int }
+  where error_micrometres > 0
+
+// A row of links.csv that can't be part of any chain.
+pub data RejectedLink { name: Text, scan: Text, reference: Text, reason: Rejection }
+pub type Rejection = unknown_name(Text) | joins_itself
+
+pub type Survey {
+  pub readonly frames: List<Frame>,
+  pub readonly links: List<Link> = [],
+  pub readonly rejected: List<RejectedLink> = [],
+  numbers: Map<Text, Size>,
+}
+
+pub fn Survey.read(scans: Str, markers: Str, links: Str) -> Survey {
+  var frames = read_scans(scans)
+  frames.append(read_markers(markers, Set.of(frames.map(scan => scan.name))))
+  frames.sort_by(frame => frame.name[..])
+
+  var numbers = Map<Text, Size>()
+  for number, frame in frames { numbers[frame.name] = number }
+
+  var survey = Survey { frames, numbers }
+  survey.add_links(links)
+  survey
+}
+
+pub fn Survey.find(self, name: Str) -> Size? { @numbers.get(name) }
+
+fn read_scans(text: Str) -> List<Frame> {
+  var sheet = Sheet.open("scans.csv", text, ["scan", "unit", "axes"]), scans = List<Frame>()
+  while sheet.next() {
+    unit = Unit.read(sheet.cell("unit")) else fail sheet.invalid("unit", "m, cm, mm, ft or in")
+    axes = Axes.read(sheet.cell("axes"))
+      else fail sheet.invalid("axes", "one each of R or L, F or B, and U or D")
+    scans.push(Frame { name: sheet.name(), convention: Convention { unit, axes }, fixed: none })
+  }
+
+  scans
+}
+
+fn read_markers(text: Str, scan_names: Set<Text>) -> List<Frame> {
+  var sheet = Sheet.open("markers.csv", text, ["marker", "east", "north", "up", "heading"])
+  var markers = List<Frame>()
+  while sheet.next() {
+    name = sheet.name()
+    if scan_names.has(name) { fail sheet.problem("\"{name}\" is also the name of a scan") }
+    at = read_point(sheet, ["east", "north", "up"], conventions.standard)
+    heading = sheet.number("heading")
+    if not is_angle(heading) { fail sheet.invalid("heading", "from -360 to 360") }
+    turn = poses.rotation_from_angles(heading, 0.0, 0.0)
+    markers.push(Frame { name, convention: conventions.standard, fixed: Pose { turn, at } })
+  }
+
+  markers
+}
+
+fn Survey.add_links(edit self, text: Str) {
+  columns = ["link", "scan", "reference", "x", "y", "z", "rotation", "error_mm"]
+  var sheet = Sheet.open("links.csv", text, columns)
+  while sheet.next() {
+    link = @read_link(sheet) catch Rejection(reason) {
+      (scan, reference) = (sheet.cell("scan"), sheet.cell("reference"))
+      @rejected.push(RejectedLink { name: sheet.name(), scan, reference, reason })
+      continue
+    }
+
+    @links.push(link)
+  }
+
+  @links.sort_by(link => link.name[..])
+  @rejected.sort_by(link => link.name[..])
+}
+
+fn Survey.read_link(self, sheet: Sheet) -> Link {
+  (scan_name, reference_name) = (sheet.cell("scan"), sheet.cell("reference"))
+  scan = @find(scan_name) else fail Rejection.unknown_name(scan_name)
+  reference = @find(reference_name) else fail Rejection.unknown_name(reference_name)
+  if scan == reference { fail Rejection.joins_itself }
+
+  at = read_point(sheet, ["x", "y", "z"], @frames[reference].convention)
+  error_micrometres = read_error(sheet)
+  turn = read_rotation(sheet)
+  Link { name: sheet.name(), scan, reference, pose: Pose { turn, at }, error_micrometres }
+}
+
+fn read_rotation(sheet: Sheet) -> Rotation {
+  match sheets.numbers(sheet.cell("rotation")) {
+    some([heading, pitch, roll]) if [heading, pitch, roll].all(is_angle) => {
+      poses.rotation_from_angles(heading, pitch, roll)
+    }
+    else => fail sheet.invalid("rotation", "three angles from -360 to 360")
+  }
+}
+
+fn is_angle(degrees: F64) -> Bool { degrees.abs() <= 360.0 }
+
+fn read_error(sheet: Sheet) -> Int {
+  millimetres = sheet.number("error_mm")
+  if not 0.001 <= millimetres <= max_coordinate * 1000.0 {
+    fail sheet.invalid("error_mm", "from 0.001 mm to 10,000 km")
+  }
+
+  (millimetres * 1000.0).round().to_int() else panic("the error is in range")
+}
+
+// Reads a point that's written in the given convention, and returns it in the standard one.
+pub fn read_point(sheet: Sheet, columns: [Str; 3], convention: Convention) -> Point {
+  written = vec3(sheet.number(columns[0]), sheet.number(columns[1]), sheet.number(columns[2]))
+  point = convention.to_standard(written)
+  if not placements.is_in_range(point) { fail sheet.problem("a coordinate is beyond 10,000 km") }
+  point
+}

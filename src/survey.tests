@@ -1,0 +1,43 @@
+const scans = "scan,unit,axes\nS2,m,RFU\nS1,cm,RUF\n"
+const markers = "marker,east,north,up,heading\nM,10,20,30,90\n"
+const link_columns = "link,scan,reference,x,y,z,rotation,error_mm\n"
+
+fn with_link(link: Str) -> Survey { Survey.read(scans, markers, link_columns + link) }
+
+fn rejection_of(link: Str) -> Rejection? { with_link(link).rejected.first()?.reason }
+
+fn problem_in(scan: Str = "", marker: Str = "", link: Str = "") -> Text {
+  _ = Survey.read(scans + scan, markers + marker, link_columns + link) catch e { return e.message }
+  "no problem"
+}
+
+test "a link's position is in its reference's unit and axes" {
+  link = with_link("L,S2,S1,100,300,200,0 0 0,1.5").links[0]
+  expect link.pose.at == vec3(1.0, 2.0, 3.0) and link.error_micrometres == 1500
+  expect link.scan == 2 and link.reference == 1
+}
+
+test "a link that doesn't join two known frames is rejected" {
+  expect rejection_of("L,S9,S1,0,0,0,0 0 0,1") == :unknown_name("S9")
+  expect rejection_of("L,S1,m,0,0,0,0 0 0,1") == :unknown_name("m")
+  expect rejection_of("L,S1,S1,0,0,0,0 0 0,1") == :joins_itself
+}
+
+test "a unit or axes are never guessed" {
+  expect problem_in(scan: "S3,,RFU")
+    == `scans.csv line 4: unit should be m, cm, mm, ft or in, not ""`
+  expect problem_in(scan: "S3,m,XYZ").starts_with("scans.csv line 4: axes should be")
+}
+
+test "a marker needs its own name, a position in range and a heading" {
+  expect problem_in(marker: "S1,0,0,0,0") == `markers.csv line 3: "S1" is also the name of a scan`
+  expect problem_in(marker: "N,0,1e8,0,0") == "markers.csv line 3: a coordinate is beyond 10,000 km"
+  expect problem_in(marker: "N,0,0,0,400").starts_with("markers.csv line 3: heading should be")
+}
+
+test "a link needs a rotation and an error" {
+  rotation = each("", "90", "0 0 x", "0 0 361", "0 0 0 1")
+  expect problem_in(link: "L,S1,M,0,0,0,{rotation},1").starts_with("links.csv line 2: rotation")
+  error = each("", "0", "-1", "1e300")
+  expect problem_in(link: "L,S1,M,0,0,0,0 0 0,{error}").starts_with("links.csv line 2: error_mm")
+}
