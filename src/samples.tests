@@ -1,0 +1,12 @@
+// Builds small surveys for other modules' tests.
+import ./sites { Site }
+import ./survey { Survey }
+
+// B is as Unity would write it, and the marker M faces east.
+pub const scans = "scan,unit,axes\nA,m,RFU\nB,cm,RUF\nC,mm,RUB\nD,ft,RFU\n"
+pub const markers = "marker,east,north,up,heading\nM,100,200,10,90\nN,110,200,10,0\n"
+pub const link_columns = "link,scan,reference,x,y,z,rotation,error_mm\n"
+
+pub fn site_with(links: [Str]) -> Site {
+  Site.solve(Survey.read(scans, markers, link_columns + links.join("\n")))
+}
