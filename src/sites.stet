@@ -27,6 +27,15 @@ pub fn Site.solve(take survey: Survey) -> Site {
   Site { survey, anchors }
 }
 
+pub fn Site.unanchored_scans(self) -> List<Text> {
+  var names = List<Text>()
+  for number, frame in @survey.frames {
+    if @anchors[number] is none { names.push(frame.name) }
+  }
+
+  names
+}
+
 fn marker_flags(survey: Survey) -> List<Bool> {
   survey.frames.map(frame => frame.fixed is not none)
 }
