@@ -1,11 +1,14 @@
 // Writes the archive's tables as CSV.
 import csv
+import ./checks { Verdict }
 import ./conventions { Point }
 import ./sites { Anchor, Site }
 
 pub data File { name: Text, contents: Text }
 
-pub fn tables(site: Site) -> List<File> { [scan_table(site), unanchored_table(site)] }
+pub fn tables(site: Site, verdicts: [Verdict]) -> List<File> {
+  [scan_table(site), unanchored_table(site), link_table(site, verdicts)]
+}
 
 fn scan_table(site: Site) -> File {
   var rows = start(
@@ -40,6 +43,27 @@ fn unanchored_table(site: Site) -> File {
   var rows = start("scan")
   for name in site.unanchored_scans() { rows.write_row([name]) }
   File { name: "unanchored.csv", contents: rows.take_text() }
+}
+
+fn link_table(site: Site, verdicts: [Verdict]) -> File {
+  var rows = start("link,scan,reference,status,shift_mm,turn_degrees,detail")
+  for number, link in site.survey.links {
+    outcome: List<Text> = match verdicts[number] {
+      :used => ["used", "", "", ""]
+      :agrees(gap) => ["agrees", "{gap.shift}", "{gap.turn}", ""]
+      :disagrees(gap) => ["disagrees", "{gap.shift}", "{gap.turn}", checks.rival(site, number)]
+      :unanchored => ["unanchored", "", "", ""]
+    }
+
+    ends = [link.scan, link.reference].map(frame => site.survey.frames[frame].name)
+    rows.write_row([link.name] + ends + outcome)
+  }
+
+  for link in site.survey.rejected {
+    rows.write_row([link.name, link.scan, link.reference, "rejected", "", "", link.reason.text()])
+  }
+
+  File { name: "links.csv", contents: rows.take_text() }
 }
 
 fn start(columns: Str) -> csv.Writer {

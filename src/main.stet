@@ -6,12 +6,21 @@ import file_trees
 import io
 import system
 import ./archive
+import ./checks { Degrees, Gap, Millimetres }
 import ./sheets { Invalid }
 import ./sites { Site }
 import ./survey { Survey }
 
 // Converts the scans in the folder SURVEY to one site frame, and writes the new folder ARCHIVE.
-data Options { survey: cli.File, archive: cli.File }
+data Options {
+  survey: cli.File,
+  archive: cli.File,
+  max_shift: Distance = 10.0,  // how far an unused link may be from the chains, in millimetres
+  max_turn: Angle = 0.1,       // how far it may be turned from them, in degrees
+}
+
+type Distance = Millimetres where it >= 0, "can't be negative"
+type Angle = Degrees where it >= 0, "can't be negative"
 
 Options is cli.Cli { survey as "SURVEY", archive as "ARCHIVE" }
 
@@ -46,8 +55,11 @@ fn run(options: Options) -> Bool {
       read_table(folder, "links.csv"),
     )
   )
-  save(options.archive.path(), archive.tables(site))
+  verdicts = checks.check_links(site, Gap { shift: options.max_shift, turn: options.max_turn })
+  save(options.archive.path(), archive.tables(site, verdicts))
   not site.unanchored_scans().is_empty()
+    or not site.survey.rejected.is_empty()
+    or verdicts.any(verdict => verdict is :disagrees(_))
 }
 
 fn report_error(exit_code: u8, message: Str) -> u8 {

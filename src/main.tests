@@ -41,6 +41,29 @@ test "an unanchored scan is listed, and gets no position" with scenarios {
   })
 }
 
+test "every link is listed with what became of it" with scenarios {
+  with_survey(() => {
+    write_file("in/links.csv", links + "L3,B,M,1,2.02,0,90 0 0,9\nL0,B,X,0,0,0,0 0 0,1\n")
+    expect run_command("in out").exit_code == 1
+    expect rows_of("links.csv") == [
+      "L1,A,M,used,,,",
+      "L2,B,A,used,,,",
+      `L3,B,M,disagrees,20.0,0.000,"link L2, link L1"`,
+      `L0,B,X,rejected,,,"no scan or marker is named ""X"""`,
+    ]
+  })
+}
+
+test "the options set how far a link may disagree" with scenarios {
+  with_survey(() => {
+    write_file("in/links.csv", links + "L3,B,M,1,2.02,0,90.5 0 0,9\n")
+    expect run_command("in a --max-shift 20").exit_code == 1
+    expect run_command("in b --max-turn 0.5").exit_code == 1
+    expect run_command("in c --max-shift 20 --max-turn 0.5").exit_code == 0
+    expect run_command("in d --max-shift -1").exit_code == 2
+  })
+}
+
 test "invalid input writes nothing" with scenarios {
   with_survey(() => {
     write_file("in/scans.csv", scans + "A,m,RFU\n")

@@ -17,6 +17,13 @@ pub data Link { name: Text, scan: Size, reference: Size, pose: Pose, error_micro
 pub data RejectedLink { name: Text, scan: Text, reference: Text, reason: Rejection }
 pub type Rejection = unknown_name(Text) | joins_itself
 
+pub fn Rejection.text(self) -> Text {
+  match self {
+    :unknown_name(name) => "no scan or marker is named \"{name}\""
+    :joins_itself => "both of its ends are the same"
+  }
+}
+
 pub type Survey {
   pub readonly frames: List<Frame>,
   pub readonly links: List<Link> = [],

@@ -1,0 +1,73 @@
+// Checks the links that no chain used against the positions that the chains gave.
+import ./chains { Chain }
+import ./poses { Pose }
+import ./sites { Site }
+
+pub type Millimetres = Decimal(1)
+pub type Degrees = Decimal(3)
+
+// How far a link would move and turn its scan from where the scan's chain put it.
+pub data Gap { shift: Millimetres, turn: Degrees }
+
+// A link is unanchored if no chain reaches its ends, so that there's nothing to check it against.
+pub type Verdict = used | agrees(Gap) | disagrees(Gap) | unanchored
+
+// Returns a verdict for each of the survey's links.
+pub fn check_links(site: Site, allowed: Gap) -> List<Verdict> {
+  List.filled_by(site.survey.links.size, number => check_link(site, number, allowed))
+}
+
+fn check_link(site: Site, number: Int, allowed: Gap) -> Verdict {
+  link = site.survey.links[number]
+  scan = site.anchors[link.scan] else return :unanchored
+  reference = site.anchors[link.reference] else panic("a chain that reaches one end reaches both")
+  if scan.chain.last?.edge == number or reference.chain.last?.edge == number { return :used }
+  judge(gap_between(scan.pose, poses.compose(reference.pose, link.pose)), allowed)
+}
+
+fn judge(gap: Gap, allowed: Gap) -> Verdict {
+  if gap.shift > allowed.shift or gap.turn > allowed.turn { :disagrees(gap) } else { :agrees(gap) }
+}
+
+fn gap_between(a: Pose, b: Pose) -> Gap {
+  radians = a.turn.inverse().times(b.turn).to_rotation_vector().length()
+  Gap {
+    shift: to_millimetres((a.at - b.at).length()),
+    turn: Degrees.from_float(radians.to_degrees(), :half_even) else panic("it's at most 180"),
+  }
+}
+
+fn to_millimetres(metres: F64) -> Millimetres {
+  Millimetres.from_float(metres * 1000.0, :half_even) else panic("coordinates are in range")
+}
+
+// Says what a link disagrees with. The mistake is in the link, or in something that this names.
+pub fn rival(site: Site, number: Int) -> Text {
+  link = site.survey.links[number]
+  var names = other_route(site, number).map(used => "link {site.survey.links[used].name}")
+  markers = [link.scan, link.reference].map(frame => chain_of(site, frame).marker)
+  if markers[0] != markers[1] {
+    names.append(markers.map(marker => "marker {site.survey.frames[marker].name}"))
+  }
+
+  names.join(", ")
+}
+
+// Returns the used links that an unused one was checked against, in order from its scan to its
+// reference. Whatever the two chains share is left out, since it can't cause a disagreement.
+fn other_route(site: Site, number: Int) -> List<Int> {
+  link = site.survey.links[number]
+  var ends = [link.scan, link.reference], routes = [List<Int>(), List<Int>()]
+  while ends[0] != ends[1] {
+    side = if chain_of(site, ends[0]).length >= chain_of(site, ends[1]).length { 0 } else { 1 }
+    step = chain_of(site, ends[side]).last else break  // The chains end at different markers.
+    routes[side].push(step.edge)
+    ends[side] = step.previous
+  }
+
+  routes[0] + routes[1].reversed()
+}
+
+fn chain_of(site: Site, frame: Int) -> Chain {
+  site.anchors[frame]?.chain else panic("a checked link and its chains are anchored")
+}
