@@ -1,6 +1,7 @@
 // The team's scans, markers and links, read from their tables into the standard convention. Each
 // list is sorted by name, so that no result depends on the order of the rows.
 import vectors { vec3 }
+import extra/space { Mat3, Quat }
 import ./conventions { Axes, Convention, Point, Unit }
 import ./placements { max_coordinate }
 import ./poses { Pose, Rotation }
@@ -15,12 +16,14 @@ pub data Link { name: Text, scan: Size, reference: Size, pose: Pose, error_micro
 
 // A row of links.csv that can't be part of any chain.
 pub data RejectedLink { name: Text, scan: Text, reference: Text, reason: Rejection }
-pub type Rejection = unknown_name(Text) | joins_itself
+pub type Rejection = unknown_name(Text) | joins_itself | mirrors | distorts
 
 pub fn Rejection.text(self) -> Text {
   match self {
     :unknown_name(name) => "no scan or marker is named \"{name}\""
     :joins_itself => "both of its ends are the same"
+    :mirrors => "its matrix would mirror the scan, so check the axes of both ends"
+    :distorts => "its matrix would stretch or shear the scan"
   }
 }
 
@@ -99,17 +102,27 @@ fn Survey.read_link(self, sheet: Sheet) -> Link {
 
   at = read_point(sheet, ["x", "y", "z"], @frames[reference].convention)
   error_micrometres = read_error(sheet)
-  turn = read_rotation(sheet)
+  turn = read_rotation(sheet, @frames[scan].convention.axes, @frames[reference].convention.axes)
   Link { name: sheet.name(), scan, reference, pose: Pose { turn, at }, error_micrometres }
 }
 
-fn read_rotation(sheet: Sheet) -> Rotation {
+fn read_rotation(sheet: Sheet, scan: Axes, reference: Axes) -> Rotation {
   match sheets.numbers(sheet.cell("rotation")) {
     some([heading, pitch, roll]) if [heading, pitch, roll].all(is_angle) => {
       poses.rotation_from_angles(heading, pitch, roll)
     }
-    else => fail sheet.invalid("rotation", "three angles from -360 to 360")
+    some([a, b, c, d, e, f, g, h, i]) => {
+      by_columns = Mat3 { x: vec3(a, d, g), y: vec3(b, e, h), z: vec3(c, f, i) }
+      rotation_from_matrix(reference.matrix().times(by_columns).times(scan.matrix().transpose()))
+    }
+    else => fail sheet.invalid("rotation", "three angles from -360 to 360, or nine numbers")
   }
+}
+
+// The matrix is between standard axes, so it has no reason to flip, whatever its ends' handedness.
+fn rotation_from_matrix(matrix: Mat3<F64>) -> Rotation {
+  if matrix.determinant() < 0.0 { fail Rejection.mirrors }
+  poses.normalized(Quat.from_mat3(matrix) else fail Rejection.distorts)
 }
 
 fn is_angle(degrees: F64) -> Bool { degrees.abs() <= 360.0 }

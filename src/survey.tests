@@ -23,6 +23,32 @@ test "a link that doesn't join two known frames is rejected" {
   expect rejection_of("L,S1,S1,0,0,0,0 0 0,1") == :joins_itself
 }
 
+test "a matrix takes the scan's own axes to its reference's" {
+  // Both say that S1, whose y is up, is turned 90 degrees to the right of S2.
+  links = with_link("A,S1,S2,0,0,0,90 0 0,1\nB,S1,S2,0,0,0,0 0 1 -1 0 0 0 1 0,1").links
+  point = vec3(1.0, 2.0, 3.0)
+  expect (links[0].pose.turn.rotate(point) - links[1].pose.turn.rotate(point)).length() < 1e-12
+}
+
+test "a matrix that would mirror its scan is rejected" {
+  expect rejection_of("L,S2,M,0,0,0,1 0 0 0 1 0 0 0 -1,1") == :mirrors
+  expect rejection_of("L,S2,M,0,0,0,1 0 0 0 1 0 0 0 1,1") is none
+
+  // S1 is left-handed and M is right-handed, so here it's the identity that mirrors.
+  expect rejection_of("L,S1,M,0,0,0,1 0 0 0 1 0 0 0 1,1") == :mirrors
+}
+
+test "a matrix may be rounded, but may not stretch or shear" {
+  expect rejection_of("L,S2,M,0,0,0,0.7071 -0.7071 0 0.7071 0.7071 0 0 0 1,1") is none
+  matrix = each(
+    "1.01 0 0 0 1 0 0 0 1",
+    "1 0.01 0 0 1 0 0 0 1",
+    "0 0 0 0 0 0 0 0 0",
+    "1e308 1e308 0 -1e308 1e308 0 0 0 1e308",
+  )
+  expect rejection_of("L,S2,M,0,0,0,{matrix},1") == :distorts
+}
+
 test "a unit or axes are never guessed" {
   expect problem_in(scan: "S3,,RFU")
     == `scans.csv line 4: unit should be m, cm, mm, ft or in, not ""`
