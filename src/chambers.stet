@@ -1,0 +1,127 @@
+// The archive's chambers. Each is an outline on the site plan, between a floor and a ceiling.
+import vectors { Vec2, vec2 }
+import ./conventions { Point }
+import ./placements
+import ./sheets { Sheet }
+
+type Corner = Vec2<F64>
+
+pub type Chamber {
+  pub readonly name: Text,
+  corners: List<Corner>,
+  low: Point,  // `low` and `high` are opposite corners of the box around the chamber.
+  high: Point,
+}
+
+// Returns the chambers in order of their names.
+pub fn read_chambers(text: Str) -> List<Chamber> {
+  var sheet = Sheet.open("chambers.csv", text, ["chamber", "floor", "ceiling", "outline"])
+  var chambers = List<Chamber>()
+  while sheet.next() { chambers.push(read_chamber(sheet)) }
+  chambers.sort_by(chamber => chamber.name[..])
+  chambers
+}
+
+fn read_chamber(sheet: Sheet) -> Chamber {
+  (floor, ceiling) = (sheet.number("floor"), sheet.number("ceiling"))
+  if floor >= ceiling { fail sheet.invalid("ceiling", "above the floor") }
+  corners = read_corners(sheet.cell("outline"))
+    else fail sheet.invalid("outline", "three or more corners, as in 0 0; 4 0; 4 3")
+
+  var low = corners[0], high = corners[0]
+  for corner in corners { (low, high) = (low.min(corner), high.max(corner)) }
+  chamber = Chamber {
+    name: sheet.name(),
+    corners,
+    low: Point.of(low, floor),
+    high: Point.of(high, ceiling),
+  }
+
+  if not [chamber.low, chamber.high].all(placements.is_in_range) {
+    fail sheet.problem("a coordinate is beyond 10,000 km")
+  }
+
+  if not is_simple(chamber.corners) { fail sheet.problem("the outline crosses or touches itself") }
+  chamber
+}
+
+fn read_corners(text: Str) -> List<Corner>? {
+  var corners = List<Corner>()
+  for pair in text.split(';') {
+    some([east, north]) = sheets.numbers(pair) else return none
+    corners.push(vec2(east.round_to(6), north.round_to(6)))
+  }
+
+  // Drawing programs repeat corners, and often end an outline where it began.
+  corners.dedup()
+  if corners.first() == corners.last() { _ = corners.pop() }
+  if corners.size >= 3 { corners } else { none }
+}
+
+fn wall(corners: [Corner], index: Int) -> (Corner, Corner) {
+  (corners[index], corners[(index + 1) % corners.size])
+}
+
+// Whether the walls meet only at their shared corners. Corners in the wrong order would otherwise
+// turn half of a room into the outside.
+fn is_simple(corners: [Corner]) -> Bool {
+  if corners.size == 3 { return side(corners[0], corners[1], corners[2]) != 0 }
+  for first in 0..corners.size {
+    last = if first == 0 { corners.size - 1 } else { corners.size }
+    for second in first + 2..last {
+      if walls_meet(wall(corners, first), wall(corners, second)) { return false }
+    }
+  }
+
+  true
+}
+
+fn walls_meet(first: (Corner, Corner), second: (Corner, Corner)) -> Bool {
+  ((a, b), (c, d)) = (first, second)
+  (low, high) = (a.min(b).max(c.min(d)), a.max(b).min(c.max(d)))
+  if low.x > high.x or low.y > high.y { return false }
+  side(a, b, c) * side(a, b, d) <= 0 and side(c, d, a) * side(c, d, b) <= 0
+}
+
+// Returns 1 if the point is left of the line from a to b, -1 if it's right of it, or 0. This uses
+// whole micrometres, since floats can't tell when three points are exactly in line.
+fn side(a: Corner, b: Corner, point: Corner) -> Int {
+  area = micrometres(b.x - a.x) * micrometres(point.y - a.y)
+    - micrometres(b.y - a.y) * micrometres(point.x - a.x)
+  if area > 0 { 1 } else if area < 0 { -1 } else { 0 }
+}
+
+fn micrometres(metres: F64) -> i128 {
+  i128((metres * 1e6).round().to_int() else panic("corners are in range"))
+}
+
+// Returns how far inside the chamber a point is, in metres from the nearest wall, floor or ceiling.
+// For a point outside, it's the negative of the distance to the chamber.
+pub fn Chamber.depth(self, point: Point) -> F64 {
+  across = @plan_depth(point.xy())
+  upward = min(point.z - @low.z, @high.z - point.z)
+  if across < 0.0 and upward < 0.0 { -vec2(across, upward).length() } else { min(across, upward) }
+}
+
+fn Chamber.plan_depth(self, point: Corner) -> F64 {
+  var nearest = F64.infinity(), is_inside = false
+  for index in 0..@corners.size {
+    (start, end) = wall(@corners, index)
+    (along, offset) = (end - start, point - start)
+    fraction = (offset.dot(along) / along.length_squared()).clamp(0.0, 1.0)
+    nearest = min(nearest, (offset - along * fraction).length())
+
+    // The point is inside if a line due east from it crosses an odd number of walls.
+    if (start.y > point.y) != (end.y > point.y) and offset.x < along.x * (offset.y / along.y) {
+      is_inside = not is_inside
+    }
+  }
+
+  if is_inside { nearest } else { -nearest }
+}
+
+// A quick test, which is only true if the point is more than `metres` outside the chamber.
+pub fn Chamber.is_far_from(self, point: Point, metres: F64) -> Bool {
+  outside = (@low - point).max(point - @high)
+  outside.x > metres or outside.y > metres or outside.z > metres
+}
