@@ -37,7 +37,7 @@ fn gap_between(a: Pose, b: Pose) -> Gap {
   }
 }
 
-fn to_millimetres(metres: F64) -> Millimetres {
+pub fn to_millimetres(metres: F64) -> Millimetres {
   Millimetres.from_float(metres * 1000.0, :half_even) else panic("coordinates are in range")
 }
 

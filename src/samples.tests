@@ -10,3 +10,11 @@ pub const link_columns = "link,scan,reference,x,y,z,rotation,error_mm\n"
 pub fn site_with(links: [Str]) -> Site {
   Site.solve(Survey.read(scans, markers, link_columns + links.join("\n")))
 }
+
+// The hall and the crypt share a wall, and the pit is below the hall.
+pub const chamber_table = """
+  chamber,floor,ceiling,outline
+  hall,10,13,110 200; 114 200; 114 204; 110 204
+  crypt,10,13,114 200; 118 200; 118 204; 114 204
+  pit,5,9,110 200; 114 200; 114 204; 110 204
+  """

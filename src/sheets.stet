@@ -48,6 +48,15 @@ pub fn Sheet.cell(self, column: Str) -> Str {
   cell.trim()
 }
 
+// These two return every column but the name's, with its cell as it was written.
+pub fn Sheet.other_columns(self) -> List<Text> { @without_name(@reader.names) }
+pub fn Sheet.other_cells(self) -> List<Text> { @without_name(@reader.row) }
+
+fn Sheet.without_name(self, cells: [Text]) -> List<Text> {
+  at = @reader.names.find_where(name => name == @name_column) else panic("it's required")
+  cells[..at] + cells[at + 1..]
+}
+
 pub fn Sheet.number(self, column: Str) -> F64 {
   @cell(column).to_float() else fail @invalid(column, "a number")
 }

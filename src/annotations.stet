@@ -1,0 +1,31 @@
+// The team's annotations, each at a point in one scan.
+import ./conventions { Point }
+import ./sheets { Sheet }
+import ./survey { Survey }
+
+// A point is in its frame's standard convention.
+pub type Source = point(frame: Size, point: Point) | unknown_scan | no_coordinates
+
+// `cells` is the rest of the annotation's row, which is carried into the archive as it was written.
+pub data Annotation { name: Text, source: Source, cells: List<Text> }
+
+// `columns` names each annotation's cells. The annotations are in order of their names.
+pub data Annotations { columns: List<Text>, all: List<Annotation> }
+
+pub fn Annotations.read(text: Str, scans: Survey) -> Annotations {
+  var sheet = Sheet.open("annotations.csv", text, ["annotation", "scan", "x", "y", "z"])
+  var all = List<Annotation>()
+  while sheet.next() {
+    source = read_source(sheet, scans)
+    all.push(Annotation { name: sheet.name(), source, cells: sheet.other_cells() })
+  }
+
+  all.sort_by(annotation => annotation.name[..])
+  Annotations { columns: sheet.other_columns(), all }
+}
+
+fn read_source(sheet: Sheet, scans: Survey) -> Source {
+  frame = scans.find(sheet.cell("scan")) else return :unknown_scan
+  if ["x", "y", "z"].any(column => sheet.cell(column).is_empty()) { return :no_coordinates }
+  :point(frame, survey.read_point(sheet, ["x", "y", "z"], scans.frames[frame].convention))
+}
