@@ -2,26 +2,44 @@
 import csv
 import ./checks { Verdict }
 import ./conventions { Point }
-import ./sites { Anchor, Site }
+import ./conversion { Conversion }
+import ./filing { Filed, Unplaced }
+import ./sites { Site }
 
-pub data File { name: Text, contents: Text }
+type Row = List<Text>
+pub data Table { name: Str, columns: List<Text>, rows: List<Row> }
 
-pub fn tables(site: Site, verdicts: [Verdict]) -> List<File> {
-  [scan_table(site), unanchored_table(site), link_table(site, verdicts)]
+pub fn tables(done: Conversion) -> List<Table> {
+  [
+    scan_table(done.site),
+    unanchored_table(done.site),
+    link_table(done.site, done.verdicts),
+    annotation_table(done),
+    unplaced_table(done),
+    boundary_table(done),
+  ]
 }
 
-fn scan_table(site: Site) -> File {
-  var rows = start(
+pub fn Table.text(self) -> Text {
+  var writer = csv.Writer.for_programs(',', line_ending: :lf)
+  writer.write_row(@columns)
+  for row in @rows { writer.write_row(row) }
+  writer.take_text()
+}
+
+fn scan_table(site: Site) -> Table {
+  columns = names(
     "scan,east,north,up,metres_per_unit,r11,r12,r13,r21,r22,r23,r31,r32,r33,"
       + "marker,placed_from,by_link,chain_length,error_mm"
   )
+  var rows = List<Row>()
   for number, frame in site.survey.frames {
     anchor = site.anchors[number] else continue
     step = anchor.chain.last else continue  // It's a marker.
 
     // The matrix applies to the scan's coordinates as they're written, so it includes their axes.
     matrix = anchor.placement.rotation.times(frame.convention.axes.matrix()).transpose()
-    rows.write_row(
+    rows.push(
       [frame.name]
         + point_cells(anchor.placement.origin, 6)
         + ["{frame.convention.unit.metres}"]
@@ -36,17 +54,17 @@ fn scan_table(site: Site) -> File {
     )
   }
 
-  File { name: "scans.csv", contents: rows.take_text() }
+  Table { name: "scans.csv", columns, rows }
 }
 
-fn unanchored_table(site: Site) -> File {
-  var rows = start("scan")
-  for name in site.unanchored_scans() { rows.write_row([name]) }
-  File { name: "unanchored.csv", contents: rows.take_text() }
+fn unanchored_table(site: Site) -> Table {
+  rows = site.unanchored_scans().map(name => List.filled(1, name))
+  Table { name: "unanchored.csv", columns: ["scan"], rows }
 }
 
-fn link_table(site: Site, verdicts: [Verdict]) -> File {
-  var rows = start("link,scan,reference,status,shift_mm,turn_degrees,detail")
+fn link_table(site: Site, verdicts: [Verdict]) -> Table {
+  columns = names("link,scan,reference,status,shift_mm,turn_degrees,detail")
+  var rows = List<Row>()
   for number, link in site.survey.links {
     outcome: List<Text> = match verdicts[number] {
       :used => ["used", "", "", ""]
@@ -56,21 +74,77 @@ fn link_table(site: Site, verdicts: [Verdict]) -> File {
     }
 
     ends = [link.scan, link.reference].map(frame => site.survey.frames[frame].name)
-    rows.write_row([link.name] + ends + outcome)
+    rows.push([link.name] + ends + outcome)
   }
 
   for link in site.survey.rejected {
-    rows.write_row([link.name, link.scan, link.reference, "rejected", "", "", link.reason.text()])
+    rows.push([link.name, link.scan, link.reference, "rejected", "", "", link.reason.text()])
   }
 
-  File { name: "links.csv", contents: rows.take_text() }
+  Table { name: "links.csv", columns, rows }
 }
 
-fn start(columns: Str) -> csv.Writer {
-  var rows = csv.Writer.for_programs(',', line_ending: :lf)
-  rows.write_row(columns.split(',').map(column => "{column}"))
-  rows
+fn annotation_table(done: Conversion) -> Table {
+  columns = with_carried("annotation,chamber,east,north,up", done.notes.columns)
+  rows = done.filing.filed.map(filed => annotation_row(done, filed))
+  Table { name: "annotations.csv", columns, rows }
 }
+
+fn annotation_row(done: Conversion, filed: Filed) -> Row {
+  note = done.notes.all[filed.annotation]
+  [note.name, done.rooms[filed.home.chamber].name] + point_cells(filed.position, 4) + note.cells
+}
+
+fn unplaced_table(done: Conversion) -> Table {
+  columns = with_carried("annotation,reason,east,north,up", done.notes.columns)
+  rows = done.filing.unplaced.map(unplaced => unplaced_row(done, unplaced))
+  Table { name: "unplaced.csv", columns, rows }
+}
+
+fn unplaced_row(done: Conversion, unplaced: Unplaced) -> Row {
+  note = done.notes.all[unplaced.annotation]
+  position: Row = if unplaced.reason is :outside_chambers(at) {
+    point_cells(at, 4)
+  } else {
+    ["", "", ""]
+  }
+
+  [note.name, unplaced.reason.text()] + position + note.cells
+}
+
+fn boundary_table(done: Conversion) -> Table {
+  var rows = List<Row>()
+  for filed in done.filing.filed {
+    boundary = filed.boundary(done.tolerances.margin) else continue
+    rows.push([
+      done.notes.all[filed.annotation].name,
+      done.rooms[filed.home.chamber].name,
+      boundary.text,
+      "{filed.home.depth}",
+      done.other_chambers(filed),
+    ])
+  }
+
+  columns = names("annotation,chamber,where,depth_mm,other_chambers")
+  Table { name: "boundaries.csv", columns, rows }
+}
+
+// Adds the team's columns after the archive's, and renames any whose name the archive has taken.
+fn with_carried(own: Str, carried: [Text]) -> List<Text> {
+  var columns = names(own)
+  for column in carried {
+    var name = copy column
+    if not name.is_empty() and columns.has(name) {
+      while columns.has(name) or carried.has(name) { name = "source_{name}" }
+    }
+
+    columns.push(name)
+  }
+
+  columns
+}
+
+fn names(columns: Str) -> List<Text> { columns.split(',').map(column => "{column}") }
 
 fn point_cells(point: Point, places: Int) -> List<Text> {
   [fixed(point.x, places), fixed(point.y, places), fixed(point.z, places)]

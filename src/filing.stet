@@ -13,6 +13,15 @@ pub data Filed { annotation: Size, position: Point, home: Nearby, others: List<N
 pub data Unplaced { annotation: Size, reason: Reason }
 pub type Reason = unknown_scan | no_coordinates | unanchored_scan | outside_chambers(Point)
 
+pub fn Reason.text(self) -> Text {
+  match self {
+    :unknown_scan => "unknown scan"
+    :no_coordinates => "missing coordinates"
+    :unanchored_scan => "unanchored scan"
+    :outside_chambers(_) => "outside every chamber"
+  }
+}
+
 // `filed` is in order of the chambers.
 pub data Filing { filed: List<Filed>, unplaced: List<Unplaced> }
 

@@ -7,9 +7,8 @@ import io
 import system
 import ./archive
 import ./checks { Degrees, Gap, Millimetres }
+import ./conversion { Inputs, Tolerances }
 import ./sheets { Invalid }
-import ./sites { Site }
-import ./survey { Survey }
 
 // Converts the scans in the folder SURVEY to one site frame, and writes the new folder ARCHIVE.
 data Options {
@@ -17,6 +16,7 @@ data Options {
   archive: cli.File,
   max_shift: Distance = 10.0,  // how far an unused link may be from the chains, in millimetres
   max_turn: Angle = 0.1,       // how far it may be turned from them, in degrees
+  margin: Distance = 50.0,     // how close to a boundary counts as near it, in millimetres
 }
 
 type Distance = Millimetres where it >= 0, "can't be negative"
@@ -31,7 +31,7 @@ fn read_table(folder: Path, name: Str) -> Text {
 }
 
 // The folder appears whole or not at all, and never replaces one that has anything in it.
-fn save(folder: Path, files: [archive.File]) {
+fn save(folder: Path, tables: [archive.Table]) {
   options = system.TreeOptions {
     max_total_bytes: Size.largest(),
     mode: 0o666,
@@ -39,7 +39,7 @@ fn save(folder: Path, files: [archive.File]) {
   }
 
   file_trees.save_tree_with(folder, options, (edit tree) => {
-    for file in files { tree.add_file(file.name, fill: add => add(file.contents)) }
+    for each in tables { tree.add_file(each.name, fill: add => add(each.text())) }
   }) catch e {
     fail NotSaved { message: "{e}" }
   }
@@ -48,18 +48,18 @@ fn save(folder: Path, files: [archive.File]) {
 // Returns whether the archive needs someone's attention.
 fn run(options: Options) -> Bool {
   folder = options.survey.path()
-  site = Site.solve(
-    Survey.read(
-      read_table(folder, "scans.csv"),
-      read_table(folder, "markers.csv"),
-      read_table(folder, "links.csv"),
-    )
-  )
-  verdicts = checks.check_links(site, Gap { shift: options.max_shift, turn: options.max_turn })
-  save(options.archive.path(), archive.tables(site, verdicts))
-  not site.unanchored_scans().is_empty()
-    or not site.survey.rejected.is_empty()
-    or verdicts.any(verdict => verdict is :disagrees(_))
+  inputs = Inputs {
+    scans: read_table(folder, "scans.csv"),
+    markers: read_table(folder, "markers.csv"),
+    links: read_table(folder, "links.csv"),
+    chambers: read_table(folder, "chambers.csv"),
+    annotations: read_table(folder, "annotations.csv"),
+  }
+
+  gap = Gap { shift: options.max_shift, turn: options.max_turn }
+  done = conversion.convert(inputs, Tolerances { gap, margin: options.margin })
+  save(options.archive.path(), archive.tables(done))
+  done.needs_attention()
 }
 
 fn report_error(exit_code: u8, message: Str) -> u8 {

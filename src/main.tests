@@ -6,12 +6,24 @@ import ./samples { link_columns, markers }
 
 const scans = "scan,unit,axes\nA,m,RFU\nB,cm,RUF\n"
 const links = link_columns + "L1,A,M,0,2,0,0 0 0,3\nL2,B,A,1,0,0,90 0 0,4\n"
+const chambers = """
+  chamber,floor,ceiling,outline
+  west,9,13,100 195; 102 195; 102 205; 100 205
+  east,9,13,102 195; 106 195; 106 205; 102 205
+  """
+const notes = "annotation,scan,x,y,z,text\nN1,A,0,-1,1,stair\nN2,B,-100,50,0,door\n"
 
 fn with_survey(scene: fn()) {
   scenarios.run(
     main,
     autostart: false,
-    files: [("in/scans.csv", scans), ("in/markers.csv", markers), ("in/links.csv", links)],
+    files: [
+      ("in/scans.csv", scans),
+      ("in/markers.csv", markers),
+      ("in/links.csv", links),
+      ("in/chambers.csv", chambers),
+      ("in/annotations.csv", notes),
+    ],
     scene,
   )
 }
@@ -61,6 +73,42 @@ test "the options set how far a link may disagree" with scenarios {
     expect run_command("in b --max-turn 0.5").exit_code == 1
     expect run_command("in c --max-shift 20 --max-turn 0.5").exit_code == 0
     expect run_command("in d --max-shift -1").exit_code == 2
+  })
+}
+
+test "annotations are written by chamber, with their own cells as they were" with scenarios {
+  with_survey(() => {
+    write_file("in/annotations.csv", notes + "N3,A,0,-0.01,1.0,\"=f, \"\"\u{1e25}tp\"\"\n \"\n")
+    expect run_command("in out").exit_code == 0
+    expect read_file("out/annotations.csv")
+      == "annotation,chamber,east,north,up,scan,x,y,z,text\n"
+        + "N2,east,103.0000,199.0000,10.5000,B,-100,50,0,door\n"
+        + "N1,west,101.0000,200.0000,11.0000,A,0,-1,1,stair\n"
+        + "N3,west,101.9900,200.0000,11.0000,A,0,-0.01,1.0,\"=f, \"\"\u{1e25}tp\"\"\n \"\n"
+    expect rows_of("boundaries.csv") == ["N3,west,between chambers,10.0,east"]
+    expect run_command("in narrow --margin 9.9").exit_code == 0
+    expect read_file("narrow/boundaries.csv")
+      == "annotation,chamber,where,depth_mm,other_chambers\n"
+  })
+}
+
+test "an unplaced annotation keeps its cells" with scenarios {
+  with_survey(() => {
+    write_file("in/annotations.csv", notes + "N3,Z,1,2,3,lost\nN4,A,0,0,9,high\n")
+    expect run_command("in out").exit_code == 1
+    expect rows_of("unplaced.csv") == [
+      "N3,unknown scan,,,,Z,1,2,3,lost",
+      "N4,outside every chamber,102.0000,200.0000,19.0000,A,0,0,9,high",
+    ]
+  })
+}
+
+test "a column of the team's can't be mistaken for one of the archive's" with scenarios {
+  with_survey(() => {
+    write_file("in/annotations.csv", "Chamber,scan,x,y,z,annotation,source_chamber\n")
+    expect run_command("in out").exit_code == 0
+    expect read_file("out/annotations.csv")
+      == "annotation,chamber,east,north,up,source_source_chamber,scan,x,y,z,source_chamber\n"
   })
 }
 
