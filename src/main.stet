@@ -8,6 +8,7 @@ import system
 import ./archive
 import ./checks { Degrees, Gap, Millimetres }
 import ./conversion { Inputs, Tolerances }
+import ./report
 import ./sheets { Invalid }
 
 // Converts the scans in the folder SURVEY to one site frame, and writes the new folder ARCHIVE.
@@ -24,14 +25,14 @@ type Angle = Degrees where it >= 0, "can't be negative"
 
 Options is cli.Cli { survey as "SURVEY", archive as "ARCHIVE" }
 
-type NotSaved { message: Text }
+type OutputFailed { message: Text }
 
 fn read_table(folder: Path, name: Str) -> Text {
   io.read_text("{folder}/{name}") catch e { fail Invalid { message: "{e}" } }
 }
 
 // The folder appears whole or not at all, and never replaces one that has anything in it.
-fn save(folder: Path, tables: [archive.Table]) {
+fn save(folder: Path, tables: [archive.Table], summary: Str) {
   options = system.TreeOptions {
     max_total_bytes: Size.largest(),
     mode: 0o666,
@@ -40,8 +41,9 @@ fn save(folder: Path, tables: [archive.Table]) {
 
   file_trees.save_tree_with(folder, options, (edit tree) => {
     for each in tables { tree.add_file(each.name, fill: add => add(each.text())) }
+    tree.add_file("report.txt", fill: add => add(summary))
   }) catch e {
-    fail NotSaved { message: "{e}" }
+    fail OutputFailed { message: "can't create \"{folder}\": {e}" }
   }
 }
 
@@ -58,7 +60,12 @@ fn run(options: Options) -> Bool {
 
   gap = Gap { shift: options.max_shift, turn: options.max_turn }
   done = conversion.convert(inputs, Tolerances { gap, margin: options.margin })
-  save(options.archive.path(), archive.tables(done))
+  summary = report.text(done)
+  save(options.archive.path(), archive.tables(done), summary)
+  io.with_stdout(add => add(summary)) catch e {
+    fail OutputFailed { message: "the archive was saved, but its report wasn't printed: {e}" }
+  }
+
   done.needs_attention()
 }
 
@@ -71,7 +78,7 @@ fn main() -> u8 {
   needs_attention = run(options) catch failure {
     return match failure {
       Invalid(invalid) => report_error(2, invalid.message)
-      NotSaved(not_saved) => report_error(3, not_saved.message)
+      OutputFailed(failed) => report_error(3, failed.message)
     }
   }
 

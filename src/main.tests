@@ -112,6 +112,28 @@ test "a column of the team's can't be mistaken for one of the archive's" with sc
   })
 }
 
+test "a clean survey's report is only its summary" with scenarios {
+  with_survey(() => {
+    stdout = """
+      Scans: 2 placed, 0 unanchored
+      Links: 2 used, 0 agreeing, 0 disagreeing, 0 unanchored, 0 rejected
+      Annotations: 2 filed (0 near a boundary), 0 unplaced
+      Annotation positions are in metres, rounded to 0.1 mm.
+
+      """
+    expect run_command("in out") == CommandResult { stdout }
+    expect read_file("out/report.txt") == stdout
+  })
+}
+
+test "a name in a rejected link can't control the terminal" with scenarios {
+  with_survey(() => {
+    write_file("in/links.csv", links + "L3,A,\u{1b}[2J,0,0,0,0 0 0,1\n")
+    stdout = run_command("in out").stdout
+    expect stdout.contains("L3: no scan or marker") and not stdout.contains("\u{1b}")
+  })
+}
+
 test "invalid input writes nothing" with scenarios {
   with_survey(() => {
     write_file("in/scans.csv", scans + "A,m,RFU\n")

@@ -18,18 +18,34 @@ expect_text() {
   grep -qF -- "$2" "$1" || { echo "expected '$2' in $1, but got: $(cat "$1")"; exit 1; }
 }
 
-mkdir survey
-printf 'scan,unit,axes\nA,m,RFU\n' > survey/scans.csv
-printf 'marker,east,north,up,heading\nM,1,2,3,0\n' > survey/markers.csv
-printf 'link,scan,reference,x,y,z,rotation,error_mm\nL,A,M,1,1,1,0 0 0,1\n' > survey/links.csv
-printf 'chamber,floor,ceiling,outline\nhall,0,9,0 0; 9 0; 9 9; 0 9\n' > survey/chambers.csv
-printf 'annotation,scan,x,y,z\nN,A,1,1,1\n' > survey/annotations.csv
-expect_exit 0 "$PROGRAM" survey/ archive/
-expect_text archive/scans.csv A,2.000000,3.000000,4.000000
-expect_text archive/annotations.csv N,hall,3.0000,4.0000,5.0000
+example=$(dirname "$0")/../example
+expect_exit 1 "$PROGRAM" "$example/" archive/
+diff out archive/report.txt
+diff out - <<'END'
+Scans: 4 placed, 1 unanchored
+Links: 4 used, 1 agreeing, 1 disagreeing, 0 unanchored, 1 rejected
+Annotations: 5 filed (2 near a boundary), 1 unplaced
+Annotation positions are in metres, rounded to 0.1 mm.
 
-expect_exit 3 "$PROGRAM" survey archive
-expect_text err 'exists'
+Unanchored scans, which have no site position:
+  annexe
+
+Links that disagree by more than 10.0 mm or 0.100 degrees:
+  L6: 42.0 mm and 0.300 degrees, against link L4, link L3
+
+Rejected links:
+  L7: its matrix would mirror the scan, so check the axes of both ends
+
+Unplaced annotations:
+  A6: unanchored scan
+
+Annotations within 50.0 mm of a second chamber:
+  A4: filed in Burial chamber, but also near Antechamber
+END
+expect_text archive/annotations.csv A5,Treasury,494.9144,1006.0000,170.8904
+
+expect_exit 3 "$PROGRAM" "$example" archive
+expect_text err 'create "archive": it already exists'
 
 expect_exit 2 "$PROGRAM" missing other
 expect_text err 'no such file or folder'

@@ -1,0 +1,70 @@
+// The summary for people: what was converted, and what someone should look at.
+import printf
+import ./checks
+import ./conversion { Conversion }
+
+pub fn text(done: Conversion) -> Text {
+  allowed = done.tolerances.gap
+  [
+    summary(done),
+    section("Unanchored scans, which have no site position", done.site.unanchored_scans()),
+    section(
+      "Links that disagree by more than {allowed.shift} mm or {allowed.turn} degrees",
+      disagreements(done),
+    ),
+    section(
+      "Rejected links",
+      done.site.survey.rejected.map(link => "{link.name}: {link.reason.text()}"),
+    ),
+    section("Unplaced annotations", unplaced(done)),
+    section("Annotations within {done.tolerances.margin} mm of a second chamber", contested(done)),
+  ].join("")
+}
+
+fn summary(done: Conversion) -> Text {
+  (survey, verdicts, filed) = (done.site.survey, done.verdicts, done.filing.filed)
+  unanchored = done.site.unanchored_scans().size
+  placed = survey.frames.count(frame => frame.fixed is none) - unanchored
+  near = filed.count(each => each.boundary(done.tolerances.margin) is not none)
+  "Scans: {placed} placed, {unanchored} unanchored\n"
+    + "Links: {verdicts.count(verdict => verdict is :used)} used, "
+    + "{verdicts.count(verdict => verdict is :agrees(_))} agreeing, "
+    + "{verdicts.count(verdict => verdict is :disagrees(_))} disagreeing, "
+    + "{verdicts.count(verdict => verdict is :unanchored)} unanchored, "
+    + "{survey.rejected.size} rejected\n"
+    + "Annotations: {filed.size} filed ({near} near a boundary), "
+    + "{done.filing.unplaced.size} unplaced\n"
+    + "Annotation positions are in metres, rounded to 0.1 mm.\n"
+}
+
+fn section(title: Str, lines: [Text]) -> Text {
+  if lines.is_empty() { return "" }
+  "\n{title}:\n" + lines.map(line => "  {printf.replace_control_chars(line)}\n").join("")
+}
+
+fn disagreements(done: Conversion) -> List<Text> {
+  var lines = List<Text>()
+  for number, link in done.site.survey.links {
+    :disagrees(gap) = done.verdicts[number] else continue
+    rival = checks.rival(done.site, number)
+    lines.push("{link.name}: {gap.shift} mm and {gap.turn} degrees, against {rival}")
+  }
+
+  lines
+}
+
+fn unplaced(done: Conversion) -> List<Text> {
+  done.filing.unplaced.map(each => "{done.notes.all[each.annotation].name}: {each.reason.text()}")
+}
+
+// The rest of those near a boundary are left to boundaries.csv, as that's most of a painted tomb.
+fn contested(done: Conversion) -> List<Text> {
+  var lines = List<Text>()
+  for filed in done.filing.filed {
+    if filed.others.is_empty() { continue }
+    (name, home) = (done.notes.all[filed.annotation].name, done.rooms[filed.home.chamber].name)
+    lines.push("{name}: filed in {home}, but also near {done.other_chambers(filed)}")
+  }
+
+  lines
+}
