@@ -1,5 +1,6 @@
 // Chooses the most trustworthy chain of links from each frame to a fixed marker. A frame is a scan
 // or a marker, and is known here only by its number.
+part proofs/chains
 
 // The square of an error, in square micrometres. Independent errors add up as their squares do.
 pub type Variance = i128
@@ -18,6 +19,9 @@ type Candidate { frame: Size, chain: Chain }
 // Returns each frame's chain, or none for a frame that no chain reaches. This is Dijkstra's
 // algorithm. The graph library's can't break ties by length, and its costs only have 32 bits.
 pub fn choose(is_marker: [Bool], edges: [Edge]) -> List<Chain?> {
+  // proofs/chains.stet shows what follows from this, for routes of any length.
+  claim result.size == is_marker.size and are_best(is_marker, edges, result)
+
   var edges_at = List.filled(is_marker.size, List<Size>())
   for index, edge in edges {
     edges_at[edge.a].push(index)
@@ -60,6 +64,12 @@ fn Chain.rank(self) -> (Variance, Int, Int) { (@variance, @length, @last?.edge e
 
 // Checks the search's answer: every chain is real, and no edge offers a better one.
 fn are_best(is_marker: [Bool], edges: [Edge], chains: [Chain?]) -> Bool {
+  claim if result {
+    chains.size == is_marker.size
+      and (every frame in 0..chains.size { is_real(is_marker, edges, chains, frame) })
+      and (every edge in edges { offers_nothing(edge, chains) })
+  }
+
   if chains.size != is_marker.size { return false }
   for frame in 0..chains.size {
     if not is_real(is_marker, edges, chains, frame) { return false }
@@ -82,6 +92,7 @@ fn Edge.joins(self, one: Int, other: Int) -> Bool {
 }
 
 fn offers_nothing(edge: Edge, chains: [Chain?]) -> Bool {
+  if edge.a >= chains.size or edge.b >= chains.size { return false }
   match (chains[edge.a], chains[edge.b]) {
     (some(a), some(b)) => -edge.variance <= a.variance - b.variance <= edge.variance
     (none, none) => true

@@ -11,10 +11,20 @@ pub data Anchor { chain: Chain, pose: Pose, placement: Placement }
 pub type Site { pub readonly survey: Survey, pub readonly anchors: List<Anchor?> }
 
 pub fn Site.solve(take survey: Survey) -> Site {
+  // A frame has a site position exactly when it has a chain, and that's the chain that it records.
+  claim if succeeds {
+    identical(result.survey, old survey)
+      and result.anchors.map(anchor => anchor?.chain)
+        == chains.choose(marker_flags(old survey), edges(old survey))
+  }
+
   chosen = chains.choose(marker_flags(survey), edges(survey))
   site_poses = follow(survey, chosen)
   var anchors = List<Anchor?>()
   for frame, chain in chosen {
+    invariant anchors.size == frame
+      and every done in 0..frame { anchors[done]?.chain == chosen[done] }
+
     if chain is some(found) {
       pose = site_poses[frame] else panic("every chain was followed")
       placement = Placement.of(pose) else fail too_far(survey.frames[frame].name)
