@@ -14,6 +14,17 @@ pub type Verdict = used | agrees(Gap) | disagrees(Gap) | unanchored
 
 // Returns a verdict for each of the survey's links.
 pub fn check_links(site: Site, allowed: Gap) -> List<Verdict> {
+  claim result.size == site.survey.links.size
+
+  // No link is said to agree if its gap is too large, or to disagree if it isn't.
+  claim every verdict in result {
+    match verdict {
+      :agrees(gap) => gap.shift <= allowed.shift and gap.turn <= allowed.turn
+      :disagrees(gap) => not (gap.shift <= allowed.shift and gap.turn <= allowed.turn)
+      :used | :unanchored => true
+    }
+  }
+
   List.filled_by(site.survey.links.size, number => check_link(site, number, allowed))
 }
 

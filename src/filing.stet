@@ -26,8 +26,28 @@ pub fn Reason.text(self) -> Text {
 pub data Filing { filed: List<Filed>, unplaced: List<Unplaced> }
 
 pub fn file_all(all: [Annotation], site: Site, rooms: [Chamber], margin: Millimetres) -> Filing {
+  // Every annotation is filed once or listed once as unplaced, and nothing else is.
+  claim every number in 0..all.size { times_listed(result.filed, result.unplaced, number) == 1 }
+  claim result.filed.size + result.unplaced.size == all.size
+
+  // The only position that an annotation can have is the one that its scan's anchor gives it.
+  claim every one in result.filed { is_position_of(all, site, one.annotation, one.position) }
+  claim every one in result.unplaced {
+    if one.reason is :outside_chambers(at) { is_position_of(all, site, one.annotation, at) }
+  }
+
   var filed = List<Filed>(), unplaced = List<Unplaced>()
   for annotation, each in all {
+    invariant every number in 0..all.size {
+      times_listed(filed, unplaced, number) == if number < annotation { 1 } else { 0 }
+    }
+
+    invariant filed.size + unplaced.size == annotation
+    invariant every one in filed { is_position_of(all, site, one.annotation, one.position) }
+    invariant every one in unplaced {
+      if one.reason is :outside_chambers(at) { is_position_of(all, site, one.annotation, at) }
+    }
+
     match locate(each.source, site) {
       :nowhere(reason) => unplaced.push(Unplaced { annotation, reason })
       :at(position) => {
@@ -44,6 +64,17 @@ pub fn file_all(all: [Annotation], site: Site, rooms: [Chamber], margin: Millime
 
   filed.sort_by(each => each.home.chamber)
   Filing { filed, unplaced }
+}
+
+pub spec fn times_listed(filed: [Filed], unplaced: [Unplaced], number: Int) -> Int {
+  filed.count(one => one.annotation == number) + unplaced.count(one => one.annotation == number)
+}
+
+pub spec fn is_position_of(all: [Annotation], site: Site, number: Int, position: Point) -> Bool {
+  all.get(number) is some(annotation)
+    and annotation.source is :point(frame, point)
+    and site.anchors.get(frame) is some(some(anchor))
+    and identical(position, anchor.placement.locate(point))
 }
 
 type Location = at(Point) | nowhere(Reason)
@@ -74,7 +105,14 @@ fn chambers_near(position: Point, rooms: [Chamber], margin: Millimetres) -> List
 }
 
 // A tie goes to the first.
-fn deepest(nearby: [Nearby]) -> Nearby? { nearby.min_by(each => -each.depth) }
+fn deepest(nearby: [Nearby]) -> Nearby? {
+  claim (result is none) == nearby.is_empty()
+  claim if result is some(home) {
+    nearby.has(home) and every other in nearby { other.depth <= home.depth }
+  }
+
+  nearby.min_by(each => -each.depth)
+}
 
 // Why an annotation's chamber may be in doubt.
 pub table Boundary | text: Str {
