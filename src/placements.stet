@@ -1,4 +1,6 @@
 // The last step from a scan to the site, and the rounding of site positions.
+part proofs/placements
+
 import extra/space { Mat3 }
 import ./conventions { Point }
 import ./poses { Pose }
@@ -42,9 +44,19 @@ pub fn Placement.of(pose: Pose) -> Placement? {
 
 // Returns the site position of a point of the scan, which is given in the standard convention.
 pub fn Placement.locate(self, point: Point) -> Point {
+  // The point is only turned, moved and rounded, so nothing is mirrored.
+  claim if is_in_range(point) {
+    is_within(result - (@rotation.apply(point) + @origin), 5.01e-5) and is_within(result, 4.1e7)
+  }
+
   exact = @rotation.apply(point) + @origin
+  prove if is_in_range(point) { is_within(exact, 4.01e7) }
   Point { x: rounded(exact.x), y: rounded(exact.y), z: rounded(exact.z) }
 }
 
 // Rounds to a tenth of a millimetre.
-fn rounded(metres: F64) -> F64 { (metres * 10_000.0).round() / 10_000.0 }
+fn rounded(metres: F64) -> F64 {
+  claim if metres.abs() <= 4.01e7 { (result - metres).abs() <= 5.005e-5 }
+
+  (metres * 10_000.0).round() / 10_000.0
+}
