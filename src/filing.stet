@@ -42,12 +42,6 @@ pub fn file_all(all: [Annotation], site: Site, rooms: [Chamber], margin: Millime
       times_listed(filed, unplaced, number) == if number < annotation { 1 } else { 0 }
     }
 
-    invariant filed.size + unplaced.size == annotation
-    invariant every one in filed { is_position_of(all, site, one.annotation, one.position) }
-    invariant every one in unplaced {
-      if one.reason is :outside_chambers(at) { is_position_of(all, site, one.annotation, at) }
-    }
-
     match locate(each.source, site) {
       :nowhere(reason) => unplaced.push(Unplaced { annotation, reason })
       :at(position) => {

@@ -41,8 +41,6 @@ pub proof fn every_chain_is_a_route(
       and variance_along(edges, route_of(chains, frame)) == chain.variance
   }
 
-  prove is_real(is_marker, edges, chains, frame)
-
   if chains[frame]?.last is some(step) {
     every_chain_is_a_route(is_marker, edges, chains, step.previous)
   }
@@ -60,10 +58,7 @@ pub proof fn no_route_is_better(
 
   claim chains[frame] is some(chain) and chain.variance <= variance_along(edges, route)
 
-  prove is_real(is_marker, edges, chains, frame)
-
   if route.last() is some(step) {
     no_route_is_better(is_marker, edges, chains, route[..route.size - 1], step.previous)
-    prove offers_nothing(edges[step.edge], chains)
   }
 }

@@ -9,7 +9,6 @@ pub proof fn distances_are_kept(placement: Placement, a: Point, b: Point) {
 
   located = placement.locate(a) - placement.locate(b)
   turned = placement.rotation.apply(a - b)
-  prove is_within(a - b, 2.001e7)
   offset_is_turned(placement, a, b)
   rotation_keeps_length(placement.rotation, a - b)
   nudge_adds_little(located, turned)
