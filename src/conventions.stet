@@ -1,5 +1,7 @@
 // The units and axes in which a scan gives its coordinates. The rest of the program works in the
 // standard convention, which is metres, with x to the right, y forward and z up.
+part proofs/conventions
+
 import vectors { Vec3, vec3 }
 import extra/space { Mat3 }
 
@@ -51,12 +53,61 @@ pub fn Axes.read(text: Str) -> Axes? {
 
 // Returns the matrix that takes coordinates along these axes to standard ones. For left-handed axes
 // its determinant is -1, which is what keeps their scene from being mirrored.
-pub fn Axes.matrix(self) -> Mat3<F64> { Mat3 { x: @x.vector(), y: @y.vector(), z: @z.vector() } }
+pub fn Axes.matrix(self) -> Mat3<F64> {
+  claim result.determinant() == if @is_right_handed() { 1.0 } else { -1.0 }
+
+  Mat3 { x: @x.vector(), y: @y.vector(), z: @z.vector() }
+}
+
+// RFU is right-handed, and reversing an axis or swapping two changes the hand.
+pub spec fn Axes.is_right_handed(self) -> Bool {
+  reversals = Int(@x is :left | :back | :down)
+    + Int(@y is :left | :back | :down)
+    + Int(@z is :left | :back | :down)
+  swaps = match (@x, @y) {
+    (:right | :left, :forward | :back) => 0
+    (:forward | :back, :up | :down) | (:up | :down, :right | :left) => 2
+    else => 1
+  }
+
+  (reversals + swaps) % 2 == 0
+}
 
 pub data Convention { unit: Unit, axes: Axes }
 
 pub const standard = Convention { unit: :metre, axes: Axes { x: :right, y: :forward, z: :up } }
 
 pub fn Convention.to_standard(self, point: Point) -> Point {
+  // What was to the scan's right, in front of it or above it still is, and by the same distance.
+  claim if is_finite(point) {
+    result.x == @axes.toward(point, :right, :left) * metres_in(@unit)
+      and result.y == @axes.toward(point, :forward, :back) * metres_in(@unit)
+      and result.z == @axes.toward(point, :up, :down) * metres_in(@unit)
+  }
+
+  proof matrix_only_reorders(@axes, point)
   @axes.matrix().apply(point) * @unit.metres
+}
+
+pub spec fn is_finite(point: Point) -> Bool {
+  point.x.is_finite() and point.y.is_finite() and point.z.is_finite()
+}
+
+// How far a point that's written along these axes lies in a direction.
+pub spec fn Axes.toward(self, point: Point, direction: Direction, opposite: Direction) -> F64 {
+  if @x == direction { return point.x }
+  if @y == direction { return point.y }
+  if @z == direction { return point.z }
+  if @x == opposite { -point.x } else if @y == opposite { -point.y } else { -point.z }
+}
+
+// This repeats Unit's column, so that a slip in either is caught.
+pub spec fn metres_in(unit: Unit) -> F64 {
+  match unit {
+    :metre => 1.0
+    :centimetre => 0.01
+    :millimetre => 0.001
+    :foot => 0.3048
+    :inch => 0.0254
+  }
 }
