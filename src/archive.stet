@@ -37,8 +37,7 @@ fn scan_table(site: Site) -> Table {
     anchor = site.anchors[number] else continue
     step = anchor.chain.last else continue  // It's a marker.
 
-    // The matrix applies to the scan's coordinates as they're written, so it includes their axes.
-    matrix = anchor.placement.rotation.times(frame.convention.axes.matrix()).transpose()
+    matrix = anchor.placement.matrix_for(frame.convention.axes).transpose()
     rows.push(
       [frame.name]
         + point_cells(anchor.placement.origin, 6)

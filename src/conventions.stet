@@ -79,11 +79,7 @@ pub const standard = Convention { unit: :metre, axes: Axes { x: :right, y: :forw
 
 pub fn Convention.to_standard(self, point: Point) -> Point {
   // What was to the scan's right, in front of it or above it still is, and by the same distance.
-  claim if is_finite(point) {
-    result.x == @axes.toward(point, :right, :left) * metres_in(@unit)
-      and result.y == @axes.toward(point, :forward, :back) * metres_in(@unit)
-      and result.z == @axes.toward(point, :up, :down) * metres_in(@unit)
-  }
+  claim if is_finite(point) { result == @axes.reordered(point) * metres_in(@unit) }
 
   proof matrix_only_reorders(@axes, point)
   @axes.matrix().apply(point) * @unit.metres
@@ -93,8 +89,12 @@ pub spec fn is_finite(point: Point) -> Bool {
   point.x.is_finite() and point.y.is_finite() and point.z.is_finite()
 }
 
-// How far a point that's written along these axes lies in a direction.
-pub spec fn Axes.toward(self, point: Point, direction: Direction, opposite: Direction) -> F64 {
+// How far right, forward and up a point is, if it's written along these axes.
+pub spec fn Axes.reordered(self, point: Point) -> Point {
+  vec3(@toward(point, :right, :left), @toward(point, :forward, :back), @toward(point, :up, :down))
+}
+
+spec fn Axes.toward(self, point: Point, direction: Direction, opposite: Direction) -> F64 {
   if @x == direction { return point.x }
   if @y == direction { return point.y }
   if @z == direction { return point.z }

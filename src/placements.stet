@@ -1,8 +1,8 @@
 // The last step from a scan to the site, and the rounding of site positions.
-part proofs/placements
+part proofs/placements, proofs/written_points
 
 import extra/space { Mat3 }
-import ./conventions { Point }
+import ./conventions { Axes, Convention, Point }
 import ./poses { Pose }
 
 // No coordinate may be larger than this, in metres. That is enough for a UTM grid, and small enough
@@ -52,6 +52,19 @@ pub fn Placement.locate(self, point: Point) -> Point {
   exact = @rotation.apply(point) + @origin
   prove if is_in_range(point) { is_within(exact, 4.01e7) }
   Point { x: rounded(exact.x), y: rounded(exact.y), z: rounded(exact.z) }
+}
+
+// Returns the matrix that takes directions along a scan's own axes to the site's.
+pub fn Placement.matrix_for(self, axes: Axes) -> Mat3<F64> {
+  // The site is right-handed, so the matrix has to flip left-handed axes, and no others.
+  claim if axes.is_right_handed() {
+    result.determinant() > 0.99
+  } else {
+    result.determinant() < -0.99
+  }
+
+  proof determinants_multiply(@rotation, axes.matrix())
+  @rotation.times(axes.matrix())
 }
 
 // Rounds to a tenth of a millimetre.

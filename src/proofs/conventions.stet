@@ -1,13 +1,8 @@
 // Shows that a change of axes only reorders coordinates and flips their signs, with no rounding.
 part of conventions
 
-proof fn matrix_only_reorders(axes: Axes, point: Point) {
-  spec moved = axes.matrix().apply(point)
-  claim if is_finite(point) {
-    moved.x == axes.toward(point, :right, :left)
-      and moved.y == axes.toward(point, :forward, :back)
-      and moved.z == axes.toward(point, :up, :down)
-  }
+pub proof fn matrix_only_reorders(axes: Axes, point: Point) {
+  claim if is_finite(point) { axes.matrix().apply(point) == axes.reordered(point) }
 
   if is_finite(point) {
     rows = axes.matrix().transpose()

@@ -1,11 +1,12 @@
 // Shows that a placement keeps distances, with every rounding of the floats counted.
 part of placements
 
-// Two points of a scan are as far apart in the site as they were in the scan, to within 0.2 mm.
+// Two points of a scan are as far apart in the site as they were in the standard convention. What's
+// left of the 0.2 mm is for converting them to that.
 pub proof fn distances_are_kept(placement: Placement, a: Point, b: Point) {
   require is_in_range(a), is_in_range(b)
 
-  claim ((placement.locate(a) - placement.locate(b)).length() - (a - b).length()).abs() <= 0.0002
+  claim ((placement.locate(a) - placement.locate(b)).length() - (a - b).length()).abs() <= 1.975e-4
 
   located = placement.locate(a) - placement.locate(b)
   turned = placement.rotation.apply(a - b)
@@ -20,9 +21,9 @@ proof fn errors_add_up(located: Point, turned: Point, offset: Point) {
   require is_within(located, 1e8), is_within(turned, 1e8), is_within(offset, 1e8)
   require located.length() - turned.length() <= 1.79e-4,
     turned.length() - located.length() <= 1.79e-4
-  require (turned.length() - offset.length()).abs() <= 2e-5
+  require (turned.length() - offset.length()).abs() <= 1.8e-5
 
-  claim (located.length() - offset.length()).abs() <= 0.0002
+  claim (located.length() - offset.length()).abs() <= 1.975e-4
 }
 
 proof fn offset_is_turned(placement: Placement, a: Point, b: Point) {
@@ -76,7 +77,7 @@ proof fn taxicab_is_short(v: Point) {
 proof fn rotation_keeps_length(matrix: Mat3<F64>, v: Point) {
   require is_rotation(matrix), is_within(v, 2.001e7)
 
-  claim (matrix.apply(v).length() - v.length()).abs() <= 2e-5
+  claim (matrix.apply(v).length() - v.length()).abs() <= 1.8e-5
 
   prove (matrix.apply(v).length_squared() - v.length_squared()).abs() <= 1e-5 * taxicab(v) + 1e-20
 
@@ -86,7 +87,7 @@ proof fn rotation_keeps_length(matrix: Mat3<F64>, v: Point) {
 
 proof fn close_squares(a: F64, b: F64) {
   require 0.0 <= a <= 2e16, 0.0 <= b <= 2e16, (a - b).abs() <= 1.75e-5 * b.sqrt() + 2e-20
-  claim (a.sqrt() - b.sqrt()).abs() <= 2e-5
+  claim (a.sqrt() - b.sqrt()).abs() <= 1.8e-5
 }
 
 proof fn nudge_adds_little(a: Point, b: Point) {
