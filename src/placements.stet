@@ -38,6 +38,12 @@ fn are_perpendicular(a: Point, b: Point) -> Bool { a.dot(b).abs() <= 1e-13 }
 
 // Returns none if the pose is too far from the site's origin.
 pub fn Placement.of(pose: Pose) -> Placement? {
+  claim (result is not none) == is_in_range(pose.at)
+  claim if result is some(placement) {
+    identical(placement.origin, pose.at)
+      and identical(placement.rotation, Mat3.from_quat(poses.normalized(pose.turn)))
+  }
+
   if not is_in_range(pose.at) { return none }
   Placement { rotation: Mat3.from_quat(poses.normalized(pose.turn)), origin: pose.at }
 }

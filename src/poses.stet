@@ -21,6 +21,9 @@ fn about(axis: Point, degrees: F64) -> Rotation {
 
 // Returns the pose of a frame that stands at `inner` in one that stands at `outer`.
 pub fn compose(outer: Pose, inner: Pose) -> Pose {
+  claim identical(result.at, outer.transform_point(inner.at))
+  claim outer.turn.times(inner.turn).normalize() is some(turn) and identical(result.turn, turn)
+
   pose = outer.times(inner)
 
   // Without this, rounding would build up along a chain and start to stretch the scans.

@@ -28,3 +28,24 @@ test "a long chain doesn't start to stretch" {
   for _ in 0..100_000 { pose = compose(pose, step) }
   expect (pose.turn.rotate(right).length() - 1.0).abs() < 1e-14
 }
+
+fn pose_from(angles: [i16; 3], metres: [i8; 3]) -> Pose {
+  Pose {
+    turn: rotation_from_angles(F64(angles[0]), F64(angles[1]), F64(angles[2])),
+    at: vec3(F64(metres[0]), F64(metres[1]), F64(metres[2])),
+  }
+}
+
+test "composing applies both poses, and a link followed backward undoes itself" (
+  angles: [[i16; 3]; 2],
+  metres: [[i8; 3]; 2],
+) {
+  (outer, inner) = (pose_from(angles[0], metres[0]), pose_from(angles[1], metres[1]))
+  there = compose(outer, inner)
+  back = compose(there, inner.inverse())
+  for point in [right, forward, up] {
+    in_two_steps = outer.transform_point(inner.transform_point(point))
+    expect is_close(there.transform_point(point), in_two_steps)
+    expect is_close(back.transform_point(point), outer.transform_point(point))
+  }
+}

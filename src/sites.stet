@@ -1,5 +1,5 @@
 // Follows the chosen chains, to find where each frame stands in the site.
-import ./chains { Chain, Edge, Variance }
+import ./chains { Chain, Edge, Step, Variance }
 import ./placements { Placement }
 import ./poses { Pose }
 import ./sheets { Invalid }
@@ -9,6 +9,39 @@ import ./survey { Link, Survey }
 pub data Anchor { chain: Chain, pose: Pose, placement: Placement }
 
 pub type Site { pub readonly survey: Survey, pub readonly anchors: List<Anchor?> }
+  claim @anchors.size == @survey.frames.size
+  // A marker stays where it was put.
+  claim every frame in 0..@anchors.size {
+    if @survey.frames[frame].fixed is some(pose) {
+      @anchors[frame] is some(anchor) and identical(anchor.pose, pose) and anchor.chain.last is none
+    }
+  }
+  // A scan stands where its chain's last link puts it, starting from the frame before it.
+  claim every frame in 0..@anchors.size {
+    if @survey.frames[frame].fixed is none and @anchors[frame] is some(anchor) {
+      anchor.chain.last is some(step)
+        and @anchors.get(step.previous) is some(some(before))
+        and leads_to(@survey.links, step, before.pose, frame, anchor.pose)
+    }
+  }
+  // A frame's points are placed by that same pose.
+  claim every frame in 0..@anchors.size {
+    if @anchors[frame] is some(anchor) {
+      Placement.of(anchor.pose) is some(placement) and identical(anchor.placement, placement)
+    }
+  }
+
+// Whether a step that starts at the pose `start` arrives at the frame, with the pose `end`.
+pub spec fn leads_to(links: [Link], step: Step, start: Pose, frame: Int, end: Pose) -> Bool {
+  link = links.get(step.edge) else return false
+  if link.reference == step.previous and link.scan == frame {
+    identical(end, poses.compose(start, link.pose))
+  } else {
+    link.scan == step.previous
+      and link.reference == frame
+      and identical(end, poses.compose(start, link.pose.inverse()))
+  }
+}
 
 pub fn Site.solve(take survey: Survey) -> Site {
   // A frame has a site position exactly when it has a chain, and that's the chain that it records.
@@ -24,6 +57,11 @@ pub fn Site.solve(take survey: Survey) -> Site {
   for frame, chain in chosen {
     invariant anchors.size == frame
       and every done in 0..frame { anchors[done]?.chain == chosen[done] }
+    invariant every done in 0..frame {
+      if anchors[done] is some(anchor) {
+        site_poses[done] is some(followed) and identical(anchor.pose, followed)
+      }
+    }
 
     if chain is some(found) {
       pose = site_poses[frame] else panic("every chain was followed")
@@ -47,10 +85,20 @@ pub fn Site.unanchored_scans(self) -> List<Text> {
 }
 
 fn marker_flags(survey: Survey) -> List<Bool> {
+  claim result.size == survey.frames.size
+  claim every number, frame in survey.frames { result[number] == (frame.fixed is not none) }
+
   survey.frames.map(frame => frame.fixed is not none)
 }
 
 fn edges(survey: Survey) -> List<Edge> {
+  // The search sees every link, with the square of its stated error.
+  claim result.size == survey.links.size
+  claim every number, link in survey.links {
+    link.joins(result[number].a, result[number].b)
+      and result[number].variance == link.error_micrometres * link.error_micrometres
+  }
+
   survey.links.map(link => Edge { a: link.scan, b: link.reference, variance: variance_of(link) })
 }
 
@@ -60,11 +108,26 @@ fn variance_of(link: Link) -> Variance {
 
 // Takes the shorter chains first, so that each one starts from a frame that has its pose.
 fn follow(survey: Survey, chosen: [Chain?]) -> List<Pose?> {
+  proved require chosen.size == survey.frames.size
+  proved require every frame in 0..chosen.size {
+    if chosen[frame]?.last is some(step) {
+      survey.frames[frame].fixed is none
+        and survey.links.get(step.edge) is some(link)
+        and link.joins(step.previous, frame)
+    }
+  }
+
+  claim result.size == chosen.size
+  claim every frame in 0..chosen.size { is_followed(survey, chosen, result, frame) }
+
   var order = List.filled_by(chosen.size, frame => frame)
   order.sort_by(frame => chosen[frame]?.length else 0)
 
   var site_poses = survey.frames.map(frame => frame.fixed)
   for frame in order {
+    invariant site_poses.size == chosen.size
+    invariant every each in 0..chosen.size { is_followed(survey, chosen, site_poses, each) }
+
     step = chosen[frame]?.last else continue
     start = site_poses[step.previous] else panic("the shorter chain came first")
     link = survey.links[step.edge]
@@ -73,6 +136,17 @@ fn follow(survey: Survey, chosen: [Chain?]) -> List<Pose?> {
   }
 
   site_poses
+}
+
+spec fn is_followed(survey: Survey, chosen: [Chain?], site_poses: [Pose?], frame: Int) -> Bool {
+  require 0 <= frame < chosen.size,
+    survey.frames.size == chosen.size,
+    site_poses.size == chosen.size
+
+  step = chosen[frame]?.last else return identical(site_poses[frame], survey.frames[frame].fixed)
+  end = site_poses[frame] else return true
+  site_poses.get(step.previous) is some(some(start))
+    and leads_to(survey.links, step, start, frame, end)
 }
 
 fn too_far(scan: Str) -> Invalid {

@@ -36,3 +36,9 @@ test "a chain that leaves the range is refused" {
     message: `links.csv: the chain to "B" ends beyond 10,000 km`,
   }
 }
+
+test "a marker stays where it was put, however good a link that says otherwise" {
+  site = site_with(["1,N,M,5,5,5,45 0 0,0.001", "2,A,M,0,0,0,0 0 0,1", "3,M,A,7,7,7,0 0 0,1"])
+  expect site.ahead_of("M") == vec3(101.0, 200.0, 10.0)
+  expect site.ahead_of("N") == vec3(110.0, 201.0, 10.0)
+}

@@ -14,6 +14,10 @@ pub data Frame { name: Text, convention: Convention, fixed: Pose? }
 pub data Link { name: Text, scan: Size, reference: Size, pose: Pose, error_micrometres: Int }
   where error_micrometres > 0
 
+pub spec fn Link.joins(self, one: Int, other: Int) -> Bool {
+  (@scan == one and @reference == other) or (@scan == other and @reference == one)
+}
+
 // A row of links.csv that can't be part of any chain.
 pub data RejectedLink { name: Text, scan: Text, reference: Text, reason: Rejection }
 pub type Rejection = unknown_name(Text) | joins_itself | mirrors | distorts
