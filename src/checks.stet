@@ -15,6 +15,7 @@ pub type Verdict = used | agrees(Gap) | disagrees(Gap) | unanchored
 // Returns a verdict for each of the survey's links.
 pub fn check_links(site: Site, allowed: Gap) -> List<Verdict> {
   claim result.size == site.survey.links.size
+  claim every number in 0..result.size { is_verdict_on(site, number, allowed, result[number]) }
 
   // No link is said to agree if its gap is too large, or to disagree if it isn't.
   claim every verdict in result {
@@ -28,7 +29,24 @@ pub fn check_links(site: Site, allowed: Gap) -> List<Verdict> {
   List.filled_by(site.survey.links.size, number => check_link(site, number, allowed))
 }
 
+// A link only goes unchecked if it placed a scan, or if neither of its ends has a position.
+pub spec fn is_verdict_on(site: Site, number: Int, allowed: Gap, verdict: Verdict) -> Bool {
+  link = site.survey.links.get(number) else return false
+  if site.anchors.any(anchor => anchor?.chain.last?.edge == number) { return verdict is :used }
+  match (site.anchors[link.scan], site.anchors[link.reference]) {
+    (none, none) => verdict is :unanchored
+    (some(scan), some(reference)) => {
+      gap = gap_between(scan.pose, poses.compose(reference.pose, link.pose))
+      is_within = gap.shift <= allowed.shift and gap.turn <= allowed.turn
+      if is_within { verdict == :agrees(gap) } else { verdict == :disagrees(gap) }
+    }
+    else => false
+  }
+}
+
 fn check_link(site: Site, number: Int, allowed: Gap) -> Verdict {
+  claim is_verdict_on(site, number, allowed, result)
+
   link = site.survey.links[number]
   scan = site.anchors[link.scan] else return :unanchored
   reference = site.anchors[link.reference] else panic("a chain that reaches one end reaches both")

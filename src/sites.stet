@@ -24,6 +24,12 @@ pub type Site { pub readonly survey: Survey, pub readonly anchors: List<Anchor?>
         and leads_to(@survey.links, step, before.pose, frame, anchor.pose)
     }
   }
+  // If a chain reaches one end of a link, one reaches the other.
+  claim every link in @survey.links {
+    link.scan < @anchors.size
+      and link.reference < @anchors.size
+      and (@anchors[link.scan] is none) == (@anchors[link.reference] is none)
+  }
   // A frame's points are placed by that same pose.
   claim every frame in 0..@anchors.size {
     if @anchors[frame] is some(anchor) {
