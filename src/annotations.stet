@@ -13,9 +13,23 @@ pub data Annotation { name: Text, source: Source, cells: List<Text> }
 pub data Annotations { columns: List<Text>, all: List<Annotation> }
 
 pub fn Annotations.read(text: Str, scans: Survey) -> Annotations {
+  // Each row of the table becomes one annotation, and no two have the same name.
+  claim if succeeds {
+    every name: Text {
+      result.all.count(each => each.name == name) == sheets.rows_named(text, "annotation", name)
+        and result.all.count(each => each.name == name) <= 1
+    }
+  }
+
   var sheet = Sheet.open("annotations.csv", text, ["annotation", "scan", "x", "y", "z"])
   var all = List<Annotation>()
   while sheet.next() {
+    invariant every name: Text {
+      all.count(each => each.name == name) == Int(sheet.has_seen(name))
+        and Int(sheet.has_seen(name)) + sheet.rows_left(name)
+          == sheets.rows_named(text, "annotation", name)
+    }
+
     source = read_source(sheet, scans)
     all.push(Annotation { name: sheet.name(), source, cells: sheet.other_cells() })
   }
