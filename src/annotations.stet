@@ -39,6 +39,18 @@ pub fn Annotations.read(text: Str, scans: Survey) -> Annotations {
 }
 
 fn read_source(sheet: Sheet, scans: Survey) -> Source {
+  // The point is read in the unit and axes of the scan that the row names.
+  claim if succeeds {
+    match result {
+      :unknown_scan => scans.find(sheet.cell("scan")) is none
+      :no_coordinates => sheet.cell("x") == "" or sheet.cell("y") == "" or sheet.cell("z") == ""
+      :point(frame, point) => {
+        scans.find(sheet.cell("scan")) == frame
+          and survey.is_point_in(sheet, scans.frames[frame].convention, point)
+      }
+    }
+  }
+
   frame = scans.find(sheet.cell("scan")) else return :unknown_scan
   if ["x", "y", "z"].any(column => sheet.cell(column).is_empty()) { return :no_coordinates }
   :point(frame, survey.read_point(sheet, ["x", "y", "z"], scans.frames[frame].convention))

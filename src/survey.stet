@@ -5,7 +5,7 @@ import extra/space { Mat3, Quat }
 import ./conventions { Axes, Convention, Point, Unit }
 import ./placements { max_coordinate }
 import ./poses { Pose, Rotation }
-import ./sheets { Sheet }
+import ./sheets { Sheet, rows_named }
 
 // A scan or a marker. Only a marker has a fixed pose in the site.
 pub data Frame { name: Text, convention: Convention, fixed: Pose? }
@@ -37,8 +37,35 @@ pub type Survey {
   pub readonly rejected: List<RejectedLink> = [],
   numbers: Map<Text, Size>,
 }
+  claim every name: Text { @frames.count(frame => frame.name == name) <= 1 }
+  claim every frame in @frames { @numbers.has(frame.name) }
+  claim every name, number in @numbers { number < @frames.size and @frames[number].name == name }
+
+// How many links have this name, whether they were kept or rejected.
+pub spec fn Survey.links_named(self, name: Str) -> Int {
+  @links.count(link => link.name == name) + @rejected.count(link => link.name == name)
+}
 
 pub fn Survey.read(scans: Str, markers: Str, links: Str) -> Survey {
+  // Each row of links.csv is either kept or rejected, and each scan and marker becomes a frame.
+  claim if succeeds {
+    every name: Text { result.links_named(name) == rows_named(links, "link", name) }
+  }
+
+  claim if succeeds {
+    every name: Text {
+      result.frames.count(frame => frame.name == name)
+        == rows_named(scans, "scan", name) + rows_named(markers, "marker", name)
+    }
+  }
+
+  // Only the markers are fixed.
+  claim if succeeds {
+    every frame in result.frames {
+      (frame.fixed is not none) == (rows_named(markers, "marker", frame.name) > 0)
+    }
+  }
+
   var frames = read_scans(scans)
   frames.append(read_markers(markers, Set.of(frames.map(scan => scan.name))))
   frames.sort_by(frame => frame.name[..])
@@ -51,11 +78,35 @@ pub fn Survey.read(scans: Str, markers: Str, links: Str) -> Survey {
   survey
 }
 
-pub fn Survey.find(self, name: Str) -> Size? { @numbers.get(name) }
+pub fn Survey.find(self, name: Str) -> Size? {
+  claim if result is some(number) {
+    number < @frames.size and @frames[number].name == name
+  } else {
+    every frame in @frames { frame.name != name }
+  }
+
+  @numbers.get(name)
+}
 
 fn read_scans(text: Str) -> List<Frame> {
+  claim if succeeds {
+    every frame in result { frame.fixed is none }
+  }
+
+  claim if succeeds {
+    every name: Text {
+      result.count(frame => frame.name == name) == rows_named(text, "scan", name)
+        and rows_named(text, "scan", name) <= 1
+    }
+  }
+
   var sheet = Sheet.open("scans.csv", text, ["scan", "unit", "axes"]), scans = List<Frame>()
   while sheet.next() {
+    invariant every each: Text {
+      scans.count(frame => frame.name == each) == Int(sheet.has_seen(each))
+        and Int(sheet.has_seen(each)) + sheet.rows_left(each) == rows_named(text, "scan", each)
+    }
+
     unit = Unit.read(sheet.cell("unit")) else fail sheet.invalid("unit", "m, cm, mm, ft or in")
     axes = Axes.read(sheet.cell("axes"))
       else fail sheet.invalid("axes", "one each of R or L, F or B, and U or D")
@@ -66,9 +117,25 @@ fn read_scans(text: Str) -> List<Frame> {
 }
 
 fn read_markers(text: Str, scan_names: Set<Text>) -> List<Frame> {
+  claim if succeeds {
+    every frame in result { frame.fixed is not none and not scan_names.has(frame.name) }
+  }
+
+  claim if succeeds {
+    every name: Text {
+      result.count(frame => frame.name == name) == rows_named(text, "marker", name)
+        and rows_named(text, "marker", name) <= 1
+    }
+  }
+
   var sheet = Sheet.open("markers.csv", text, ["marker", "east", "north", "up", "heading"])
   var markers = List<Frame>()
   while sheet.next() {
+    invariant every each: Text {
+      markers.count(frame => frame.name == each) == Int(sheet.has_seen(each))
+        and Int(sheet.has_seen(each)) + sheet.rows_left(each) == rows_named(text, "marker", each)
+    }
+
     name = sheet.name()
     if scan_names.has(name) { fail sheet.problem("\"{name}\" is also the name of a scan") }
     at = read_point(sheet, ["east", "north", "up"], conventions.standard)
@@ -82,9 +149,20 @@ fn read_markers(text: Str, scan_names: Set<Text>) -> List<Frame> {
 }
 
 fn Survey.add_links(edit self, text: Str) {
+  claim if succeeds {
+    every name: Text {
+      @links_named(name) == (old self).links_named(name) + rows_named(text, "link", name)
+    }
+  }
+
   columns = ["link", "scan", "reference", "x", "y", "z", "rotation", "error_mm"]
   var sheet = Sheet.open("links.csv", text, columns)
   while sheet.next() {
+    invariant every name: Text {
+      @links_named(name) + sheet.rows_left(name)
+        == (old self).links_named(name) + rows_named(text, "link", name)
+    }
+
     link = @read_link(sheet) catch Rejection(reason) {
       (scan, reference) = (sheet.cell("scan"), sheet.cell("reference"))
       @rejected.push(RejectedLink { name: sheet.name(), scan, reference, reason })
@@ -99,6 +177,21 @@ fn Survey.add_links(edit self, text: Str) {
 }
 
 fn Survey.read_link(self, sheet: Sheet) -> Link {
+  // A link joins the frames that its row names, and its position is read in its reference's terms.
+  claim if succeeds {
+    result.name == sheet.name()
+      and @find(sheet.cell("scan")) == result.scan
+      and @find(sheet.cell("reference")) == result.reference
+      and is_point_in(sheet, @frames[result.reference].convention, result.pose.at)
+  }
+
+  // It's only rejected for its ends if they're unknown or the same.
+  claim if fails :unknown_name(name) {
+    (name == sheet.cell("scan") or name == sheet.cell("reference")) and @find(name) is none
+  }
+
+  claim if fails :joins_itself { sheet.cell("scan") == sheet.cell("reference") }
+
   (scan_name, reference_name) = (sheet.cell("scan"), sheet.cell("reference"))
   scan = @find(scan_name) else fail Rejection.unknown_name(scan_name)
   reference = @find(reference_name) else fail Rejection.unknown_name(reference_name)
@@ -146,4 +239,13 @@ pub fn read_point(sheet: Sheet, columns: [Str; 3], convention: Convention) -> Po
   point = convention.to_standard(written)
   if not placements.is_in_range(point) { fail sheet.problem("a coordinate is beyond 10,000 km") }
   point
+}
+
+// Whether the row's x, y and z are this point, when they're read in the convention.
+pub spec fn is_point_in(sheet: Sheet, convention: Convention, point: Point) -> Bool {
+  sheet.cell("x").to_float() is some(x)
+    and sheet.cell("y").to_float() is some(y)
+    and sheet.cell("z").to_float() is some(z)
+    and identical(point, convention.to_standard(vec3(x, y, z)))
+    and placements.is_in_range(point)
 }

@@ -67,3 +67,52 @@ test "a link needs a rotation and an error" {
   error = each("", "0", "-1", "1e300")
   expect problem_in(link: "L,S1,M,0,0,0,0 0 0,{error}").starts_with("links.csv line 2: error_mm")
 }
+
+fn all_axes() -> List<Text> {
+  orders = ["RFU", "RUF", "FRU", "FUR", "URF", "UFR"]
+  var all: List<Text> = orders.map(order => "{order}")
+  for (letter, opposite) in [("R", "L"), ("F", "B"), ("U", "D")] {
+    all.append(all.map(axes => axes.replace(letter, opposite)))
+  }
+
+  all
+}
+
+// Writes the matrix between two frames that face the same way. With `up: -1`, it's their mirror.
+fn aligned(scan: Str, reference: Str, up: Int) -> Text {
+  var numbers = List<Text>()
+  for row in reference.bytes {
+    for column in scan.bytes {
+      is_parallel = ["RL", "FB", "UD"].any(line => line.bytes.has(row) and line.bytes.has(column))
+      sign = if row == column { 1 } else if is_parallel { -1 } else { 0 }
+      numbers.push("{if row is 'U' | 'D' { sign * up } else { sign }}")
+    }
+  }
+
+  numbers.join(" ")
+}
+
+test "between any two sets of axes, a true matrix is kept and its mirror is rejected" {
+  table = "scan,unit,axes\n" + all_axes().map(axes => "{axes},m,{axes}\n").join("")
+  scan = each(all_axes())
+  var links: Text = link_columns
+  for reference in all_axes() {
+    links.add("true {reference},S,{reference},0,0,0,{aligned(scan, reference, 1)},1\n")
+    links.add("mirror {reference},S,{reference},0,0,0,{aligned(scan, reference, -1)},1\n")
+  }
+
+  survey = Survey.read("{table}S,m,{scan}", markers, links)
+  expect survey.links.size == 48 and survey.rejected.size == 48
+  expect survey.rejected.all(link => link.name.starts_with("mirror") and link.reason is :mirrors)
+  expect survey.links.all(link => link.pose.turn.rotate(vec3(1.0, 2.0, 3.0)) == vec3(1.0, 2.0, 3.0))
+}
+
+test "a matrix within 0.001 of a rotation is kept, and one over 0.004 away is rejected" {
+  (at, sign) = (each(0..9), each(1.0, -1.0))
+  (error, rejection) = each((0.00099, none), (0.0058, some(Rejection.distorts)))
+  var numbers = [0.6, -0.8, 0.0, 0.8, 0.6, 0.0, 0.0, 0.0, 1.0]
+
+  // A turn can take up part of one number's error, but at least 1 / sqrt(2) of it is left.
+  numbers[at] += sign * error
+  expect rejection_of("L,S2,M,0,0,0,{numbers.map(number => "{number}").join(" ")},1") == rejection
+}
