@@ -36,19 +36,26 @@ pub fn file_all(all: [Annotation], site: Site, rooms: [Chamber], margin: Millime
     if one.reason is :outside_chambers(at) { is_position_of(all, site, one.annotation, at) }
   }
 
+  // An annotation is only unplaced for a reason that's true, and otherwise is in the right chamber.
+  claim every one in result.unplaced { is_true_reason(all, site, rooms, margin, one) }
+  claim every one in result.filed { is_in_right_chamber(rooms, margin, one) }
+  claim every at in 1..result.filed.size {
+    result.filed[at - 1].home.chamber <= result.filed[at].home.chamber
+  }
+
   var filed = List<Filed>(), unplaced = List<Unplaced>()
   for annotation, each in all {
     invariant every number in 0..all.size {
       times_listed(filed, unplaced, number) == if number < annotation { 1 } else { 0 }
     }
 
+    invariant every one in filed { is_in_right_chamber(rooms, margin, one) }
+
     match locate(each.source, site) {
       :nowhere(reason) => unplaced.push(Unplaced { annotation, reason })
       :at(position) => {
-        nearby = chambers_near(position, rooms, margin)
-        if deepest(nearby) is some(home) {
-          others = nearby.filter(other => other.chamber != home.chamber)
-          filed.push(Filed { annotation, position, home, others })
+        if file_one(annotation, position, rooms, margin) is some(one) {
+          filed.push(one)
         } else {
           unplaced.push(Unplaced { annotation, reason: :outside_chambers(position) })
         }
@@ -71,6 +78,44 @@ pub spec fn is_position_of(all: [Annotation], site: Site, number: Int, position:
     and identical(position, anchor.placement.locate(point))
 }
 
+pub spec fn is_true_reason(
+  all: [Annotation],
+  site: Site,
+  rooms: [Chamber],
+  margin: Millimetres,
+  one: Unplaced,
+) -> Bool {
+  source = all.get(one.annotation)?.source else return false
+  match one.reason {
+    :unknown_scan => source is :unknown_scan
+    :no_coordinates => source is :no_coordinates
+    :unanchored_scan => source is :point(frame, _) and site.anchors.get(frame) is some(none)
+    :outside_chambers(at) => {
+      is_position_of(all, site, one.annotation, at)
+        and every room in rooms { depth_if_near(room, at, margin) is none }
+    }
+  }
+}
+
+// Its home is the deepest of the chambers that it's in or near, or the first of those that tie, and
+// its others are the rest of them.
+pub spec fn is_in_right_chamber(rooms: [Chamber], margin: Millimetres, one: Filed) -> Bool {
+  is_measured(rooms, margin, one.position, one.home)
+    and (every other in one.others {
+      is_measured(rooms, margin, one.position, other) and other.chamber != one.home.chamber
+    })
+    and every chamber, room in rooms {
+      if chamber != one.home.chamber and depth_if_near(room, one.position, margin) is some(depth) {
+        (depth < one.home.depth or (depth == one.home.depth and chamber > one.home.chamber))
+          and one.others.has(Nearby { chamber, depth })
+      }
+    }
+}
+
+spec fn is_measured(rooms: [Chamber], margin: Millimetres, position: Point, near: Nearby) -> Bool {
+  rooms.get(near.chamber) is some(room) and depth_if_near(room, position, margin) == near.depth
+}
+
 type Location = at(Point) | nowhere(Reason)
 
 fn locate(source: Source, site: Site) -> Location {
@@ -84,25 +129,82 @@ fn locate(source: Source, site: Site) -> Location {
   }
 }
 
-// Most annotations are on a wall, and so fall a little to either side of the outline. That's why a
-// chamber also takes those that are outside it by no more than the margin.
+fn file_one(annotation: Size, position: Point, rooms: [Chamber], margin: Millimetres) -> Filed? {
+  claim if result is some(one) {
+    one.annotation == annotation
+      and identical(one.position, position)
+      and is_in_right_chamber(rooms, margin, one)
+  } else {
+    every room in rooms { depth_if_near(room, position, margin) is none }
+  }
+
+  nearby = chambers_near(position, rooms, margin)
+  home = try deepest(nearby)
+  others = nearby.filter(other => other.chamber != home.chamber)
+  Filed { annotation, position, home, others }
+}
+
 fn chambers_near(position: Point, rooms: [Chamber], margin: Millimetres) -> List<Nearby> {
-  reach = F64(margin.units) / 10_000.0 + 0.001  // in metres, with room for the depth's rounding
+  claim every near in result { is_measured(rooms, margin, position, near) }
+  claim every chamber, room in rooms {
+    if depth_if_near(room, position, margin) is some(depth) {
+      result.has(Nearby { chamber, depth })
+    }
+  }
+
+  claim are_in_order(result)
+
   var nearby = List<Nearby>()
   for chamber, room in rooms {
-    if room.is_far_from(position, reach) { continue }
-    depth = checks.to_millimetres(room.depth(position))
-    if depth >= -margin { nearby.push(Nearby { chamber, depth }) }
+    invariant every near in nearby { near.chamber < chamber }
+    invariant every done in 0..chamber {
+      if depth_if_near(rooms[done], position, margin) is some(found) {
+        nearby.has(Nearby { chamber: done, depth: found })
+      }
+    }
+
+    depth = depth_if_near(room, position, margin) else continue
+    nearby.push(Nearby { chamber, depth })
   }
 
   nearby
 }
+
+spec fn are_in_order(nearby: [Nearby]) -> Bool {
+  every later in 0..nearby.size {
+    every at in 0..later { nearby[at].chamber < nearby[later].chamber }
+  }
+}
+
+// Most annotations are on a wall, and so fall a little to either side of the outline. That's why a
+// chamber also takes those that are outside it by no more than the margin.
+fn depth_if_near(room: Chamber, position: Point, margin: Millimetres) -> Millimetres? {
+  claim if result is some(depth) {
+    depth == checks.to_millimetres(room.depth(position)) and depth >= -margin
+  }
+
+  // That the quick test never hides a chamber is only tested.
+  claim if result is none and not room.is_far_from(position, reach(margin)) {
+    checks.to_millimetres(room.depth(position)) < -margin
+  }
+
+  if room.is_far_from(position, reach(margin)) { return none }
+  depth = checks.to_millimetres(room.depth(position))
+  if depth >= -margin { depth } else { none }
+}
+
+// The margin in metres, with room for the depth's rounding.
+fn reach(margin: Millimetres) -> F64 { F64(margin.units) / 10_000.0 + 0.001 }
 
 // A tie goes to the first.
 fn deepest(nearby: [Nearby]) -> Nearby? {
   claim (result is none) == nearby.is_empty()
   claim if result is some(home) {
     nearby.has(home) and every other in nearby { other.depth <= home.depth }
+  }
+
+  claim if result is some(home) and are_in_order(nearby) {
+    every other in nearby { other.depth < home.depth or other.chamber >= home.chamber }
   }
 
   nearby.min_by(each => -each.depth)
@@ -116,6 +218,9 @@ pub table Boundary | text: Str {
 }
 
 pub fn Filed.boundary(self, margin: Millimetres) -> Boundary? {
+  // An annotation only goes unreported if it's well inside its chamber, and near no other.
+  claim (result is none) == (@others.is_empty() and @home.depth > margin and @home.depth >= 0)
+
   if not @others.is_empty() { return :between }
   if @home.depth < 0 { return :just_outside }
   if @home.depth <= margin { :just_inside } else { none }
