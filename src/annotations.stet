@@ -12,12 +12,13 @@ pub data Annotation { name: Text, source: Source, cells: List<Text> }
 // `columns` names each annotation's cells. The annotations are in order of their names.
 pub data Annotations { columns: List<Text>, all: List<Annotation> }
 
+pub spec fn Annotations.named(self, name: Str) -> Int { @all.count(each => each.name == name) }
+
 pub fn Annotations.read(text: Str, scans: Survey) -> Annotations {
   // Each row of the table becomes one annotation, and no two have the same name.
   claim if succeeds {
     every name: Text {
-      result.all.count(each => each.name == name) == sheets.rows_named(text, "annotation", name)
-        and result.all.count(each => each.name == name) <= 1
+      result.named(name) == sheets.rows_named(text, "annotation", name) and result.named(name) <= 1
     }
   }
 

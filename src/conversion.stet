@@ -3,6 +3,7 @@ import ./annotations { Annotations }
 import ./chambers { Chamber }
 import ./checks { Gap, Millimetres, Verdict }
 import ./filing { Filed, Filing }
+import ./sheets { rows_named }
 import ./sites { Site }
 import ./survey { Survey }
 
@@ -17,8 +18,36 @@ pub type Conversion {
   pub readonly notes: Annotations,
   pub readonly filing: Filing,
 }
+  // Each part was made from the others, so what's proved of it holds for the archive's writers.
+  claim @verdicts.size == @site.survey.links.size
+  claim every number, verdict in @verdicts {
+    checks.is_verdict_on(@site, number, @tolerances.gap, verdict)
+  }
+  claim every name: Text {
+    filing.times_named(@notes.all, @filing.filed, @filing.unplaced, name) == @notes.named(name)
+      and @notes.named(name) <= 1
+  }
+  claim every one in @filing.filed {
+    filing.is_position_of(@notes.all, @site, one.annotation, one.position)
+      and filing.is_in_right_chamber(@rooms, @tolerances.margin, one)
+  }
+  claim every one in @filing.unplaced {
+    filing.is_true_reason(@notes.all, @site, @rooms, @tolerances.margin, one)
+  }
 
 pub fn convert(inputs: Inputs, tolerances: Tolerances) -> Conversion {
+  // No scan, marker, link or annotation of the survey is lost or made up.
+  claim if succeeds {
+    every name: Text {
+      result.notes.named(name) == rows_named(inputs.annotations, "annotation", name)
+        and result.site.survey.links_named(name) == rows_named(inputs.links, "link", name)
+        and result.site.survey.frames.count(frame => frame.name == name)
+          == rows_named(inputs.scans, "scan", name) + rows_named(inputs.markers, "marker", name)
+    }
+  }
+
+  claim if succeeds { result.tolerances == tolerances }
+
   site = Site.solve(Survey.read(inputs.scans, inputs.markers, inputs.links))
   rooms = chambers.read_chambers(inputs.chambers)
   notes = Annotations.read(inputs.annotations, site.survey)
@@ -29,6 +58,12 @@ pub fn convert(inputs: Inputs, tolerances: Tolerances) -> Conversion {
 
 // Nearly every tomb has annotations near a boundary, so those don't count.
 pub fn Conversion.needs_attention(self) -> Bool {
+  claim (not result)
+    == (@site.anchors.all(anchor => anchor is not none)
+      and @site.survey.rejected.is_empty()
+      and @verdicts.all(verdict => verdict is :used | :agrees(_))
+      and @filing.unplaced.is_empty())
+
   not @site.unanchored_scans().is_empty()
     or not @site.survey.rejected.is_empty()
     or @verdicts.any(verdict => verdict is :disagrees(_))

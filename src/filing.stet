@@ -29,6 +29,9 @@ pub fn file_all(all: [Annotation], site: Site, rooms: [Chamber], margin: Millime
   // Every annotation is filed once or listed once as unplaced, and nothing else is.
   claim every number in 0..all.size { times_listed(result.filed, result.unplaced, number) == 1 }
   claim result.filed.size + result.unplaced.size == all.size
+  claim every name: Text {
+    times_named(all, result.filed, result.unplaced, name) == all.count(each => each.name == name)
+  }
 
   // The only position that an annotation can have is the one that its scan's anchor gives it.
   claim every one in result.filed { is_position_of(all, site, one.annotation, one.position) }
@@ -47,6 +50,10 @@ pub fn file_all(all: [Annotation], site: Site, rooms: [Chamber], margin: Millime
   for annotation, each in all {
     invariant every number in 0..all.size {
       times_listed(filed, unplaced, number) == if number < annotation { 1 } else { 0 }
+    }
+
+    invariant every name: Text {
+      times_named(all, filed, unplaced, name) == all[..annotation].count(done => done.name == name)
     }
 
     invariant every one in filed { is_in_right_chamber(rooms, margin, one) }
@@ -69,6 +76,11 @@ pub fn file_all(all: [Annotation], site: Site, rooms: [Chamber], margin: Millime
 
 pub spec fn times_listed(filed: [Filed], unplaced: [Unplaced], number: Int) -> Int {
   filed.count(one => one.annotation == number) + unplaced.count(one => one.annotation == number)
+}
+
+pub spec fn times_named(all: [Annotation], filed: [Filed], unplaced: [Unplaced], name: Str) -> Int {
+  filed.count(one => all.get(one.annotation)?.name == name)
+    + unplaced.count(one => all.get(one.annotation)?.name == name)
 }
 
 pub spec fn is_position_of(all: [Annotation], site: Site, number: Int, position: Point) -> Bool {

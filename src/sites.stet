@@ -82,6 +82,11 @@ pub fn Site.solve(take survey: Survey) -> Site {
 }
 
 pub fn Site.unanchored_scans(self) -> List<Text> {
+  claim result == range_list(0, @anchors.size)
+    .filter(frame => @anchors[frame] is none)
+    .map(frame => @survey.frames[frame].name)
+  claim result.is_empty() == @anchors.all(anchor => anchor is not none)
+
   var names = List<Text>()
   for number, frame in @survey.frames {
     if @anchors[number] is none { names.push(frame.name) }
