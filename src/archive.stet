@@ -9,7 +9,28 @@ import ./sites { Site }
 type Row = List<Text>
 pub data Table { name: Str, columns: List<Text>, rows: List<Row> }
 
+pub spec fn Table.rows_named(self, name: Str) -> Int { @rows.count(row => row.first() == name) }
+
 pub fn tables(done: Conversion) -> List<Table> {
+  claim result.size == 6
+  spec filed = result[3]
+  spec unplaced = result[4]
+  claim filed.name == "annotations.csv", unplaced.name == "unplaced.csv"
+
+  // Every annotation has one row in one of these two tables, and nothing else has any.
+  claim every name: Text {
+    filed.rows_named(name) + unplaced.rows_named(name) == done.notes.named(name)
+  }
+
+  claim every note in done.notes.all {
+    filed.rows_named(note.name) + unplaced.rows_named(note.name) == 1
+  }
+
+  // A row's only position is the one that its annotation's anchored scan gives it.
+  claim filed.rows.size == done.filing.filed.size, unplaced.rows.size == done.filing.unplaced.size
+  claim every at, row in filed.rows { shows_filed(done, done.filing.filed[at], row) }
+  claim every at, row in unplaced.rows { shows_unplaced(done, done.filing.unplaced[at], row) }
+
   [
     scan_table(done.site),
     unanchored_table(done.site),
@@ -84,23 +105,79 @@ fn link_table(site: Site, verdicts: [Verdict]) -> Table {
 }
 
 fn annotation_table(done: Conversion) -> Table {
+  claim result.rows.size == done.filing.filed.size
+  claim every at, row in result.rows { shows_filed(done, done.filing.filed[at], row) }
+  claim every name: Text {
+    result.rows_named(name)
+      == done.filing.filed.count(one => done.notes.all.get(one.annotation)?.name == name)
+  }
+
   columns = with_carried("annotation,chamber,east,north,up", done.notes.columns)
   rows = done.filing.filed.map(filed => annotation_row(done, filed))
   Table { name: "annotations.csv", columns, rows }
 }
 
+spec fn shows_filed(done: Conversion, filed: Filed, row: [Text]) -> Bool {
+  shows_annotation(done, filed.annotation, row)
+    and done.rooms.get(filed.home.chamber)?.name == row[1]
+    and shows_position(done, filed.annotation, row)
+}
+
+// Whether the row starts with the annotation's name, and ends with its own cells.
+spec fn shows_annotation(done: Conversion, number: Int, row: [Text]) -> Bool {
+  note = done.notes.all.get(number) else return false
+  row.size >= 5 and row[0] == note.name and row[5..] == note.cells
+}
+
+// An annotation's position is blank unless it has a point in a scan that has a chain.
+spec fn shows_position(done: Conversion, number: Int, row: [Text]) -> Bool {
+  if done.notes.all.get(number)?.source is some(:point(frame, point))
+      and done.site.anchors.get(frame) is some(some(anchor)) {
+    shows_point(row, 2, anchor.placement.locate(point), 4)
+  } else {
+    row.get(2) == "" and row.get(3) == "" and row.get(4) == ""
+  }
+}
+
+spec fn shows_point(row: [Text], at: Int, point: Point, places: u8) -> Bool {
+  row.get(at) == fixed(point.x, places)
+    and row.get(at + 1) == fixed(point.y, places)
+    and row.get(at + 2) == fixed(point.z, places)
+}
+
 fn annotation_row(done: Conversion, filed: Filed) -> Row {
+  proved require filing.is_position_of(done.notes.all, done.site, filed.annotation, filed.position)
+  claim shows_filed(done, filed, result)
+
   note = done.notes.all[filed.annotation]
   [note.name, done.rooms[filed.home.chamber].name] + point_cells(filed.position, 4) + note.cells
 }
 
 fn unplaced_table(done: Conversion) -> Table {
+  claim result.rows.size == done.filing.unplaced.size
+  claim every at, row in result.rows { shows_unplaced(done, done.filing.unplaced[at], row) }
+  claim every name: Text {
+    result.rows_named(name)
+      == done.filing.unplaced.count(one => done.notes.all.get(one.annotation)?.name == name)
+  }
+
   columns = with_carried("annotation,reason,east,north,up", done.notes.columns)
   rows = done.filing.unplaced.map(unplaced => unplaced_row(done, unplaced))
   Table { name: "unplaced.csv", columns, rows }
 }
 
+spec fn shows_unplaced(done: Conversion, unplaced: Unplaced, row: [Text]) -> Bool {
+  shows_annotation(done, unplaced.annotation, row)
+    and row[1] == unplaced.reason.text()
+    and shows_position(done, unplaced.annotation, row)
+}
+
 fn unplaced_row(done: Conversion, unplaced: Unplaced) -> Row {
+  proved require filing.is_true_reason(
+    done.notes.all, done.site, done.rooms, done.tolerances.margin, unplaced,
+  )
+  claim shows_unplaced(done, unplaced, result)
+
   note = done.notes.all[unplaced.annotation]
   position: Row = if unplaced.reason is :outside_chambers(at) {
     point_cells(at, 4)
