@@ -1,10 +1,11 @@
 // Writes the archive's tables as CSV.
 import csv
 import ./checks { Verdict }
-import ./conventions { Point }
+import ./conventions { Point, Unit }
 import ./conversion { Conversion }
 import ./filing { Filed, Unplaced }
 import ./sites { Site }
+import ./survey { RejectedLink, Survey }
 
 type Row = List<Text>
 pub data Table { name: Str, columns: List<Text>, rows: List<Row> }
@@ -13,9 +14,29 @@ pub spec fn Table.rows_named(self, name: Str) -> Int { @rows.count(row => row.fi
 
 pub fn tables(done: Conversion) -> List<Table> {
   claim result.size == 6
+  spec scans = result[0]
+  spec unanchored = result[1]
+  spec links = result[2]
   spec filed = result[3]
   spec unplaced = result[4]
+  claim scans.name == "scans.csv", unanchored.name == "unanchored.csv", links.name == "links.csv"
   claim filed.name == "annotations.csv", unplaced.name == "unplaced.csv"
+
+  // A scan has a row in scans.csv if it has a chain, and otherwise only its name is listed.
+  claim every name: Text { scans.rows_named(name) == scans_named(done.site, name, true) }
+  claim every name: Text {
+    unanchored.rows_named(name) == scans_named(done.site, name, false)
+  }
+
+  claim every row in scans.rows {
+    any frame in 0..done.site.anchors.size { shows_scan(done.site, frame, row) }
+  }
+
+  claim every row in unanchored.rows { row.size == 1 }
+
+  // Every link has a row, which says what became of it.
+  claim every name: Text { links.rows_named(name) == done.site.survey.links_named(name) }
+  claim shows_links(done.site.survey, done.verdicts, links.rows)
 
   // Every annotation has one row in one of these two tables, and nothing else has any.
   claim every name: Text {
@@ -49,59 +70,150 @@ pub fn Table.text(self) -> Text {
 }
 
 fn scan_table(site: Site) -> Table {
+  claim every name: Text { result.rows_named(name) == scans_named(site, name, true) }
+  claim every row in result.rows {
+    any frame in 0..site.anchors.size { shows_scan(site, frame, row) }
+  }
+
   columns = names(
     "scan,east,north,up,metres_per_unit,r11,r12,r13,r21,r22,r23,r31,r32,r33,"
       + "marker,placed_from,by_link,chain_length,error_mm"
   )
   var rows = List<Row>()
-  for number, frame in site.survey.frames {
-    anchor = site.anchors[number] else continue
-    step = anchor.chain.last else continue  // It's a marker.
+  for number in 0..site.anchors.size {
+    invariant every name: Text {
+      rows.count(row => row.first() == name)
+        == range_list(0, number).count(frame => is_scan_named(site, frame, name, true))
+    }
 
-    matrix = anchor.placement.matrix_for(frame.convention.axes).transpose()
-    rows.push(
-      [frame.name]
-        + point_cells(anchor.placement.origin, 6)
-        + ["{frame.convention.unit.metres}"]
-        + [matrix.x, matrix.y, matrix.z].flat_map(row => point_cells(row, 14))
-        + [
-          site.survey.frames[anchor.chain.marker].name,
-          site.survey.frames[step.previous].name,
-          site.survey.links[step.edge].name,
-          "{anchor.chain.length}",
-          fixed(anchor.error_mm(), 1),
-        ]
-    )
+    invariant every row in rows {
+      any frame in 0..site.anchors.size { shows_scan(site, frame, row) }
+    }
+
+    if scan_row(site, number) is some(row) { rows.push(row) }
   }
 
   Table { name: "scans.csv", columns, rows }
 }
 
+spec fn scans_named(site: Site, name: Str, has_chain: Bool) -> Int {
+  range_list(0, site.anchors.size).count(frame => is_scan_named(site, frame, name, has_chain))
+}
+
+spec fn is_scan_named(site: Site, number: Int, name: Str, has_chain: Bool) -> Bool {
+  frame = site.survey.frames.get(number) else return false
+  frame.name == name and frame.fixed is none and (site.anchors[number] is not none) == has_chain
+}
+
+// Whether the row has the scan's name, its origin, its unit and then its matrix, row by row.
+spec fn shows_scan(site: Site, number: Int, row: [Text]) -> Bool {
+  some(some(anchor)) = site.anchors.get(number) else return false
+  frame = site.survey.frames[number]
+  columns = anchor.placement.matrix_for(frame.convention.axes)
+  row.first() == frame.name
+    and shows_point(row, 1, anchor.placement.origin, 6)
+    and row.get(4) == unit_cell(frame.convention.unit)
+    and shows_point(row, 5, Point { x: columns.x.x, y: columns.y.x, z: columns.z.x }, 14)
+    and shows_point(row, 8, Point { x: columns.x.y, y: columns.y.y, z: columns.z.y }, 14)
+    and shows_point(row, 11, Point { x: columns.x.z, y: columns.y.z, z: columns.z.z }, 14)
+}
+
+// Returns none for a marker or an unanchored scan.
+fn scan_row(site: Site, number: Int) -> Row? {
+  claim (result is not none)
+    == (site.anchors[number] is not none and site.survey.frames[number].fixed is none)
+  claim if result is some(row) { shows_scan(site, number, row) }
+
+  anchor = try site.anchors[number]
+  step = try anchor.chain.last
+  frame = site.survey.frames[number]
+  matrix = anchor.placement.matrix_for(frame.convention.axes).transpose()
+  [frame.name]
+    + point_cells(anchor.placement.origin, 6)
+    + [unit_cell(frame.convention.unit)]
+    + point_cells(matrix.x, 14)
+    + point_cells(matrix.y, 14)
+    + point_cells(matrix.z, 14)
+    + [
+      site.survey.frames[anchor.chain.marker].name,
+      site.survey.frames[step.previous].name,
+      site.survey.links[step.edge].name,
+      "{anchor.chain.length}",
+      fixed(anchor.error_mm(), 1),
+    ]
+}
+
+fn unit_cell(unit: Unit) -> Text { "{unit.metres}" }
+
 fn unanchored_table(site: Site) -> Table {
+  claim every name: Text { result.rows_named(name) == scans_named(site, name, false) }
+
   rows = site.unanchored_scans().map(name => List.filled(1, name))
   Table { name: "unanchored.csv", columns: ["scan"], rows }
 }
 
 fn link_table(site: Site, verdicts: [Verdict]) -> Table {
+  claim every name: Text { result.rows_named(name) == site.survey.links_named(name) }
+  claim shows_links(site.survey, verdicts, result.rows)
+
   columns = names("link,scan,reference,status,shift_mm,turn_degrees,detail")
-  var rows = List<Row>()
-  for number, link in site.survey.links {
-    outcome: List<Text> = match verdicts[number] {
-      :used => ["used", "", "", ""]
-      :agrees(gap) => ["agrees", "{gap.shift}", "{gap.turn}", ""]
-      :disagrees(gap) => ["disagrees", "{gap.shift}", "{gap.turn}", checks.rival(site, number)]
-      :unanchored => ["unanchored", "", "", ""]
-    }
-
-    ends = [link.scan, link.reference].map(frame => site.survey.frames[frame].name)
-    rows.push([link.name] + ends + outcome)
+  var rows =
+    List.filled_by(site.survey.links.size, number => link_row(site, number, verdicts[number]))
+  prove every name: Text {
+    rows.count(row => row.first() == name) == site.survey.links.count(link => link.name == name)
   }
 
-  for link in site.survey.rejected {
-    rows.push([link.name, link.scan, link.reference, "rejected", "", "", link.reason.text()])
+  rejected = site.survey.rejected.map(rejected_row)
+  prove every name: Text {
+    rejected.count(row => row.first() == name)
+      == site.survey.rejected.count(link => link.name == name)
   }
 
+  rows.append(rejected)
   Table { name: "links.csv", columns, rows }
+}
+
+// Whether the rows are the kept links with their verdicts, and then the rejected ones.
+spec fn shows_links(survey: Survey, verdicts: [Verdict], rows: [Row]) -> Bool {
+  rows.size == survey.links.size + survey.rejected.size
+    and (every at, link in survey.links {
+      verdicts.get(at) is some(verdict) and shows_link(link.name, status_of(verdict), rows[at])
+    })
+    and every at, link in survey.rejected {
+      shows_link(link.name, "rejected", rows[survey.links.size + at])
+    }
+}
+
+spec fn shows_link(name: Str, status: Str, row: [Text]) -> Bool {
+  row.first() == name and row.get(3) == status
+}
+
+spec fn status_of(verdict: Verdict) -> Str {
+  match verdict {
+    :used => "used"
+    :agrees(_) => "agrees"
+    :disagrees(_) => "disagrees"
+    :unanchored => "unanchored"
+  }
+}
+
+fn link_row(site: Site, number: Int, verdict: Verdict) -> Row {
+  claim shows_link(site.survey.links[number].name, status_of(verdict), result)
+
+  outcome: List<Text> = match verdict {
+    :used => ["used", "", "", ""]
+    :agrees(gap) => ["agrees", "{gap.shift}", "{gap.turn}", ""]
+    :disagrees(gap) => ["disagrees", "{gap.shift}", "{gap.turn}", checks.rival(site, number)]
+    :unanchored => ["unanchored", "", "", ""]
+  }
+
+  link = site.survey.links[number]
+  ends = [link.scan, link.reference].map(frame => site.survey.frames[frame].name)
+  [link.name] + ends + outcome
+}
+
+fn rejected_row(link: RejectedLink) -> Row {
+  [link.name, link.scan, link.reference, "rejected", "", "", link.reason.text()]
 }
 
 fn annotation_table(done: Conversion) -> Table {

@@ -10,3 +10,7 @@ test "a rounded position is written exactly" (tenths: Tenths) {
 test "a number that rounds to zero has no sign" {
   expect fixed(each(-0.0, -0.00004, 1e-320), 4) == "0.0000"
 }
+
+test "each unit is written as its length in metres" {
+  expect Unit.all.map(unit_cell) == ["1", "0.01", "0.001", "0.3048", "0.0254"]
+}
