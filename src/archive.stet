@@ -8,7 +8,10 @@ import ./sites { Site }
 import ./survey { RejectedLink, Survey }
 
 type Row = List<Text>
+
+// A row with no cells would be written as a blank line, which readers skip.
 pub data Table { name: Str, columns: List<Text>, rows: List<Row> }
+  where columns.size > 0, every row in rows { row.size > 0 }
 
 pub spec fn Table.rows_named(self, name: Str) -> Int { @rows.count(row => row.first() == name) }
 
@@ -63,9 +66,22 @@ pub fn tables(done: Conversion) -> List<Table> {
 }
 
 pub fn Table.text(self) -> Text {
+  // The text reads back as the heading and exactly these rows, whatever their cells hold.
+  spec lines = [@columns] + @rows
+  claim csv.is_written_table(result, lines, ',', false)
+
   var writer = csv.Writer.for_programs(',', line_ending: :lf)
   writer.write_row(@columns)
-  for row in @rows { writer.write_row(row) }
+  proof csv.written_table_grows(writer.pending_text(), "", lines, 0, writer)
+  for at, row in @rows {
+    invariant csv.is_written_table(writer.pending_text(), lines[..at + 1], ',', false)
+    invariant writer.separator_byte() == ',' and not writer.escapes_formulas()
+
+    spec before = writer.pending_text()
+    writer.write_row(row)
+    proof csv.written_table_grows(writer.pending_text(), before, lines, at + 1, writer)
+  }
+
   writer.take_text()
 }
 

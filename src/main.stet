@@ -27,12 +27,20 @@ Options is cli.Cli { survey as "SURVEY", archive as "ARCHIVE" }
 
 type OutputFailed { message: Text }
 
+// Only `save` changes any file.
+claim never uses files except [files.read, save]
+
 fn read_table(folder: Path, name: Str) -> Text {
   io.read_text("{folder}/{name}") catch e { fail Invalid { message: "{e}" } }
 }
 
 // The folder appears whole or not at all, and never replaces one that has anything in it.
 fn save(folder: Path, tables: [archive.Table], summary: Str) {
+  claim never uses files except [file_trees.save_tree_with, file_trees.TreeWriter.add_file]
+  claim before file_trees.save_tree_with(to, how, _) { to == folder and not how.replace_target }
+  claim if succeeds { file_trees.save_tree_with returned _ }
+  claim file_trees.save_tree_with.calls.size <= 1
+
   options = system.TreeOptions {
     max_total_bytes: Size.largest(),
     mode: 0o666,
@@ -49,6 +57,13 @@ fn save(folder: Path, tables: [archive.Table], summary: Str) {
 
 // Returns whether the archive needs someone's attention.
 fn run(options: Options) -> Bool {
+  // What's saved is the tables of a finished conversion, and a run only succeeds if they were.
+  claim before save(_, tables, _) {
+    any conversion.convert(_, _) returned done { tables == archive.tables(done) }
+  }
+
+  claim if succeeds { save returned _ }
+
   folder = options.survey.path()
   inputs = Inputs {
     scans: read_table(folder, "scans.csv"),
