@@ -46,3 +46,96 @@ test "a chamber needs three corners, a height and coordinates in range" {
   expect problem_in("0 0; 1 0; 1 1", "3,3").contains("ceiling should be above the floor")
   expect problem_in("0 0; 1e308 0; 1 1").contains("beyond 10,000 km")
 }
+
+// The model below works on a small grid in whole numbers, where corners and points often line up.
+type GridLine = Int where 0 <= it <= 4
+type GridCorners = List<(GridLine, GridLine)> where 3 <= it.size <= 6
+type Spot = (Int, Int)
+
+fn model_cross(a: Spot, b: Spot, p: Spot) -> Int {
+  (b.0 - a.0) * (p.1 - a.1) - (b.1 - a.1) * (p.0 - a.0)
+}
+
+fn model_dot(a: Spot, b: Spot, p: Spot) -> Int {
+  (b.0 - a.0) * (p.0 - a.0) + (b.1 - a.1) * (p.1 - a.1)
+}
+
+fn model_distance(a: Spot, b: Spot, p: Spot) -> F64 {
+  if model_dot(a, b, p) <= 0 { return F64(model_dot(a, p, p)).sqrt() }
+  if model_dot(b, a, p) <= 0 { return F64(model_dot(b, p, p)).sqrt() }
+  F64(model_cross(a, b, p).abs()) / F64(model_dot(a, b, b)).sqrt()
+}
+
+fn model_walls(corners: [Spot]) -> List<(Spot, Spot)> {
+  List.filled_by(corners.size, at => (corners[at], corners[(at + 1) % corners.size]))
+}
+
+// No corner is on a wall that isn't its own, and no two walls cross.
+fn model_is_simple(corners: [Spot]) -> Bool {
+  walls = model_walls(corners)
+  for first, (a, b) in walls {
+    for second, (c, d) in walls {
+      is_own = second == first or second == (first + 1) % walls.size
+      if not is_own and model_distance(a, b, c) == 0.0 { return false }
+      if model_cross(a, b, c) * model_cross(a, b, d) < 0
+          and model_cross(c, d, a) * model_cross(c, d, b) < 0 {
+        return false
+      }
+    }
+  }
+
+  corners.size >= 3
+}
+
+// A point is inside if the walls go all the way around it.
+fn model_plan_depth(corners: [Spot], p: Spot) -> F64 {
+  var nearest = F64.infinity(), angle = 0.0
+  for (a, b) in model_walls(corners) {
+    nearest = min(nearest, model_distance(a, b, p))
+    angle += F64(model_cross(p, a, b)).atan2(F64(model_dot(p, a, b)))
+  }
+
+  if angle.abs() > 3.0 { nearest } else { -nearest }
+}
+
+// A step of the grid is 10 cm, which a float can't hold exactly, and the grid is far from zero.
+fn on_site(spot: Spot, up: F64) -> Point {
+  vec3(F64(4_600_000 + spot.0) / 10.0, F64(-28_470_000 + spot.1) / 10.0, up)
+}
+
+fn check_against_model(drawn: [Spot]) {
+  outline = drawn.map(spot => "{on_site(spot, 0.0).x} {on_site(spot, 0.0).y}").join("; ")
+  corners = model_walls(drawn).filter(((a, b)) => a != b).map(((a, _)) => a)
+  expect (problem_in(outline) == "no problem") == model_is_simple(corners)
+  if not model_is_simple(corners) { return }
+
+  room = chamber_with(outline)
+  for east in -1..10 {
+    for north in -1..10 {
+      across = model_plan_depth(corners, (east, north)) / 10.0
+      above = -vec2(min(across, 0.0), 0.25).length()
+      for (up, depth) in [(1.5, across), (0.125, min(across, 0.125)), (3.25, above)] {
+        point = on_site((east, north), up)
+        expect (room.depth(point) - depth).abs() < 1e-8
+        expect not room.is_far_from(point, max(-depth, 0.0) + 1e-8)
+      }
+    }
+  }
+}
+
+test "outlines and depths match a plain model" (drawn: GridCorners) {
+  check_against_model(drawn.map(((east, north)) => (2 * east, 2 * north)))
+}
+
+test "every outline of four corners on a small grid matches the model" {
+  spots = List.filled_by(6, at => (at % 3 * 4, at / 3 * 4))
+  for code in 0..6 * 6 * 6 * 6 {
+    check_against_model([1, 6, 36, 216].map(place => spots[code / place % 6]))
+  }
+}
+
+test "a room with niches matches the model, whichever way round it's drawn" {
+  comb = [(0, 0), (8, 0), (8, 8), (6, 8), (6, 2), (4, 6), (2, 2), (2, 8), (0, 8), (0, 4)]
+  check_against_model(comb)
+  check_against_model(comb.reversed())
+}
