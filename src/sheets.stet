@@ -6,7 +6,7 @@ pub data Invalid { message: Text }
 // The first required column holds the row's name, which no other row may have.
 pub type Sheet {
   file: Str,
-  name_column: Str,
+  columns: List<Text>,
   name_at: Size,
   reader: csv.Reader,
   seen: Set<Text> = Set(),
@@ -15,7 +15,7 @@ pub type Sheet {
 
 // How many rows of a table's text have this name in the column with this heading.
 pub spec fn rows_named(text: [u8], column: [u8], name: [u8]) -> Int {
-  rows = csv.table_of(csv.without_bom(text, true), ',')
+  rows = filled_rows(csv.without_bom(text, true))
   headings = rows.first() else return 0
   at = headings.find_where(heading => heading.trim().lower_ascii() == column) else return 0
   count_named(rows[1..], at, name)
@@ -23,13 +23,17 @@ pub spec fn rows_named(text: [u8], column: [u8], name: [u8]) -> Int {
 
 // How many of the rows that are still to be read have this name.
 pub spec fn Sheet.rows_left(self, name: [u8]) -> Int {
-  count_named(csv.table_of(@reader.remaining(), ','), @name_at, name)
+  count_named(filled_rows(@reader.remaining()), @name_at, name)
 }
 
 pub spec fn Sheet.has_seen(self, name: Str) -> Bool { @seen.has(name) }
 
 spec fn count_named(rows: [List<List<u8>>], at: Int, name: [u8]) -> Int {
-  rows.count(row => not is_empty_row(row) and row.get(at) is some(cell) and cell.trim() == name)
+  rows.count(row => row.get(at) is some(cell) and cell.trim() == name)
+}
+
+spec fn filled_rows(text: [u8]) -> [List<List<u8>>] {
+  csv.table_of(text, ',').filter(row => not is_empty_row(row))
 }
 
 spec fn is_empty_row(row: [List<u8>]) -> Bool {
@@ -45,36 +49,59 @@ pub fn Sheet.open(file: Str, text: Str, required: [Str]) -> Sheet {
     }
   }
 
-  var reader = csv.named_reader(text, ',') catch e { fail malformed(file, e) }
-  spec rows = csv.table_of(csv.without_bom(text, true), ',')
-  spec headings = reader.names
-  spec rest = reader.remaining()
-  proof csv.table_splits_at_first_record(headings, csv.without_bom(text, true), ',')
-  reader.rename_columns(name => name.trim().lower_ascii()) catch e { fail malformed(file, e) }
-  prove reader.remaining() == rest
-  prove reader.names.size == headings.size
-  prove every at in 0..headings.size { reader.names[at] == headings[at].trim().lower_ascii() }
-  for column in required {
-    if not reader.names.any(name => name == column) {
-      fail Invalid { message: "{file}: there is no column \"{column}\"" }
-    }
+  // csv.named_reader would refuse an empty row that's shorter or longer than the heading row.
+  var reader = csv.reader(text, ',')
+  has_headings = next_filled_row(edit reader) catch e { fail malformed(file, e) }
+  if not has_headings { fail missing_column(file, required[0]) }
+  columns = reader.row.map(heading => heading.trim().lower_ascii())
+  named = columns.filter(column => not column.is_empty())
+  if Set.of(named).size < named.size {
+    fail malformed(file, csv.ParseError { line: reader.line, kind: :duplicate_column })
   }
 
-  name_column = required[0]
-  name_at = reader.names.find_where(name => name == name_column) else panic("it's required")
-  prove rows.size > 0 and rows[1..] == csv.table_of(rest, ',')
-  prove rows[0].size == headings.size
-    and every at in 0..headings.size { rows[0][at] == headings[at] }
-  prove every at in 0..headings.size { reader.names[at] == rows[0][at].trim().lower_ascii() }
-  prove rows[0].find_where(heading => heading.trim().lower_ascii() == name_column) == name_at
-  Sheet { file, name_column, name_at, reader }
+  for column in required {
+    if not columns.any(name => name == column) { fail missing_column(file, column) }
+  }
+
+  name_at = columns.find_where(name => name == required[0]) else panic("it's required")
+  spec rows = filled_rows(csv.without_bom(text, true))
+  prove rows.size > 0 and rows[1..] == filled_rows(reader.remaining())
+  prove every at in 0..columns.size { columns[at] == rows[0][at].trim().lower_ascii() }
+  prove rows[0].find_where(heading => heading.trim().lower_ascii() == required[0]) == name_at
+  Sheet { file, columns, name_at, reader }
+}
+
+// Skips rows of empty cells, which spreadsheets leave behind.
+fn next_filled_row(edit reader: csv.Reader) -> Bool {
+  proved require reader.separator_byte() == ',' and not reader.is_exact()
+
+  spec rows = filled_rows((old reader).remaining())
+  claim reader.separator_byte() == ',' and not reader.is_exact()
+  claim if succeeds { result == (rows.size > 0) }
+  claim if succeeds and result {
+    rows[1..] == filled_rows(reader.remaining())
+      and reader.row.size == rows[0].size
+      and every at, cell in reader.row { cell == rows[0][at] }
+  }
+
+  while reader.next() {
+    invariant filled_rows(reader.remaining()) == rows
+
+    if not reader.row.all(cell => cell.is_blank()) { return true }
+  }
+
+  false
+}
+
+fn missing_column(file: Str, column: Str) -> Invalid {
+  Invalid { message: "{file}: there is no column \"{column}\"" }
 }
 
 fn malformed(file: Str, error: csv.ParseError) -> Invalid {
   Invalid { message: "{file} line {error.line}: {error.kind.message()}" }
 }
 
-// Moves to the next row. It skips rows of empty cells, which spreadsheets leave behind.
+// Moves to the next row that isn't empty.
 pub fn Sheet.next(edit self) -> Bool {
   // No other row is skipped, and no name is given twice.
   claim if succeeds {
@@ -89,21 +116,20 @@ pub fn Sheet.next(edit self) -> Bool {
     }
   }
 
-  loop {
-    invariant every each: Text { @rows_left(each) == (old self).rows_left(each) }
-
-    has_row = @reader.next() catch e { fail malformed(@file, e) }
-    if not has_row { return false }
-    if not @reader.row.all(cell => cell.is_blank()) { break }
+  has_row = next_filled_row(edit @reader) catch e { fail malformed(@file, e) }
+  if not has_row { return false }
+  if @reader.row.size != @columns.size {
+    fail malformed(@file, csv.ParseError { line: @reader.line, kind: :wrong_cell_count })
   }
 
+  column = @columns[@name_at]
   name = @name()
-  if name.is_empty() { fail @invalid(@name_column, "a name") }
+  if name.is_empty() { fail @invalid(column, "a name") }
   if name.char_list().any(char => char.is_unsafe_to_print()) {
-    fail @invalid(@name_column, "a name with no control characters")
+    fail @invalid(column, "a name with no control characters")
   }
 
-  if @seen.has(name) { fail @problem("{@name_column} \"{name}\" is listed twice") }
+  if @seen.has(name) { fail @problem("{column} \"{name}\" is listed twice") }
   @seen.add(name)
   true
 }
@@ -111,12 +137,12 @@ pub fn Sheet.next(edit self) -> Bool {
 pub fn Sheet.name(self) -> Text { @reader.row[@name_at].trim() }
 
 pub fn Sheet.cell(self, column: Str) -> Str {
-  cell = @reader.get(column) else panic("only required columns are read")
-  cell.trim()
+  at = @columns.find_where(name => name == column) else panic("only required columns are read")
+  @reader.row[at].trim()
 }
 
 // These two return every column but the name's, with its cell as it was written.
-pub fn Sheet.other_columns(self) -> List<Text> { @without_name(@reader.names) }
+pub fn Sheet.other_columns(self) -> List<Text> { @without_name(@columns) }
 pub fn Sheet.other_cells(self) -> List<Text> { @without_name(@reader.row) }
 
 fn Sheet.without_name(self, cells: [Text]) -> List<Text> {

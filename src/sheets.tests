@@ -25,3 +25,15 @@ test "each problem names its file and line" {
   expect problem_in("item,size,SIZE\n").starts_with("t.csv line 1: ")
   expect problem_in("item,size\na,1,5").starts_with("t.csv line 2: ")
 }
+
+test "an empty row is ignored wherever it is, and however many cells it has" {
+  empty = each("", "  ", "\t", ",", ",,,", " , ", `""`)
+  expect sizes_in("{empty}\nitem,size\na,1\n{empty}\nb,2\n{empty}") == [("a", 1.0), ("b", 2.0)]
+  expect problem_in("{empty}\nitem,size\n{empty}\na")
+    == "t.csv line 4: a row has a different number of cells than the header"
+}
+
+test "only a heading that's blank may be repeated" {
+  expect sizes_in("item,,size, \na,x,1,y") == [("a", 1.0)]
+  expect problem_in("item,size,note, Note\n") == problem_in("item,size,size\n")
+}
