@@ -1,5 +1,6 @@
 // The team's annotations, each at a point in one scan.
 import ./conventions { Point }
+import ./placements
 import ./sheets { Sheet }
 import ./survey { Survey }
 
@@ -19,6 +20,13 @@ pub fn Annotations.read(text: Str, scans: Survey) -> Annotations {
   claim if succeeds {
     every name: Text {
       result.named(name) == sheets.rows_named(text, "annotation", name) and result.named(name) <= 1
+    }
+  }
+
+  // The proofs about distances and mirrors need this of a point.
+  claim if succeeds {
+    every each in result.all {
+      if each.source is :point(_, point) { placements.is_in_range(point) }
     }
   }
 

@@ -22,6 +22,7 @@ pub fn tables(done: Conversion) -> List<Table> {
   spec links = result[2]
   spec filed = result[3]
   spec unplaced = result[4]
+  spec boundaries = result[5]
   claim scans.name == "scans.csv", unanchored.name == "unanchored.csv", links.name == "links.csv"
   claim filed.name == "annotations.csv", unplaced.name == "unplaced.csv"
 
@@ -54,6 +55,12 @@ pub fn tables(done: Conversion) -> List<Table> {
   claim filed.rows.size == done.filing.filed.size, unplaced.rows.size == done.filing.unplaced.size
   claim every at, row in filed.rows { shows_filed(done, done.filing.filed[at], row) }
   claim every at, row in unplaced.rows { shows_unplaced(done, done.filing.unplaced[at], row) }
+
+  // Every filed annotation that's near a boundary is reported, and no other.
+  claim boundaries.name == "boundaries.csv"
+  claim every name: Text {
+    boundaries.rows_named(name) == near_boundary(done, done.filing.filed, name)
+  }
 
   [
     scan_table(done.site),
@@ -316,9 +323,24 @@ fn unplaced_row(done: Conversion, unplaced: Unplaced) -> Row {
   [note.name, unplaced.reason.text()] + position + note.cells
 }
 
+spec fn near_boundary(done: Conversion, filed: [Filed], name: Str) -> Int {
+  filed.count(
+    one => done.notes.all.get(one.annotation)?.name == name
+      and one.boundary(done.tolerances.margin) is not none
+  )
+}
+
 fn boundary_table(done: Conversion) -> Table {
+  claim every name: Text {
+    result.rows_named(name) == near_boundary(done, done.filing.filed, name)
+  }
+
   var rows = List<Row>()
-  for filed in done.filing.filed {
+  for at, filed in done.filing.filed {
+    invariant every name: Text {
+      rows.count(row => row.first() == name) == near_boundary(done, done.filing.filed[..at], name)
+    }
+
     boundary = filed.boundary(done.tolerances.margin) else continue
     rows.push([
       done.notes.all[filed.annotation].name,

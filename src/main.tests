@@ -92,6 +92,17 @@ test "annotations are written by chamber, with their own cells as they were" wit
   })
 }
 
+test "boundaries.csv says which side an annotation is on, within 50 mm" with scenarios {
+  with_survey(() => {
+    // These name the marker, which is on the west wall and faces east.
+    near = "N3,M,0,0.05,1,\nN4,M,0,-0.05,1,\nN5,M,0,0.0501,1,\n"
+    write_file("in/annotations.csv", notes + near)
+    result = run_command("in out")
+    expect result.exit_code == 0 and result.stdout.contains("5 filed (2 near a boundary)")
+    expect rows_of("boundaries.csv") == ["N3,west,just inside,50.0,", "N4,west,just outside,-50.0,"]
+  })
+}
+
 test "an unplaced annotation keeps its cells" with scenarios {
   with_survey(() => {
     write_file("in/annotations.csv", notes + "N3,Z,1,2,3,lost\nN4,A,0,0,9,high\n")
