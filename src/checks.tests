@@ -66,3 +66,14 @@ test "a link's gap is measured at its scan's origin" {
   expect check_links(site, allowed)[1..]
     == [:disagrees(Gap { shift: 0.0, turn: 90.0 }), :disagrees(Gap { shift: 7071.1, turn: 90.0 })]
 }
+
+test "a loop's links are named in order, from the scan to the reference" {
+  site = site_with([
+    "1,A,M,0,0,0,0 0 0,1",
+    "2,B,A,0,0,0,0 0 0,1",
+    "3,C,M,0,0,0,0 0 0,1",
+    "4,D,C,0,0,0,0 0 0,1",
+    "5,B,D,1,0,0,0 0 0,9",
+  ])
+  expect rival(site, 4) == "link 2, link 1, link 3, link 4"
+}

@@ -28,10 +28,31 @@ fn with_survey(scene: fn()) {
   )
 }
 
-// Returns a table's rows, without its heading.
-fn rows_of(name: Str) -> List<Text> {
+fn lines_of(name: Str) -> List<Text> {
   text = read_file("out/{name}") else panic("{name} was written")
-  text.lines()[1..].map(line => "{line}")
+  text.lines().map(line => "{line}")
+}
+
+// Returns a table's rows, without its heading.
+fn rows_of(name: Str) -> List<Text> { lines_of(name)[1..] }
+
+test "each table has its heading" with scenarios {
+  with_survey(() => {
+    expect run_command("in out").exit_code == 0
+    for (name, heading) in [
+      ("unanchored", "scan"),
+      ("links", "link,scan,reference,status,shift_mm,turn_degrees,detail"),
+      ("annotations", "annotation,chamber,east,north,up,scan,x,y,z,text"),
+      ("unplaced", "annotation,reason,east,north,up,scan,x,y,z,text"),
+      ("boundaries", "annotation,chamber,where,depth_mm,other_chambers"),
+    ] {
+      expect lines_of("{name}.csv")[0] == heading
+    }
+
+    expect lines_of("scans.csv")[0]
+      == "scan,east,north,up,metres_per_unit,r11,r12,r13,r21,r22,r23,r31,r32,r33,"
+        + "marker,placed_from,by_link,chain_length,error_mm"
+  })
 }
 
 test "writes each scan's transform and chain" with scenarios {
@@ -63,6 +84,33 @@ test "every link is listed with what became of it" with scenarios {
       `L3,B,M,disagrees,20.0,0.000,"link L2, link L1"`,
       `L0,B,X,rejected,,,"no scan or marker is named ""X"""`,
     ]
+  })
+}
+
+test "a rejected link is enough to need attention" with scenarios {
+  with_survey(() => {
+    write_file("in/links.csv", links + "L3,A,M,0,2,0,2 0 0 0 2 0 0 0 2,1\n")
+    expect run_command("in out").exit_code == 1
+    expect rows_of("links.csv")[2] == "L3,A,M,rejected,,,its matrix would stretch or shear the scan"
+  })
+}
+
+test "a mirrored link anchors nothing, and nor do the links beyond it" with scenarios {
+  with_survey(() => {
+    mirrored = "L1,A,M,0,2,0,-1 0 0 0 1 0 0 0 1,3\nL2,B,A,1,0,0,90 0 0,4\n"
+    write_file("in/links.csv", link_columns + mirrored)
+    result = run_command("in out")
+    expect result.exit_code == 1
+      and result.stdout.lines()[..3] == [
+        "Scans: 0 placed, 2 unanchored",
+        "Links: 0 used, 0 agreeing, 0 disagreeing, 1 unanchored, 1 rejected",
+        "Annotations: 0 filed (0 near a boundary), 2 unplaced",
+      ]
+    expect rows_of("scans.csv").is_empty() and rows_of("annotations.csv").is_empty()
+    expect rows_of("unanchored.csv") == ["A", "B"]
+    expect rows_of("links.csv")[0] == "L2,B,A,unanchored,,,"
+    expect rows_of("unplaced.csv")
+      == ["N1,unanchored scan,,,,A,0,-1,1,stair", "N2,unanchored scan,,,,B,-100,50,0,door"]
   })
 }
 
@@ -162,6 +210,15 @@ test "the survey can't be overwritten" with scenarios {
   with_survey(() => {
     expect run_command("in in").exit_code == 3
     expect read_file("in/scans.csv") == scans
+  })
+}
+
+test "an earlier archive is never replaced" with scenarios {
+  with_survey(() => {
+    expect run_command("in out").exit_code == 0
+    write_file("in/scans.csv", scans + "C,m,RFU\n")
+    expect run_command("in out").exit_code == 3
+    expect rows_of("unanchored.csv").is_empty()
   })
 }
 

@@ -42,3 +42,10 @@ test "a marker stays where it was put, however good a link that says otherwise" 
   expect site.ahead_of("M") == vec3(101.0, 200.0, 10.0)
   expect site.ahead_of("N") == vec3(110.0, 201.0, 10.0)
 }
+
+test "errors add up as squares, and a tie goes to the link whose name sorts first" {
+  two_steps = ["1,A,N,0,1,0,0 0 0,3", "2,D,A,0,1,0,0 0 0,4"]
+  expect site_with(two_steps + ["3,D,N,0,7,0,0 0 0,5.001"]).ahead_of("D")?.y == 203.0
+  expect site_with(two_steps + ["3,D,N,0,7,0,0 0 0,5"]).ahead_of("D")?.y == 208.0
+  expect site_with(["b,A,N,0,1,0,0 0 0,1", "a,A,N,0,2,0,0 0 0,1"]).ahead_of("A")?.y == 203.0
+}

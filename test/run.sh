@@ -47,6 +47,14 @@ expect_text archive/annotations.csv A5,Treasury,494.9144,1006.0000,170.8904
 expect_exit 3 "$PROGRAM" "$example" archive
 expect_text err 'create "archive": it already exists'
 
+mkdir empty
+expect_exit 1 "$PROGRAM" "$example" empty
+diff archive/annotations.csv empty/annotations.csv
+
+echo kept > file
+expect_exit 3 "$PROGRAM" "$example" file
+expect_text file kept
+
 expect_exit 2 "$PROGRAM" missing other
 expect_text err 'no such file or folder'
 
