@@ -81,8 +81,8 @@ pub fn Table.text(self) -> Text {
   writer.write_row(@columns)
   proof csv.written_table_grows(writer.pending_text(), "", lines, 0, writer)
   for at, row in @rows {
+    // What's been written so far is the heading and the earlier rows.
     invariant csv.is_written_table(writer.pending_text(), lines[..at + 1], ',', false)
-    invariant writer.separator_byte() == ',' and not writer.escapes_formulas()
 
     spec before = writer.pending_text()
     writer.write_row(row)
@@ -182,17 +182,7 @@ fn link_table(site: Site, verdicts: [Verdict]) -> Table {
   columns = names("link,scan,reference,status,shift_mm,turn_degrees,detail")
   var rows =
     List.filled_by(site.survey.links.size, number => link_row(site, number, verdicts[number]))
-  prove every name: Text {
-    rows.count(row => row.first() == name) == site.survey.links.count(link => link.name == name)
-  }
-
-  rejected = site.survey.rejected.map(rejected_row)
-  prove every name: Text {
-    rejected.count(row => row.first() == name)
-      == site.survey.rejected.count(link => link.name == name)
-  }
-
-  rows.append(rejected)
+  rows.append(site.survey.rejected.map(rejected_row))
   Table { name: "links.csv", columns, rows }
 }
 

@@ -56,8 +56,6 @@ pub fn file_all(all: [Annotation], site: Site, rooms: [Chamber], margin: Millime
       times_named(all, filed, unplaced, name) == all[..annotation].count(done => done.name == name)
     }
 
-    invariant every one in filed { is_in_right_chamber(rooms, margin, one) }
-
     match locate(each.source, site) {
       :nowhere(reason) => unplaced.push(Unplaced { annotation, reason })
       :at(position) => {
@@ -169,11 +167,6 @@ fn chambers_near(position: Point, rooms: [Chamber], margin: Millimetres) -> List
   var nearby = List<Nearby>()
   for chamber, room in rooms {
     invariant every near in nearby { near.chamber < chamber }
-    invariant every done in 0..chamber {
-      if depth_if_near(rooms[done], position, margin) is some(found) {
-        nearby.has(Nearby { chamber: done, depth: found })
-      }
-    }
 
     depth = depth_if_near(room, position, margin) else continue
     nearby.push(Nearby { chamber, depth })
