@@ -53,14 +53,25 @@ A folder of five CSV tables in UTF-8, each with a heading row. The site frame is
 | report.txt | The report that was printed. |
 
 ## What's proved, checked and tested
-**Proved:**
-- Moving two points of a scan into the site and rounding them changes their distance by at most 0.2 mm. That step only applies the scan's rotation and origin, so it mirrors nothing.
-- Filing lists every annotation that was read exactly once, as filed or as unplaced.
-- An annotation's only site position is the one that its own scan's placement gives, and a scan has a placement exactly when it has a chain.
-- A link is never said to agree if its measured gap is above the limits, or to disagree if it isn't.
+**Proved,** of every run that gets as far as saving:
+- **Units and axes.** In every convention, a point stays as far right, forward and up of its scan as it was written. An annotation's numbers are read in its scan's convention, and a link's position in its reference's.
+- **Distances.** Two points, as their scan writes them, are the same distance apart in the site to within 0.2 mm.
+- **No mirrors.** Each scan's formula in scans.csv is within 0.051 mm, along each axis, of where any of its points is put. Its matrix flips left-handed axes, and no others. This and the distances are about the numbers before they're turned into digits.
+- **Positions.** A marker stays where it was put. A scan has a position exactly when it has a chain, and stands where that chain's last link puts it from the frame before, and so on back to the marker. The arithmetic of one such step is a library's, and is only tested.
+- **Scans.** Each scan of the survey has one row: in scans.csv, with its own origin and matrix, if it has a chain, and otherwise in unanchored.csv, with only its name.
+- **Links.** Each row of the survey's links.csv is kept or rejected, and has one row in the archive's, with its status. A kept link is `used` exactly when a chain uses it, and `unanchored` exactly when neither end has a position. Any other `agrees` if its gap is within the limits, and `disagrees` if not. Measuring the gap is only tested, and so is which matrices are rejected.
+- **Annotations.** Each one in the survey has exactly one row, in annotations.csv or in unplaced.csv. The row's position is the one that its own scan gives it, and is blank if that scan has no chain.
+- **Filing.** An annotation is only unplaced if its scan is unknown or unanchored, a coordinate is blank, or no chamber was found within the margin, and the reason that's recorded is true. Otherwise it's in the deepest chamber that was found, and has a row in boundaries.csv unless it's more than the margin inside that one and near no other. Measuring a depth is only tested, and so is the quick test that skips distant chambers.
+- **Saving.** A table's CSV text reads back as exactly its rows. The only way that files are changed is one save of the archive's folder, which isn't asked to replace anything.
 
 **Checked on every run,** which stops without writing if a check fails:
-- Each scan's rotation neither stretches nor mirrors. The first proof above relies on this.
+- Each scan's rotation neither stretches nor mirrors. The proofs about distances and mirrors rely on this.
 - The chosen chains are consistent with every link. It's proved that chains which pass this check really lead to a marker, that no other chain has less error, and that no scan which could be anchored is left out.
 
-**Only tested:** converting units and axes (and so that a left-handed scan isn't mirrored), composing the links along a chain, measuring a link's gap, finding the chambers near a point, reading and writing the tables, and that the archive appears whole or not at all. test/known_tomb.py invents 20,000 scans in every convention, and compares the archive with the true positions. Run with 200,000 scans and a million annotations, the command took 8 seconds and 1.4 GB.
+**Only tested,** besides what's named above:
+- Reading: that a valid survey is accepted, what a cell's unit, axes, angles, matrix or error means, a marker's position, the chambers and their outlines, and that what's read from a row stays with that row's name.
+- Chains: which one wins a tie, and the loop that a disagreeing link names.
+- Writing: a number's digits, a reason's words, the headings, the cells that aren't named above, the report and the exit code.
+- Saving: that each table's text goes into its file, and that the folder appears whole or not at all, despite a crash, a failing disk or a second run.
+
+test/known_tomb.py invents 20,000 scans in every convention, and compares the archive with the true positions. Run with 200,000 scans and a million annotations, the command took 3 to 8 seconds and 1.4 GB.
