@@ -206,6 +206,17 @@ test "invalid input writes nothing" with scenarios {
   })
 }
 
+test "two ditto marks don't merge their rows into one annotation" with scenarios {
+  with_survey(() => {
+    write_file("in/annotations.csv", notes + "N3,A,0,1,1,\"\nN4,A,0,2,1,lid\nN5,A,0,3,1,\"\n")
+    expect run_command("in out") == CommandResult {
+      exit_code: 2,
+      stderr: "tombframe: annotations.csv line 4: "
+        + "a quoted cell seems to hold another row, so look for a stray quote\n",
+    }
+  })
+}
+
 test "the survey can't be overwritten" with scenarios {
   with_survey(() => {
     expect run_command("in in").exit_code == 3
