@@ -42,20 +42,75 @@ test "the order of the rows makes no difference" (seed: u32) {
   expect output_of(shuffled) == output_of(sample())
 }
 
+fn cells_of(text: Str) -> List<List<Text>> {
+  text.lines().map(line => line.split(',').map(cell => "{cell}"))
+}
+
+// Converts the sample, with these rows in place of one of its tables.
+fn output_with(number: Int, rows: [List<Text>]) -> Text {
+  var tables = sample()
+  tables[number] = rows.map(cells => cells.join(",")).join("\n")
+  output_of(tables)
+}
+
 const odd_cells = ["", "0", "-0", "1e7", "-1e7", "1e308", "1e-320", "nan", "A", "M", "\"", "0 0"]
 
 test "an odd cell anywhere is converted or refused, and never crashes" {
   for number, text in sample() {
-    rows = text.lines().map(line => line.split(',').map(cell => "{cell}"))
+    rows = cells_of(text)
     for row in 0..rows.size {
       for column in 0..rows[row].size {
         for cell in odd_cells {
-          var changed = copy rows, tables = sample()
+          var changed = copy rows
           changed[row][column] = cell
-          tables[number] = changed.map(cells => cells.join(",")).join("\n")
-          _ = output_of(tables) catch invalid { expect invalid.message.contains(".csv") }
+          _ = output_with(number, changed) catch invalid { expect invalid.message.contains(".csv") }
         }
       }
+    }
+  }
+}
+
+// Adds a column of remarks to a table, before the column `at`, and returns its cells.
+fn with_remarks(text: Str, at: Int, remark: Str) -> List<List<Text>> {
+  var rows = cells_of(text)
+  for row in 0..rows.size {
+    rows[row].insert(at, if row == 0 { "remark" } else { remark })
+  }
+
+  rows
+}
+
+test "stray quotes never hide a row, in any table or column" {
+  (opening, closing) = each((`"`, `"`), (`"Couch, gilded`, `a crack of 12"`))
+  for number, text in sample() {
+    width = cells_of(text)[0].size + 1
+    for at in 0..width {
+      rows = with_remarks(text, at, "jar")
+      for columns in 1..1 << width {  // Each bit is a column that has the quotes.
+        for last in 1..rows.size {
+          for first in 0..last {
+            var changed = copy rows
+            for column in 0..width {
+              if (columns >> column) & 1 == 0 { continue }
+              changed[first][column] = opening
+              changed[last][column] = closing
+            }
+
+            expect output_with(number, changed) fails sheets.Invalid { .. }
+          }
+        }
+      }
+    }
+  }
+}
+
+test "a remark may run over several lines, with commas and quotes in them" {
+  lines = ["", "Isis, Neith", "a, b, c, d, e, f", "PM I, 2, 569, pl. 3, 12\"\", a, b, c, d, e"]
+  remark = "\"{each(lines)}\n{each(lines)}\""
+  for number, text in sample() {
+    for at in 0..=cells_of(text)[0].size {
+      output = output_with(number, with_remarks(text, at, remark))
+      expect output.replace(",{remark}", "").replace(",remark", "") == output_of(sample())
     }
   }
 }
