@@ -1,7 +1,7 @@
 // The team's annotations, each at a point in one scan.
 import ./conventions { Point }
 import ./placements
-import ./sheets { Sheet }
+import ./sheets { Clue, Sheet }
 import ./survey { Survey }
 
 // A point is in its frame's standard convention.
@@ -30,7 +30,8 @@ pub fn Annotations.read(text: Str, scans: Survey) -> Annotations {
     }
   }
 
-  var sheet = Sheet.open("annotations.csv", text, ["annotation", "scan", "x", "y", "z"])
+  clue = Clue { columns: ["x", "y", "z"] }
+  var sheet = Sheet.open("annotations.csv", text, ["annotation", "scan", "x", "y", "z"], clue)
   var all = List<Annotation>()
   while sheet.next() {
     invariant every name: Text {

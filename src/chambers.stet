@@ -2,7 +2,7 @@
 import vectors { Vec2, vec2 }
 import ./conventions { Point }
 import ./placements
-import ./sheets { Sheet }
+import ./sheets { Clue, Sheet }
 
 type Corner = Vec2<F64>
 
@@ -15,12 +15,15 @@ pub type Chamber {
 
 // Returns the chambers in order of their names.
 pub fn read_chambers(text: Str) -> List<Chamber> {
-  var sheet = Sheet.open("chambers.csv", text, ["chamber", "floor", "ceiling", "outline"])
+  clue = Clue { columns: ["outline"], fits: is_outline }
+  var sheet = Sheet.open("chambers.csv", text, ["chamber", "floor", "ceiling", "outline"], clue)
   var chambers = List<Chamber>()
   while sheet.next() { chambers.push(read_chamber(sheet)) }
   chambers.sort_by(chamber => chamber.name[..])
   chambers
 }
+
+fn is_outline(cell: Str) -> Bool { read_corners(cell) is not none }
 
 fn read_chamber(sheet: Sheet) -> Chamber {
   (floor, ceiling) = (sheet.number("floor"), sheet.number("ceiling"))

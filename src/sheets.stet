@@ -3,11 +3,17 @@ import csv
 
 pub data Invalid { message: Text }
 
+// Tells a row from a line of a note: in a row, these columns are blank or hold something that fits.
+pub data Clue { columns: List<Text>, fits: fn(Str) -> Bool = is_number }
+
+fn is_number(cell: Str) -> Bool { cell.to_float() is not none }
+
 // The first required column holds the row's name, which no other row may have.
 pub type Sheet {
   file: Str,
   columns: List<Text>,
   name_at: Size,
+  clue: Clue,
   reader: csv.Reader,
   seen: Set<Text> = Set(),
 }
@@ -42,7 +48,7 @@ spec fn is_empty_row(row: [List<u8>]) -> Bool {
   }
 }
 
-pub fn Sheet.open(file: Str, text: Str, required: [Str]) -> Sheet {
+pub fn Sheet.open(file: Str, text: Str, required: [Str], take clue: Clue) -> Sheet {
   claim if succeeds {
     every name: Text {
       result.rows_left(name) == rows_named(text, required[0], name) and not result.has_seen(name)
@@ -68,7 +74,9 @@ pub fn Sheet.open(file: Str, text: Str, required: [Str]) -> Sheet {
   prove rows.size > 0 and rows[1..] == filled_rows(reader.remaining())
   prove every at in 0..columns.size { columns[at] == rows[0][at].trim().lower_ascii() }
   prove rows[0].find_where(heading => heading.trim().lower_ascii() == required[0]) == name_at
-  Sheet { file, columns, name_at, reader }
+  sheet = Sheet { file, columns, name_at, clue, reader }
+  if sheet.lines_like_rows() > 0 { fail sheet.stray_quote() }
+  sheet
 }
 
 // Skips rows of empty cells, which spreadsheets leave behind.
@@ -122,6 +130,7 @@ pub fn Sheet.next(edit self) -> Bool {
     fail malformed(@file, csv.ParseError { line: @reader.line, kind: :wrong_cell_count })
   }
 
+  if @lines_like_rows() > 1 { fail @stray_quote() }
   column = @columns[@name_at]
   name = @name()
   if name.is_empty() { fail @invalid(column, "a name") }
@@ -134,11 +143,38 @@ pub fn Sheet.next(edit self) -> Bool {
   true
 }
 
+// Stray quotes on two lines, such as ditto marks, are valid CSV for one row with a long cell. So
+// this counts the current row's lines that could be rows by themselves, if it has several.
+fn Sheet.lines_like_rows(self) -> Int {
+  if not @reader.row.any(cell => cell.has('\n')) { return 0 }
+  unquoted = @reader.row.join(",")
+  unquoted.lines().count(line => @could_be_row(line))
+}
+
+fn Sheet.could_be_row(self, line: Str) -> Bool {
+  cells = line.split(',').list()
+  extra = cells.size - @columns.size
+  if extra < 0 { return false }
+
+  // Any extra commas are a note's own, and shift the cells that follow it.
+  note_at = @reader.row.find_where(cell => cell.has(',')) else return false
+  @clue.columns.all(column => {
+    at = @position_of(column)
+    cell = cells[if at > note_at { at + extra } else { at }].trim()
+    cell.is_empty() or @clue.fits(cell)
+  })
+}
+
+fn Sheet.stray_quote(self) -> Invalid {
+  @problem("a quoted cell seems to hold another row, so look for a stray quote")
+}
+
 pub fn Sheet.name(self) -> Text { @reader.row[@name_at].trim() }
 
-pub fn Sheet.cell(self, column: Str) -> Str {
-  at = @columns.find_where(name => name == column) else panic("only required columns are read")
-  @reader.row[at].trim()
+pub fn Sheet.cell(self, column: Str) -> Str { @reader.row[@position_of(column)].trim() }
+
+fn Sheet.position_of(self, column: Str) -> Size {
+  @columns.find_where(name => name == column) else panic("only required columns are read")
 }
 
 // These two return every column but the name's, with its cell as it was written.

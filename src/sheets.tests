@@ -1,5 +1,6 @@
 fn sizes_in(text: Str) -> List<(Text, F64)> {
-  var sheet = Sheet.open("t.csv", text, ["item", "size"]), sizes = List<(Text, F64)>()
+  var sheet = Sheet.open("t.csv", text, ["item", "size"], Clue { columns: ["size"] })
+  var sizes = List<(Text, F64)>()
   while sheet.next() { sizes.push((sheet.name(), sheet.number("size"))) }
   sizes
 }

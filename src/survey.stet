@@ -5,7 +5,7 @@ import extra/space { Mat3, Quat }
 import ./conventions { Axes, Convention, Point, Unit }
 import ./placements { max_coordinate }
 import ./poses { Pose, Rotation }
-import ./sheets { Sheet, rows_named }
+import ./sheets { Clue, Sheet, rows_named }
 
 // A scan or a marker. Only a marker has a fixed pose in the site.
 pub data Frame { name: Text, convention: Convention, fixed: Pose? }
@@ -100,7 +100,8 @@ fn read_scans(text: Str) -> List<Frame> {
     }
   }
 
-  var sheet = Sheet.open("scans.csv", text, ["scan", "unit", "axes"]), scans = List<Frame>()
+  clue = Clue { columns: ["unit"], fits: is_unit }
+  var sheet = Sheet.open("scans.csv", text, ["scan", "unit", "axes"], clue), scans = List<Frame>()
   while sheet.next() {
     invariant every each: Text {
       scans.count(frame => frame.name == each) == Int(sheet.has_seen(each))
@@ -116,6 +117,8 @@ fn read_scans(text: Str) -> List<Frame> {
   scans
 }
 
+fn is_unit(cell: Str) -> Bool { Unit.read(cell) is not none }
+
 fn read_markers(text: Str, scan_names: Set<Text>) -> List<Frame> {
   claim if succeeds {
     every frame in result { frame.fixed is not none and not scan_names.has(frame.name) }
@@ -128,7 +131,8 @@ fn read_markers(text: Str, scan_names: Set<Text>) -> List<Frame> {
     }
   }
 
-  var sheet = Sheet.open("markers.csv", text, ["marker", "east", "north", "up", "heading"])
+  clue = Clue { columns: ["east", "north", "up"] }
+  var sheet = Sheet.open("markers.csv", text, ["marker", "east", "north", "up", "heading"], clue)
   var markers = List<Frame>()
   while sheet.next() {
     invariant every each: Text {
@@ -156,7 +160,7 @@ fn Survey.add_links(edit self, text: Str) {
   }
 
   columns = ["link", "scan", "reference", "x", "y", "z", "rotation", "error_mm"]
-  var sheet = Sheet.open("links.csv", text, columns)
+  var sheet = Sheet.open("links.csv", text, columns, Clue { columns: ["x", "y", "z"] })
   while sheet.next() {
     invariant every name: Text {
       @links_named(name) + sheet.rows_left(name)
