@@ -1,6 +1,7 @@
 import vectors { vec3 }
 import extra/space { Quat }
 import ./samples { site_with }
+import ./survey { Survey }
 
 const allowed = Gap { shift: 10.0, turn: 0.1 }
 
@@ -76,4 +77,22 @@ test "a loop's links are named in order, from the scan to the reference" {
     "5,B,D,1,0,0,0 0 0,9",
   ])
   expect rival(site, 4) == "link 2, link 1, link 3, link 4"
+}
+
+// Says what a link to the marker disagrees with, at the end of a chain of this many links.
+fn rival_after(length: Int) -> Text {
+  var scans = "scan,unit,axes\n", links = samples.link_columns + "X,S{length},M,1,0,0,0 0 0,99\n"
+  for n in 1..=length {
+    scans.add("S{n},m,RFU\n")
+    links.add("{n},S{n},{if n == 1 { "M" } else { "S{n - 1}" }},0,0,0,0 0 0,1\n")
+  }
+
+  rival(Site.solve(Survey.read(scans, samples.markers, links)), length)
+}
+
+fn fifty_links_from(last: Int) -> Text { List.filled_by(50, n => "link {last - n}").join(", ") }
+
+test "a long loop names 50 links, and says where the rest are" {
+  expect rival_after(50) == fifty_links_from(50)
+  expect rival_after(300) == "{fifty_links_from(300)}, the used links between S250 and M"
 }
