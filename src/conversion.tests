@@ -115,6 +115,30 @@ test "a remark may run over several lines, with commas and quotes in them" {
   }
 }
 
+// Two corridors of scans, in which each scan has a link that disagrees and a stray annotation.
+fn output_size(length: Int, second_marker: Str, checked_against: Str) -> Int {
+  var tables = sample().map(text => "{text.lines()[0]}\n")
+  tables[1] = markers
+  for (side, marker) in [("P", "M"), ("Q", second_marker)] {
+    var previous = "{marker}"
+    for n in 1000..1000 + length {
+      scan = "{side}{n}"
+      tables[0].add("{scan},m,RFU\n")
+      tables[2].add("L{scan},{scan},{previous},0,1,0,0 0 0,0.1\n")
+      tables[2].add("X{scan},{scan},{checked_against.replace("#", "{n}")},5,0,0,0 0 0,99\n")
+      tables[4].add("{scan},{scan},0,0,0\n")
+      previous = scan
+    }
+  }
+
+  output_of(tables).size
+}
+
+test "twice the survey gives about twice the archive, however much of it disagrees" {
+  (marker, against) = (each("M", "N"), each("M", "P1000", "P#"))
+  expect output_size(1000, marker, against) * 10 <= output_size(500, marker, against) * 22
+}
+
 test "tables with no rows give an empty archive" {
   expect output_of(sample().map(text => "{text.lines()[0]}")).contains("0 placed, 0 unanchored")
 }
