@@ -46,7 +46,7 @@ A folder of five CSV tables in UTF-8, each with a heading row. The site frame is
 |-|-|
 | scans.csv | Each placed scan's transform and chain. A point p, as the scan writes it, is at (`east`, `north`, `up`) + `metres_per_unit` × R p, where R is `r11` to `r33`. |
 | unanchored.csv | The scans with no chain to a marker. |
-| links.csv | Every link's status: `used`, `agrees`, `disagrees`, `unanchored` or `rejected`. One that disagrees names the other links and markers of its loop, any of which may be the one at fault. |
+| links.csv | Every link's status: `used`, `agrees`, `disagrees`, `unanchored` or `rejected`. One that disagrees names the other links and markers of its loop, any of which may be the one at fault. After 50 links it says `the used links between` two frames, which `placed_from` and `by_link` in scans.csv trace back until they meet or reach their markers. |
 | annotations.csv | The filed annotations, by chamber. **Site positions are rounded to 0.1 mm.** |
 | unplaced.csv | The other annotations, each with the reason. |
 | boundaries.csv | The filed annotations that are `just inside` or `just outside` their chamber, or `between chambers`. `depth_mm` is negative outside. |

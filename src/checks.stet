@@ -73,7 +73,7 @@ pub fn to_millimetres(metres: F64) -> Millimetres {
 // Says what a link disagrees with. The mistake is in the link, or in something that this names.
 pub fn rival(site: Site, number: Int) -> Text {
   link = site.survey.links[number]
-  var names = other_route(site, number).map(used => "link {site.survey.links[used].name}")
+  var names = other_route(site, number)
   markers = [link.scan, link.reference].map(frame => chain_of(site, frame).marker)
   if markers[0] != markers[1] {
     names.append(markers.map(marker => "marker {site.survey.frames[marker].name}"))
@@ -82,15 +82,24 @@ pub fn rival(site: Site, number: Int) -> Text {
   names.join(", ")
 }
 
-// Returns the used links that an unused one was checked against, in order from its scan to its
+// One wrong link can be in the loop of every later scan, and naming each loop in full would make
+// the archive grow as the square of the survey.
+const max_named_links = 50
+
+// Names the used links that an unused one was checked against, in order from its scan to its
 // reference. Whatever the two chains share is left out, since it can't cause a disagreement.
-fn other_route(site: Site, number: Int) -> List<Int> {
-  link = site.survey.links[number]
-  var ends = [link.scan, link.reference], routes = [List<Int>(), List<Int>()]
+fn other_route(site: Site, number: Int) -> List<Text> {
+  (links, frames) = (site.survey.links, site.survey.frames)
+  var ends = [links[number].scan, links[number].reference], routes = [List<Text>(), List<Text>()]
   while ends[0] != ends[1] {
     side = if chain_of(site, ends[0]).length >= chain_of(site, ends[1]).length { 0 } else { 1 }
     step = chain_of(site, ends[side]).last else break  // The chains end at different markers.
-    routes[side].push(step.edge)
+    if routes[0].size + routes[1].size == max_named_links {
+      routes[0].push("the used links between {frames[ends[0]].name} and {frames[ends[1]].name}")
+      break
+    }
+
+    routes[side].push("link {links[step.edge].name}")
     ends[side] = step.previous
   }
 
