@@ -38,3 +38,15 @@ test "only a heading that's blank may be repeated" {
   expect sizes_in("item,,size, \na,x,1,y") == [("a", 1.0)]
   expect problem_in("item,size,note, Note\n") == problem_in("item,size,size\n")
 }
+
+test "a space of any kind is ignored around a heading, a name or a number" {
+  space = each("\u{a0}", "\u{2009}", "\u{202f}", "\u{3000}", " \u{a0} ")
+  expect sizes_in("item{space},{space}size\n{space}a{space},{space}1{space}") == [("a", 1.0)]
+  expect problem_in("item,size\na,1\na{space},2") == `t.csv line 3: item "a" is listed twice`
+  expect problem_in("item,size\n{space},1") == `t.csv line 2: item should be a name, not ""`
+}
+
+test "a heading is put in lower case, whatever its letters" {
+  sheet = Sheet.open("t.csv", "ITEM,\u{c9}TAT", ["item"], Clue { columns: ["item"] })
+  expect sheet.other_columns() == ["\u{e9}tat"]
+}
