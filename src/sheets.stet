@@ -1,5 +1,6 @@
 // Reads one of the survey's CSV tables a row at a time, with messages that give the file and line.
 import csv
+import unicode
 
 pub data Invalid { message: Text }
 
@@ -23,7 +24,7 @@ pub type Sheet {
 pub spec fn rows_named(text: [u8], column: [u8], name: [u8]) -> Int {
   rows = filled_rows(csv.without_bom(text, true))
   headings = rows.first() else return 0
-  at = headings.find_where(heading => heading.trim().lower_ascii() == column) else return 0
+  at = headings.find_where(heading => unicode.lower(trimmed(heading)) == column) else return 0
   count_named(rows[1..], at, name)
 }
 
@@ -35,7 +36,13 @@ pub spec fn Sheet.rows_left(self, name: [u8]) -> Int {
 pub spec fn Sheet.has_seen(self, name: Str) -> Bool { @seen.has(name) }
 
 spec fn count_named(rows: [List<List<u8>>], at: Int, name: [u8]) -> Int {
-  rows.count(row => row.get(at) is some(cell) and cell.trim() == name)
+  rows.count(row => row.get(at) is some(cell) and trimmed(cell) == name)
+}
+
+// Only a proof can have a cell that's too long for a Str, or that isn't UTF-8.
+spec fn trimmed(cell: [u8]) -> Str {
+  if cell.size > Size.max_items() { return "" }
+  unicode.trim(cell.utf8() else "")
 }
 
 spec fn filled_rows(text: [u8]) -> [List<List<u8>>] {
@@ -59,7 +66,7 @@ pub fn Sheet.open(file: Str, text: Str, required: [Str], take clue: Clue) -> She
   var reader = csv.reader(text, ',')
   has_headings = next_filled_row(edit reader) catch e { fail malformed(file, e) }
   if not has_headings { fail missing_column(file, required[0]) }
-  columns = reader.row.map(heading => heading.trim().lower_ascii())
+  columns = reader.row.map(heading => unicode.lower(unicode.trim(heading)))
   named = columns.filter(column => not column.is_empty())
   if Set.of(named).size < named.size {
     fail malformed(file, csv.ParseError { line: reader.line, kind: :duplicate_column })
@@ -72,8 +79,8 @@ pub fn Sheet.open(file: Str, text: Str, required: [Str], take clue: Clue) -> She
   name_at = columns.find_where(name => name == required[0]) else panic("it's required")
   spec rows = filled_rows(csv.without_bom(text, true))
   prove rows.size > 0 and rows[1..] == filled_rows(reader.remaining())
-  prove every at in 0..columns.size { columns[at] == rows[0][at].trim().lower_ascii() }
-  prove rows[0].find_where(heading => heading.trim().lower_ascii() == required[0]) == name_at
+  prove every at in 0..columns.size { columns[at] == unicode.lower(trimmed(rows[0][at])) }
+  prove rows[0].find_where(heading => unicode.lower(trimmed(heading)) == required[0]) == name_at
   sheet = Sheet { file, columns, name_at, clue, reader }
   if sheet.lines_like_rows() > 0 { fail sheet.stray_quote() }
   sheet
@@ -160,7 +167,7 @@ fn Sheet.could_be_row(self, line: Str) -> Bool {
   note_at = @reader.row.find_where(cell => cell.has(',')) else return false
   @clue.columns.all(column => {
     at = @position_of(column)
-    cell = cells[if at > note_at { at + extra } else { at }].trim()
+    cell = unicode.trim(cells[if at > note_at { at + extra } else { at }])
     cell.is_empty() or @clue.fits(cell)
   })
 }
@@ -169,9 +176,9 @@ fn Sheet.stray_quote(self) -> Invalid {
   @problem("a quoted cell seems to hold another row, so look for a stray quote")
 }
 
-pub fn Sheet.name(self) -> Text { @reader.row[@name_at].trim() }
+pub fn Sheet.name(self) -> Text { unicode.trim(@reader.row[@name_at]) }
 
-pub fn Sheet.cell(self, column: Str) -> Str { @reader.row[@position_of(column)].trim() }
+pub fn Sheet.cell(self, column: Str) -> Str { unicode.trim(@reader.row[@position_of(column)]) }
 
 fn Sheet.position_of(self, column: Str) -> Size {
   @columns.find_where(name => name == column) else panic("only required columns are read")
