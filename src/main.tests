@@ -171,6 +171,15 @@ test "a column of the team's can't be mistaken for one of the archive's" with sc
   })
 }
 
+test "an unplaced annotation doesn't seem to have a chamber" with scenarios {
+  with_survey(() => {
+    write_file("in/annotations.csv", "annotation,scan,x,y,z,chamber\nN1,Z,0,0,0,west\n")
+    expect run_command("in out").exit_code == 1
+    expect lines_of("unplaced.csv")[0]
+      == "annotation,reason,east,north,up,scan,x,y,z,source_chamber"
+  })
+}
+
 test "a clean survey's report is only its summary" with scenarios {
   with_survey(() => {
     stdout = """
