@@ -5,7 +5,7 @@ import ./samples { chamber_table, link_columns, markers, scans }
 
 const tolerances = Tolerances { gap: Gap { shift: 10.0, turn: 0.1 }, margin: 50.0 }
 
-fn output_of(tables: [Text]) -> Text {
+fn converted(tables: [Text]) -> Conversion {
   inputs = Inputs {
     scans: tables[0],
     markers: tables[1],
@@ -14,7 +14,11 @@ fn output_of(tables: [Text]) -> Text {
     annotations: tables[4],
   }
 
-  done = convert(inputs, tolerances)
+  convert(inputs, tolerances)
+}
+
+fn output_of(tables: [Text]) -> Text {
+  done = converted(tables)
   archive.tables(done).map(each => each.text()).join("") + report.text(done)
 }
 
@@ -112,6 +116,25 @@ test "a remark may run over several lines, with commas and quotes in them" {
       output = output_with(number, with_remarks(text, at, remark))
       expect output.replace(",{remark}", "").replace(",remark", "") == output_of(sample())
     }
+  }
+}
+
+test "the team's columns have the same headings in both tables, and none is the archive's" {
+  own = ["annotation", "chamber", "reason", "east", "north", "up"]
+  choices = ["chamber", "reason", "east", "north", "up", "source_chamber", "source_reason", "text"]
+  for chosen in 0..1 << choices.size {
+    var tables = sample()
+    tables[4] = "annotation,scan,x,y,z"
+    for bit, column in choices {
+      if (chosen >> bit) & 1 == 1 { tables[4].add(",{column}") }
+    }
+
+    written = archive.tables(converted(tables))
+    carried = written[3].columns[5..]
+    expect written[4].columns[5..] == carried and Set.of(carried).size == carried.size
+    expect not carried.any(column => own.has(column))
+    expect carried.join(",").replace("source_", "")
+      == tables[4].trim_prefix("annotation,").replace("source_", "")
   }
 }
 
