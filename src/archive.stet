@@ -229,6 +229,9 @@ fn rejected_row(link: RejectedLink) -> Row {
   [link.name, link.scan, link.reference, "rejected", "", "", link.reason.text()]
 }
 
+const filed_columns = "annotation,chamber,east,north,up"
+const unplaced_columns = "annotation,reason,east,north,up"
+
 fn annotation_table(done: Conversion) -> Table {
   claim result.rows.size == done.filing.filed.size
   claim every at, row in result.rows { shows_filed(done, done.filing.filed[at], row) }
@@ -237,7 +240,7 @@ fn annotation_table(done: Conversion) -> Table {
       == done.filing.filed.count(one => done.notes.all.get(one.annotation)?.name == name)
   }
 
-  columns = with_carried("annotation,chamber,east,north,up", done.notes.columns)
+  columns = names(filed_columns) + carried_columns(done.notes.columns)
   rows = done.filing.filed.map(filed => annotation_row(done, filed))
   Table { name: "annotations.csv", columns, rows }
 }
@@ -286,7 +289,7 @@ fn unplaced_table(done: Conversion) -> Table {
       == done.filing.unplaced.count(one => done.notes.all.get(one.annotation)?.name == name)
   }
 
-  columns = with_carried("annotation,reason,east,north,up", done.notes.columns)
+  columns = names(unplaced_columns) + carried_columns(done.notes.columns)
   rows = done.filing.unplaced.map(unplaced => unplaced_row(done, unplaced))
   Table { name: "unplaced.csv", columns, rows }
 }
@@ -345,19 +348,17 @@ fn boundary_table(done: Conversion) -> Table {
   Table { name: "boundaries.csv", columns, rows }
 }
 
-// Adds the team's columns after the archive's, and renames any whose name the archive has taken.
-fn with_carried(own: Str, carried: [Text]) -> List<Text> {
-  var columns = names(own)
-  for column in carried {
+// Renames any of the team's columns whose name either table of annotations has taken.
+fn carried_columns(carried: [Text]) -> List<Text> {
+  own = names(filed_columns) + names(unplaced_columns)
+  carried.map(column => {
     var name = copy column
-    if not name.is_empty() and columns.has(name) {
-      while columns.has(name) or carried.has(name) { name = "source_{name}" }
+    if own.has(name) {
+      while own.has(name) or carried.has(name) { name = "source_{name}" }
     }
 
-    columns.push(name)
-  }
-
-  columns
+    name
+  })
 }
 
 fn names(columns: Str) -> List<Text> { columns.split(',').map(column => "{column}") }
