@@ -66,6 +66,15 @@ test "writes each scan's transform and chain" with scenarios {
   })
 }
 
+test "a precise chain isn't said to have no error" with scenarios {
+  with_survey(() => {
+    write_file("in/links.csv", link_columns + "L1,A,M,0,2,0,0 0 0,0.03\nL2,B,A,1,0,0,90 0 0,0.04\n")
+    expect run_command("in out").exit_code == 0
+    expect rows_of("scans.csv")[0].ends_with(",L1,1,0.030")
+    expect rows_of("scans.csv")[1].ends_with(",L2,2,0.050")
+  })
+}
+
 test "an unanchored scan is listed, and gets no position" with scenarios {
   with_survey(() => {
     write_file("in/scans.csv", scans + "C,m,RFU\n")
