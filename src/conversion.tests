@@ -138,6 +138,16 @@ test "the team's columns have the same headings in both tables, and none is the 
   }
 }
 
+type Micrometres = Int where 1 <= it <= 10_000_000_000_000
+
+test "a chain of one link has the error that the link states" (error: Micrometres) {
+  stated = "{error / 1000}.{(error % 1000).zero_pad(3)}"
+  var tables = sample()
+  tables[2] = link_columns + "1,A,M,0,0,0,0 0 0,{stated}"
+  done = converted(tables)
+  expect archive.tables(done)[0].rows[0][18].to_float() == stated.to_float()
+}
+
 // Two corridors of scans, in which each scan has a link that disagrees and a stray annotation.
 fn output_size(length: Int, second_marker: Str, checked_against: Str) -> Int {
   var tables = sample().map(text => "{text.lines()[0]}\n")
