@@ -27,7 +27,7 @@ SPEC.md is a brief, so these were decided here. The owner may want them otherwis
 - An annotation is unplaced if its scan is unknown or unanchored, a coordinate is blank, or it's outside every chamber by more than the margin. Only the last kind has a site position. If its scan is unknown or a coordinate is blank, its numbers aren't read. An annotation may name a marker in place of a scan.
 - Any other fault in a table stops the run at the first one, with its file and line. That includes a repeated name, a marker named like a scan, and an outline that crosses or touches itself.
 - A cell in quotes may have several lines. But stray quotes, such as two ditto marks, would merge rows into one such cell. So the run stops if two of a row's lines, or one of the headings', could be rows by themselves: with enough commas, and with coordinates, a unit or an outline in their columns, or blanks there. A real note that looks like that has to be reworded.
-- Coordinates, and the ends of chains, have to be within 10,000 km of their origin along each axis, so that the stated rounding holds. Angles are from -360 to 360, and a link's error is at least 0.001 mm.
+- Coordinates, and the ends of chains, have to be within 10,000 km of their origin along each axis, so that the stated rounding holds. Angles are from -360 to 360, and a link's error is at least 0.001 mm. It's rounded to 0.001 mm before chains are compared, and a chain's error is written to 0.001 mm.
 - Names are case-sensitive, and have no control characters. Headings, units and axes may be in either case. Spaces around any of these are ignored, and so are empty rows, of any length and even above the headings.
 - An annotation's cells are written back unchanged, even one that starts with `=`, as transliterations do. So import the tables into a spreadsheet as text. Its headings are put in lower case, and in both tables `chamber`, `reason`, `east`, `north` and `up` get `source_` in front.
 - report.txt counts all the annotations near a boundary, but only names those between chambers. Being near a boundary doesn't change the exit code.

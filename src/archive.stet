@@ -162,7 +162,7 @@ fn scan_row(site: Site, number: Int) -> Row? {
       site.survey.frames[step.previous].name,
       site.survey.links[step.edge].name,
       "{anchor.chain.length}",
-      fixed(anchor.error_mm(), 1),
+      fixed(anchor.error_mm(), 3),
     ]
 }
 

@@ -59,8 +59,8 @@ test "writes each scan's transform and chain" with scenarios {
   with_survey(() => {
     expect run_command("in out").exit_code == 0
     expect rows_of("scans.csv").map(row => row.replace(".00000000000000", "")) == [
-      "A,102.000000,200.000000,10.000000,1,0,1,0,-1,0,0,0,0,1,M,M,L1,1,3.0",
-      "B,102.000000,199.000000,10.000000,0.01,-1,0,0,0,0,-1,0,1,0,M,A,L2,2,5.0",
+      "A,102.000000,200.000000,10.000000,1,0,1,0,-1,0,0,0,0,1,M,M,L1,1,3.000",
+      "B,102.000000,199.000000,10.000000,0.01,-1,0,0,0,0,-1,0,1,0,M,A,L2,2,5.000",
     ]
     expect rows_of("unanchored.csv").is_empty()
   })
