@@ -1,5 +1,6 @@
 // Writes the archive's tables as CSV.
 import csv
+import ./chains { Chain }
 import ./checks { Verdict }
 import ./conventions { Point, Unit }
 import ./conversion { Conversion }
@@ -128,7 +129,7 @@ spec fn is_scan_named(site: Site, number: Int, name: Str, has_chain: Bool) -> Bo
   frame.name == name and frame.fixed is none and (site.anchors[number] is not none) == has_chain
 }
 
-// Whether the row has the scan's name, its origin, its unit and then its matrix, row by row.
+// Whether the row has the scan's name, its origin, its unit, its matrix row by row, and its chain.
 spec fn shows_scan(site: Site, number: Int, row: [Text]) -> Bool {
   some(some(anchor)) = site.anchors.get(number) else return false
   frame = site.survey.frames[number]
@@ -139,6 +140,15 @@ spec fn shows_scan(site: Site, number: Int, row: [Text]) -> Bool {
     and shows_point(row, 5, Point { x: columns.x.x, y: columns.y.x, z: columns.z.x }, 14)
     and shows_point(row, 8, Point { x: columns.x.y, y: columns.y.y, z: columns.z.y }, 14)
     and shows_point(row, 11, Point { x: columns.x.z, y: columns.y.z, z: columns.z.z }, 14)
+    and shows_chain(site.survey, anchor.chain, row)
+}
+
+spec fn shows_chain(survey: Survey, chain: Chain, row: [Text]) -> Bool {
+  step = chain.last else return false
+  row.size > 16
+    and survey.frames.get(chain.marker)?.name == row[14]
+    and survey.frames.get(step.previous)?.name == row[15]
+    and survey.links.get(step.edge)?.name == row[16]
 }
 
 // Returns none for a marker or an unanchored scan.
@@ -190,7 +200,7 @@ fn link_table(site: Site, verdicts: [Verdict]) -> Table {
 spec fn shows_links(survey: Survey, verdicts: [Verdict], rows: [Row]) -> Bool {
   rows.size == survey.links.size + survey.rejected.size
     and (every at, link in survey.links {
-      verdicts.get(at) is some(verdict) and shows_link(link.name, status_of(verdict), rows[at])
+      verdicts.get(at) is some(verdict) and shows_verdict(link.name, verdict, rows[at])
     })
     and every at, link in survey.rejected {
       shows_link(link.name, "rejected", rows[survey.links.size + at])
@@ -199,6 +209,15 @@ spec fn shows_links(survey: Survey, verdicts: [Verdict], rows: [Row]) -> Bool {
 
 spec fn shows_link(name: Str, status: Str, row: [Text]) -> Bool {
   row.first() == name and row.get(3) == status
+}
+
+spec fn shows_verdict(name: Str, verdict: Verdict, row: [Text]) -> Bool {
+  shows_link(name, status_of(verdict), row) and match verdict {
+    :agrees(gap) | :disagrees(gap) => {
+      row.get(4) == gap.shift.text() and row.get(5) == gap.turn.text()
+    }
+    :used | :unanchored => row.get(4) == "" and row.get(5) == ""
+  }
 }
 
 spec fn status_of(verdict: Verdict) -> Str {
@@ -211,7 +230,7 @@ spec fn status_of(verdict: Verdict) -> Str {
 }
 
 fn link_row(site: Site, number: Int, verdict: Verdict) -> Row {
-  claim shows_link(site.survey.links[number].name, status_of(verdict), result)
+  claim shows_verdict(site.survey.links[number].name, verdict, result)
 
   outcome: List<Text> = match verdict {
     :used => ["used", "", "", ""]
