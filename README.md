@@ -59,7 +59,7 @@ A folder of five CSV tables in UTF-8, each with a heading row. The site frame is
 - **No mirrors.** Each scan's formula in scans.csv is within 0.051 mm, along each axis, of where any of its points is put. Its matrix flips left-handed axes, and no others. This and the distances are about the numbers before they're turned into digits.
 - **Positions.** A marker stays where it was put. A scan has a position exactly when it has a chain, and stands where that chain's last link puts it from the frame before, and so on back to the marker. The arithmetic of one such step is a library's, and is only tested.
 - **Scans.** Each scan of the survey has one row: in scans.csv, with its own origin, matrix, marker and last step, if it has a chain, and otherwise in unanchored.csv, with only its name.
-- **Links.** Each row of the survey's links.csv is kept or rejected, and has one row in the archive's, with its status and any gap. A kept link is `used` exactly when a chain uses it, and `unanchored` exactly when neither end has a position. Any other `agrees` if its gap is within the limits, and `disagrees` if not. Measuring the gap is only tested, and so is which matrices are rejected.
+- **Links.** Each row of the survey's links.csv is kept or rejected, and has one row in the archive's, with its status and any gap. A kept link is `used` exactly when a chain uses it, and `unanchored` exactly when neither end has a position. Any other `agrees` if its gap is within the options' limits, and `disagrees` if not. Measuring the gap is only tested, and so is which matrices are rejected.
 - **Annotations.** Each one in the survey has exactly one row, in annotations.csv or in unplaced.csv. The row's position is the one that its own scan gives it, and is blank if that scan has no chain.
 - **Filing.** An annotation is only unplaced if its scan is unknown or unanchored, a coordinate is blank, or no chamber was found within the margin, and the reason that's recorded is true. Otherwise it's in the deepest chamber that was found, and has a row in boundaries.csv unless it's more than the margin inside that one and near no other. Measuring a depth is only tested, and so is the quick test that skips distant chambers.
 - **Saving.** A table's CSV text reads back as exactly its rows. The only way that files are changed is one save of the archive's folder, which isn't asked to replace anything.

@@ -63,6 +63,14 @@ fn run(options: Options) -> Bool {
   }
 
   claim if succeeds { save returned _ }
+  claim before save(to, _, _) { to == options.archive.path() }
+
+  // The limits are the ones that the user gave.
+  claim before conversion.convert(_, limits) {
+    limits.gap.shift == options.max_shift
+      and limits.gap.turn == options.max_turn
+      and limits.margin == options.margin
+  }
 
   folder = options.survey.path()
   inputs = Inputs {
@@ -89,6 +97,8 @@ fn report_error(exit_code: u8, message: Str) -> u8 {
 }
 
 fn main() -> u8 {
+  claim save.calls.size <= 1
+
   options = cli.read<Options>("tombframe") catch e { return cli.report(e) }
   needs_attention = run(options) catch failure {
     return match failure {
