@@ -10,6 +10,9 @@ pub data Anchor { chain: Chain, pose: Pose, placement: Placement }
 
 pub type Site { pub readonly survey: Survey, pub readonly anchors: List<Anchor?> }
   claim @anchors.size == @survey.frames.size
+  // The chains are the chosen ones, which are proved to lead to a marker and to be the best.
+  claim @anchors.map(anchor => anchor?.chain)
+    == chains.choose(marker_flags(@survey), edges(@survey))
   // A marker stays where it was put.
   claim every frame in 0..@anchors.size {
     if @survey.frames[frame].fixed is some(pose) {
