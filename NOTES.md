@@ -23,7 +23,7 @@ SPEC.md is a brief, so these were decided here. The owner may want them otherwis
 - A disagreement is reported, and not averaged away: the scan stays where its chain put it.
 - A link's gap is measured at its scan's origin. It's rounded to 0.1 mm and 0.001 degrees, and a depth to 0.1 mm, before it's compared. A value that equals its limit is within it.
 - A link is rejected if it names an unknown scan or marker, or the same one at both ends. Its numbers aren't read then.
-- A matrix within 0.001 of a rotation is corrected to one, and one that's more than 0.004 away is rejected. In between, it may be either.
+- A matrix within 0.001 of a rotation is corrected to one, and one that's more than 0.004 away is rejected. In between, it may be either. That's measured over all nine numbers together, so three decimal places are enough, though they can turn a scan by about 0.1 degrees.
 - An annotation is unplaced if its scan is unknown or unanchored, a coordinate is blank, or it's outside every chamber by more than the margin. Only the last kind has a site position. If its scan is unknown or a coordinate is blank, its numbers aren't read. An annotation may name a marker in place of a scan.
 - Any other fault in a table stops the run at the first one, with its file and line. That includes a repeated name, a marker named like a scan, and an outline that crosses or touches itself.
 - A cell in quotes may have several lines. But stray quotes, such as two ditto marks, would merge rows into one such cell. So the run stops if two of a row's lines, or one of the headings', could be rows by themselves: with enough commas, and with coordinates, a unit or an outline in their columns, or blanks there. A real note that looks like that has to be reworded.

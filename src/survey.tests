@@ -116,3 +116,14 @@ test "a matrix within 0.001 of a rotation is kept, and one over 0.004 away is re
   numbers[at] += sign * error
   expect rejection_of("L,S2,M,0,0,0,{numbers.map(number => "{number}").join(" ")},1") == rejection
 }
+
+test "any rotation that's written to three places is kept, and barely turned" (angles: [i16; 3]) {
+  turn = poses.rotation_from_angles(F64(angles[0]), F64(angles[1]), F64(angles[2]))
+  rows = Mat3.from_quat(turn).transpose()
+  numbers = [rows.x, rows.y, rows.z].map(
+    row => "{row.x.to_fixed(3)} {row.y.to_fixed(3)} {row.z.to_fixed(3)}"
+  )
+  links = with_link("L,S2,M,0,0,0,{numbers.join(" ")},1").links
+  expect links.size == 1
+  expect turn.inverse().times(links[0].pose.turn).to_rotation_vector().length() < 0.002
+}
