@@ -55,6 +55,19 @@ echo kept > file
 expect_exit 3 "$PROGRAM" "$example" file
 expect_text file kept
 
+# The first link of 20,000 is wrong, so every scan's check against the marker disagrees.
+cp -R "$example" long
+awk 'BEGIN {
+  for (n = 1; n <= 20000; n++) {
+    print "S" n ",m,RFU" >> "long/scans.csv"
+    print "C" n ",S" n "," (n > 1 ? "S" (n - 1) ",0" : "entrance-bolt,0.05") ",1,0,0 0 0,0.1"
+    print "X" n ",S" n ",entrance-bolt,0," n ",0,0 0 0,20"
+  }
+}' >> long/links.csv
+expect_exit 1 "$PROGRAM" long long-archive
+expect_text out '20001 disagreeing'
+[ "$(cat long-archive/* | wc -c)" -lt 40000000 ] || { echo "the archive is too large"; exit 1; }
+
 expect_exit 2 "$PROGRAM" missing other
 expect_text err 'no such file or folder'
 
