@@ -18,7 +18,10 @@ That reads the survey in example/, writes the new folder tmp/archive, and prints
 | 0 | The archive was written. |
 | 1 | It was written, but has an unanchored scan, a disagreeing or rejected link, or an unplaced annotation. |
 | 2 | The input or the command line is invalid, and nothing was written. |
-| 3 | The output failed. The archive's folder has to be new or empty. |
+| 3 | The archive couldn't be saved, or it was saved but the report couldn't be printed. The message says which. |
+| 141 | It was written, but the report's pipe was closed, as by `head`. |
+
+The archive's folder has to be new or empty, in a folder that exists, and can't be `.` or a symbolic link. A table can't be a symbolic link that leads out of the survey's folder.
 
 ## The survey
 A folder of five CSV tables in UTF-8, each with a heading row. The site frame is east, north and up, in metres.
@@ -31,7 +34,7 @@ A folder of five CSV tables in UTF-8, each with a heading row. The site frame is
 | chambers.csv | `chamber`, `floor`, `ceiling`, `outline` |
 | annotations.csv | `annotation`, `scan`, `x`, `y`, `z`, and any others, which are carried along |
 
-- **A scan's** `unit` is `m`, `cm`, `mm`, `ft` or `in`. Its `axes` say where x, y and z point, by three of the letters R, L, F, B, U and D (right, left, forward, back, up and down). Many scanners use `RFU`, OpenGL uses `RUB`, and Unity, which is left-handed, uses `RUF`.
+- **A scan's** `unit` is `m`, `cm`, `mm`, `ft` or `in`. Its `axes` say where x, y and z point, by three of the letters R, L, F, B, U and D (right, left, forward, back, up and down). Many scanners use `RFU`, OpenGL uses `RUB`, and Unity, which is left-handed, uses `RUF`. They're taken on trust: a wrong hand mirrors the scan, and links that give angles can't reveal that.
 - **A marker** is like a level scan in `m` and `RFU`. Its forward is `heading` degrees clockwise from north.
 - **A link** says where `scan` stands as seen from `reference`. Either may be a scan or a marker, and a chain may follow it either way.
   - `x`, `y` and `z` are the scan's origin, in the reference's unit and axes.
@@ -69,7 +72,7 @@ A folder of five CSV tables in UTF-8, each with a heading row. The site frame is
 - The chosen chains are consistent with every link. It's proved that chains which pass this check really lead to a marker, that no other chain has less error, and that no scan which could be anchored is left out.
 
 **Only tested,** besides what's named above:
-- Reading: that a valid survey is accepted, what a cell's unit, axes, angles, matrix or error means, a marker's position, the chambers and their outlines, and that what's read from a row stays with that row's name.
+- Reading: that a valid survey is accepted, what a cell's unit, axes, angles, matrix or error means, a marker's position, the chambers and their outlines, and that what's read from a row stays with that row's name. The proofs count rows as CSV defines them, so noticing rows that stray quotes have merged is only tested, and can miss some.
 - Chains: which one wins a tie, and the loop that a disagreeing link names.
 - Writing: a number's digits, a reason's words, the headings, the cells that aren't named above, the report and the exit code.
 - Saving: that each table's text goes into its file, and that the folder appears whole or not at all, despite a crash, a failing disk or a second run.
