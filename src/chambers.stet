@@ -1,5 +1,6 @@
 // The archive's chambers. Each is an outline on the site plan, between a floor and a ceiling.
 import vectors { Vec2, vec2 }
+import ./checks { Millimetres }
 import ./conventions { Point }
 import ./placements
 import ./sheets { Clue, Sheet }
@@ -128,3 +129,23 @@ pub fn Chamber.is_far_from(self, point: Point, metres: F64) -> Bool {
   outside = (@low - point).max(point - @high)
   outside.x > metres or outside.y > metres or outside.z > metres
 }
+
+// Most annotations are on a wall, and so fall a little to either side of the outline. That's why a
+// chamber also takes those that are outside it by no more than the margin.
+pub fn depth_if_near(room: Chamber, position: Point, margin: Millimetres) -> Millimetres? {
+  claim if result is some(depth) {
+    depth == checks.to_millimetres(room.depth(position)) and depth >= -margin
+  }
+
+  // That the quick test never hides a chamber is only tested.
+  claim if result is none and not room.is_far_from(position, reach(margin)) {
+    checks.to_millimetres(room.depth(position)) < -margin
+  }
+
+  if room.is_far_from(position, reach(margin)) { return none }
+  depth = checks.to_millimetres(room.depth(position))
+  if depth >= -margin { depth } else { none }
+}
+
+// The margin in metres, with room for the depth's rounding.
+fn reach(margin: Millimetres) -> F64 { F64(margin.units) / 10_000.0 + 0.001 }

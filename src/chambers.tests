@@ -1,4 +1,6 @@
 import vectors { vec3 }
+import ./checks
+import ./samples
 
 fn chamber_with(outline: Str, heights: Str = "0,3") -> Chamber {
   read_chambers("chamber,floor,ceiling,outline\nA,{heights},{outline}\n")[0]
@@ -138,4 +140,21 @@ test "a room with niches matches the model, whichever way round it's drawn" {
   comb = [(0, 0), (8, 0), (8, 8), (6, 8), (6, 2), (4, 6), (2, 2), (2, 8), (0, 8), (0, 4)]
   check_against_model(comb)
   check_against_model(comb.reversed())
+}
+
+test "the quick test hides no chamber, whatever the margin" (units: u16, beyond: i8) {
+  hall = read_chambers(samples.chamber_table)[1]
+  wide = checks.to_millimetres(F64(units) / 10_000.0)
+  gap = F64(units) / 10_000.0 + F64(beyond) / 100_000.0  // This is within 1.3 mm of the margin.
+  for point in [
+    vec3(110.0 - gap, 202.0, 11.0),
+    vec3(114.0 + gap, 202.0, 11.0),
+    vec3(112.0, 200.0 - gap, 11.0),
+    vec3(112.0, 204.0 + gap, 11.0),
+    vec3(112.0, 202.0, 10.0 - gap),
+    vec3(112.0, 202.0, 13.0 + gap),
+  ] {
+    depth = checks.to_millimetres(hall.depth(point))
+    expect depth_if_near(hall, point, wide) == if depth >= -wide { some(depth) } else { none }
+  }
 }

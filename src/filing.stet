@@ -1,6 +1,6 @@
 // Gives each annotation a site position and a chamber, or a reason why it has none.
 import ./annotations { Annotation, Source }
-import ./chambers { Chamber }
+import ./chambers { Chamber, depth_if_near }
 import ./checks { Millimetres }
 import ./conventions { Point }
 import ./sites { Site }
@@ -180,26 +180,6 @@ spec fn are_in_order(nearby: [Nearby]) -> Bool {
     every at in 0..later { nearby[at].chamber < nearby[later].chamber }
   }
 }
-
-// Most annotations are on a wall, and so fall a little to either side of the outline. That's why a
-// chamber also takes those that are outside it by no more than the margin.
-fn depth_if_near(room: Chamber, position: Point, margin: Millimetres) -> Millimetres? {
-  claim if result is some(depth) {
-    depth == checks.to_millimetres(room.depth(position)) and depth >= -margin
-  }
-
-  // That the quick test never hides a chamber is only tested.
-  claim if result is none and not room.is_far_from(position, reach(margin)) {
-    checks.to_millimetres(room.depth(position)) < -margin
-  }
-
-  if room.is_far_from(position, reach(margin)) { return none }
-  depth = checks.to_millimetres(room.depth(position))
-  if depth >= -margin { depth } else { none }
-}
-
-// The margin in metres, with room for the depth's rounding.
-fn reach(margin: Millimetres) -> F64 { F64(margin.units) / 10_000.0 + 0.001 }
 
 // A tie goes to the first.
 fn deepest(nearby: [Nearby]) -> Nearby? {

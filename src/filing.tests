@@ -53,20 +53,3 @@ test "an annotation that can't be filed says why" {
 test "a coordinate that isn't a number is refused" {
   expect filing_of("n,A,1,one,1") fails sheets.Invalid { .. }
 }
-
-test "the quick test hides no chamber, whatever the margin" (units: u16, beyond: i8) {
-  hall = chambers.read_chambers(chamber_table)[1]
-  wide = checks.to_millimetres(F64(units) / 10_000.0)
-  gap = F64(units) / 10_000.0 + F64(beyond) / 100_000.0  // This is within 1.3 mm of the margin.
-  for point in [
-    vec3(110.0 - gap, 202.0, 11.0),
-    vec3(114.0 + gap, 202.0, 11.0),
-    vec3(112.0, 200.0 - gap, 11.0),
-    vec3(112.0, 204.0 + gap, 11.0),
-    vec3(112.0, 202.0, 10.0 - gap),
-    vec3(112.0, 202.0, 13.0 + gap),
-  ] {
-    depth = checks.to_millimetres(hall.depth(point))
-    expect depth_if_near(hall, point, wide) == if depth >= -wide { some(depth) } else { none }
-  }
-}
