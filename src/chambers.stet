@@ -1,4 +1,5 @@
 // The archive's chambers. Each is an outline on the site plan, between a floor and a ceiling.
+import big
 import vectors { Vec2, vec2 }
 import ./checks { Millimetres }
 import ./conventions { Point }
@@ -12,6 +13,7 @@ pub type Chamber {
   corners: List<Corner>,
   low: Point,  // `low` and `high` are opposite corners of the box around the chamber.
   high: Point,
+  pub readonly volume: big.Integer,  // In halves of a cubic micrometre.
 }
 
 // Returns the chambers in order of their names.
@@ -34,19 +36,14 @@ fn read_chamber(sheet: Sheet) -> Chamber {
 
   var low = corners[0], high = corners[0]
   for corner in corners { (low, high) = (low.min(corner), high.max(corner)) }
-  chamber = Chamber {
-    name: sheet.name(),
-    corners,
-    low: Point.of(low, floor),
-    high: Point.of(high, ceiling),
-  }
-
-  if not [chamber.low, chamber.high].all(placements.is_in_range) {
+  (bottom, top) = (Point.of(low, floor), Point.of(high, ceiling))
+  if not [bottom, top].all(placements.is_in_range) {
     fail sheet.problem("a coordinate is beyond 10,000 km")
   }
 
-  if not is_simple(chamber.corners) { fail sheet.problem("the outline crosses or touches itself") }
-  chamber
+  if not is_simple(corners) { fail sheet.problem("the outline crosses or touches itself") }
+  volume = volume_of(corners, ceiling - floor)
+  Chamber { name: sheet.name(), corners, low: bottom, high: top, volume }
 }
 
 fn read_corners(text: Str) -> List<Corner>? {
@@ -90,9 +87,24 @@ fn walls_meet(first: (Corner, Corner), second: (Corner, Corner)) -> Bool {
 // Returns 1 if the point is left of the line from a to b, -1 if it's right of it, or 0. This uses
 // whole micrometres, since floats can't tell when three points are exactly in line.
 fn side(a: Corner, b: Corner, point: Corner) -> Int {
-  area = micrometres(b.x - a.x) * micrometres(point.y - a.y)
-    - micrometres(b.y - a.y) * micrometres(point.x - a.x)
+  area = doubled_area(a, b, point)
   if area > 0 { 1 } else if area < 0 { -1 } else { 0 }
+}
+
+// Twice a triangle's area, in square micrometres. It's negative if the corners run clockwise.
+fn doubled_area(a: Corner, b: Corner, c: Corner) -> i128 {
+  micrometres(b.x - a.x) * micrometres(c.y - a.y) - micrometres(b.y - a.y) * micrometres(c.x - a.x)
+}
+
+// This is exact, since with floats an outline that's drawn twice could be smaller than itself. The
+// largest chamber's doesn't fit in an i128.
+fn volume_of(corners: [Corner], height: F64) -> big.Integer {
+  var area: i128 = 0
+  for index in 2..corners.size {
+    area += doubled_area(corners[0], corners[index - 1], corners[index])
+  }
+
+  big.Integer.from_i128(area.abs()).mul(big.Integer.from_i128(micrometres(height)))
 }
 
 fn micrometres(metres: F64) -> i128 {
@@ -149,3 +161,28 @@ pub fn depth_if_near(room: Chamber, position: Point, margin: Millimetres) -> Mil
 
 // The margin in metres, with room for the depth's rounding.
 fn reach(margin: Millimetres) -> F64 { F64(margin.units) / 10_000.0 + 0.001 }
+
+// Only the inner chamber's corners and the middles of its walls are looked at, so this isn't
+// transitive, and a wall may stick out between them.
+pub fn is_inside(inner: Chamber, outer: Chamber, margin: Millimetres) -> Bool {
+  claim result
+    == (inner.volume.value() < outer.volume.value()
+      and every index in 0..inner.corners.size { is_wall_near(inner, index, outer, margin) })
+
+  if inner.volume.compare(outer.volume) >= 0 { return false }
+  for index in 0..inner.corners.size {
+    if not is_wall_near(inner, index, outer, margin) { return false }
+  }
+
+  true
+}
+
+// Whether a wall's first corner and its middle are in or near `outer`, at both floor and ceiling.
+fn is_wall_near(inner: Chamber, index: Int, outer: Chamber, margin: Millimetres) -> Bool {
+  (start, end) = wall(inner.corners, index)
+  [start, (start + end) / 2.0].all(spot => {
+    [inner.low.z, inner.high.z].all(
+      up => depth_if_near(outer, Point.of(spot, up), margin) is not none
+    )
+  })
+}

@@ -158,3 +158,70 @@ test "the quick test hides no chamber, whatever the margin" (units: u16, beyond:
     expect depth_if_near(hall, point, wide) == if depth >= -wide { some(depth) } else { none }
   }
 }
+
+const hall_outline = "0 0; 10 0; 10 6; 0 6"
+
+fn is_in_hall(outline: Str, heights: Str, margin: Millimetres = 50.0) -> Bool {
+  is_inside(chamber_with(outline, heights), chamber_with(hall_outline, "0,4"), margin)
+}
+
+test "a chamber is inside another if it sticks out by no more than the margin" {
+  expect is_in_hall("9 1; 10.05 1; 10.05 2; 9 2", each("1,2", "0,4"))
+  expect is_in_hall("9 1; 10.05004 1; 10.05004 2; 9 2", "1,2")  // This rounds to the margin.
+  expect not is_in_hall("9 1; 10.0501 1; 10.0501 2; 9 2", "1,2")
+  expect is_in_hall("1 1; 2 1; 2 2", "-0.05,4.05")
+  expect not is_in_hall("1 1; 2 1; 2 2", each("-0.0501,1", "1,4.0501"))
+  expect not is_in_hall("9 1; 10.04 1; 9 2", "1,4.04")  // It's 57 mm from the ceiling's edge.
+  expect is_in_hall("9 1; 10 1; 9 2", "0,4", 0.0)
+  expect not is_in_hall("9 1; 10.0001 1; 9 2", "0,4", 0.0)
+}
+
+// Returns the same outline, starting at each of its corners and running each way round.
+fn redrawn(outline: Str) -> List<Text> {
+  corners = outline.split(';').map(corner => "{corner}")
+  turns = List.filled_by(corners.size, at => corners[at..] + corners[..at])
+  turns.flat_map(turned => [turned.join(";"), turned.reversed().join(";")])
+}
+
+test "every corner and the middle of every wall is looked at" {
+  horseshoe = chamber_with("0 0; 10 0; 10 6; 6 6; 6 3; 4 3; 4 6; 0 6")
+  for outline in redrawn("1 1; 3 1; 3 2; -0.06 2") + redrawn("4 3; 6 3; 6 6; 4 6") {
+    expect not is_inside(chamber_with(outline), horseshoe, 50.0)
+  }
+
+  // This crosses the gap too, but between those points.
+  expect is_inside(chamber_with("3 4; 10 4; 10 5; 3 5"), horseshoe, 50.0)
+}
+
+test "a chamber that's no deeper than the margin is inside the one that it touches" {
+  expect is_in_hall("10 1; 10.04 1; 10.04 2; 10 2", "0,2")
+}
+
+test "of two chambers with the same volume, neither is inside the other" {
+  outline = "460000.1 2847000.7; 460010.3 2847000.1; 460009.7 2847006.9; 460000.3 2847005.3"
+  room = chamber_with(outline, "0.1,2.8")
+  heights = each("0.1,2.8", "0.11,2.81", "0.13,2.83", "0.07,2.77")
+  for again in redrawn(outline) {
+    twin = chamber_with(again, heights)
+    expect not is_inside(twin, room, 50.0) and not is_inside(room, twin, 50.0)
+  }
+
+  expect not is_in_hall(
+    each("0 0; 3.3 0; 10 0; 10 6; 0 6", "0.01 0; 10.01 0; 10.01 6; 0.01 6"),
+    "0,4",
+  )
+}
+
+test "a micrometre makes a chamber smaller, even the largest" {
+  expect is_in_hall(hall_outline, "0,3.999999")
+  world = chamber_with("-1e7 -1e7; 1e7 -1e7; 1e7 1e7; -1e7 1e7", "-1e7,1e7")
+  less = chamber_with("-1e7 -1e7; 1e7 -1e7; 1e7 1e7; -1e7 9999999.999999", "-1e7,1e7")
+  expect is_inside(less, world, 50.0) and not is_inside(world, less, 50.0)
+}
+
+test "a volume is the floor's area times the height, whichever way round it's drawn" {
+  for outline in redrawn("0 0; 8 0; 8 4; 4 4; 4 8; 0 8") {
+    expect chamber_with(outline, "-1,2").volume.to_i128()
+      == 2 * 48 * 3 * i128(1_000_000_000_000_000_000)
+  }
+}
