@@ -3,6 +3,7 @@ import ./annotations { Annotation, Source }
 import ./chambers { Chamber, depth_if_near }
 import ./checks { Millimetres }
 import ./conventions { Point }
+import ./nesting { Nesting, holds }
 import ./sites { Site }
 
 // A chamber that a point is in, or within the margin of. The depth is negative outside it.
@@ -46,7 +47,7 @@ pub fn file_all(all: [Annotation], site: Site, rooms: [Chamber], margin: Millime
     result.filed[at - 1].home.chamber <= result.filed[at].home.chamber
   }
 
-  var filed = List<Filed>(), unplaced = List<Unplaced>()
+  var filed = List<Filed>(), unplaced = List<Unplaced>(), nested = Nesting(rooms, margin)
   for annotation, each in all {
     invariant every number in 0..all.size {
       times_listed(filed, unplaced, number) == if number < annotation { 1 } else { 0 }
@@ -59,7 +60,7 @@ pub fn file_all(all: [Annotation], site: Site, rooms: [Chamber], margin: Millime
     match locate(each.source, site) {
       :nowhere(reason) => unplaced.push(Unplaced { annotation, reason })
       :at(position) => {
-        if file_one(annotation, position, rooms, margin) is some(one) {
+        if file_one(annotation, position, edit nested) is some(one) {
           filed.push(one)
         } else {
           unplaced.push(Unplaced { annotation, reason: :outside_chambers(position) })
@@ -107,19 +108,28 @@ pub spec fn is_true_reason(
   }
 }
 
-// Its home is the deepest of the chambers that it's in or near, or the first of those that tie, and
-// its others are the rest of them.
+// Its candidates are the chambers that it's in or near. Its home is the deepest that doesn't give
+// way, or the first of those that tie, and its others are the rest of them.
 pub spec fn is_in_right_chamber(rooms: [Chamber], margin: Millimetres, one: Filed) -> Bool {
   is_measured(rooms, margin, one.position, one.home)
+    and not gives_way(rooms, margin, one.position, one.home.chamber)
     and (every other in one.others {
       is_measured(rooms, margin, one.position, other) and other.chamber != one.home.chamber
     })
     and every chamber, room in rooms {
       if chamber != one.home.chamber and depth_if_near(room, one.position, margin) is some(depth) {
-        (depth < one.home.depth or (depth == one.home.depth and chamber > one.home.chamber))
+        (depth < one.home.depth
+            or (depth == one.home.depth and chamber > one.home.chamber)
+            or gives_way(rooms, margin, one.position, chamber))
           and one.others.has(Nearby { chamber, depth })
       }
     }
+}
+
+spec fn gives_way(rooms: [Chamber], margin: Millimetres, position: Point, outer: Int) -> Bool {
+  any inner, room in rooms {
+    holds(rooms, margin, outer, inner) and depth_if_near(room, position, margin) is not none
+  }
 }
 
 spec fn is_measured(rooms: [Chamber], margin: Millimetres, position: Point, near: Nearby) -> Bool {
@@ -139,19 +149,29 @@ fn locate(source: Source, site: Site) -> Location {
   }
 }
 
-fn file_one(annotation: Size, position: Point, rooms: [Chamber], margin: Millimetres) -> Filed? {
+fn file_one(annotation: Size, position: Point, edit nested: Nesting) -> Filed? {
   claim if result is some(one) {
     one.annotation == annotation
       and identical(one.position, position)
-      and is_in_right_chamber(rooms, margin, one)
+      and is_in_right_chamber(nested.rooms, nested.margin, one)
   } else {
-    every room in rooms { depth_if_near(room, position, margin) is none }
+    every room in nested.rooms { depth_if_near(room, position, nested.margin) is none }
   }
 
-  nearby = chambers_near(position, rooms, margin)
-  home = try deepest(nearby)
+  nearby = chambers_near(position, nested.rooms, nested.margin)
+  if nearby is [home] { return Filed { annotation, position, home, others: [] } }
+  for near in nearby { nested.look_into(near.chamber) }
+
+  // With many levels, this order lets each search for an inner chamber end at once.
+  innermost_first = nearby.sorted_by(near => nested.inner[near.chamber].size)
+  home = try deepest(nearby.filter(near => not holds_any(nested, near.chamber, innermost_first)))
   others = nearby.filter(other => other.chamber != home.chamber)
   Filed { annotation, position, home, others }
+}
+
+fn holds_any(nested: Nesting, outer: Size, nearby: [Nearby]) -> Bool {
+  inner = nested.inner[outer]
+  not inner.is_empty() and nearby.any(near => inner.has(near.chamber))
 }
 
 fn chambers_near(position: Point, rooms: [Chamber], margin: Millimetres) -> List<Nearby> {

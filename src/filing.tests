@@ -53,3 +53,35 @@ test "an annotation that can't be filed says why" {
 test "a coordinate that isn't a number is refused" {
   expect filing_of("n,A,1,one,1") fails sheets.Invalid { .. }
 }
+
+// Files a point of the site among these chambers, and returns the names of its home and its others.
+fn filed_among(rows: [Str], point: Point) -> (Text, Text) {
+  rooms = chambers.read_chambers("chamber,floor,ceiling,outline\n" + rows.join("\n"))
+  var nested = Nesting(rooms, margin)
+  one = file_one(0, point, edit nested) else panic("the point is near a chamber")
+  (rooms[one.home.chamber].name, one.others.map(other => rooms[other.chamber].name).join(" "))
+}
+
+const hall = "hall,0,4,0 0; 10 0; 10 6; 0 6"
+const shrine = "shrine,0,2.7,3 1.5; 8 1.5; 8 4.8; 3 4.8"
+
+test "a chamber inside another takes the annotations that are in it or near it" {
+  expect filed_among([hall, shrine], vec3(each(5.0, 3.0, 2.95), 3.0, 1.0)).0 == "shrine"
+  expect filed_among([hall, shrine], vec3(2.9499, 3.0, 1.0)).0 == "hall"
+}
+
+// The chest is inside the niche, and the niche inside the hall. The chest sticks out of the hall by
+// 80 mm, so it isn't inside that.
+const niche = "niche,1,3,8 1; 10.04 1; 10.04 4; 8 4"
+const chest = "chest,1,2,9 2; 10.08 2; 10.08 3; 9 3"
+
+test "a chamber gives way even to one that gives way itself" {
+  expect filed_among([hall, niche, chest], vec3(9.2, 2.5, 1.5)).0 == "chest"
+  expect filed_among([hall, chest], vec3(9.2, 2.5, 1.5)).0 == "hall"
+}
+
+test "a chamber that only overlaps competes with the inner one, and not with the one that gave way" {
+  pit = "pit,-1,1,2 2; 4 2; 4 4; 2 4"
+  expect filed_among([hall, shrine, pit], vec3(3.1, 3.0, 0.5)).0 == "pit"
+  expect filed_among([hall, shrine, pit], vec3(3.9, 3.0, 0.5)).0 == "shrine"
+}
