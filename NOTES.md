@@ -1,6 +1,7 @@
 # Notes
 
 ## Open questions
+- **In what order does the report list annotations that are between chambers?** The owner's case of two chests in a hall lists West chest's `a` before East chest's `b`. But with no hall the report has to stay as it was, which is `b` first. Both hold if the lines go by each annotation's deepest candidate, even one that gave way, and then by its name, so they do. The tables go by the chamber where it's filed, and the report could too, if that case's order wasn't meant.
 - **Can a chamber that only touches another be inside it?** It can, if all its corners and the middles of its walls are within the margin of the other, as for a false door 40 mm deep that's drawn against its hall's wall. The owner's definition of inside was taken to outrank "chambers that only touch are treated as before", so the false door gets the annotations within the margin of it.
 
 ## Rules that must always hold

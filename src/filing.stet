@@ -9,8 +9,15 @@ import ./sites { Site }
 // A chamber that a point is in, or within the margin of. The depth is negative outside it.
 pub data Nearby { chamber: Size, depth: Millimetres }
 
-// `annotation` is an index into the annotations. `others` are the chambers that weren't chosen.
-pub data Filed { annotation: Size, position: Point, home: Nearby, others: List<Nearby> }
+// `annotation` is an index into the annotations. `others` are the other chambers to report.
+pub data Filed {
+  annotation: Size,
+  position: Point,
+  home: Nearby,
+  others: List<Nearby>,
+  deepest: Size,  // The chamber that it's deepest in, even if that one gave way.
+}
+
 pub data Unplaced { annotation: Size, reason: Reason }
 pub type Reason = unknown_scan | no_coordinates | unanchored_scan | outside_chambers(Point)
 
@@ -109,19 +116,22 @@ pub spec fn is_true_reason(
 }
 
 // Its candidates are the chambers that it's in or near. Its home is the deepest that doesn't give
-// way, or the first of those that tie, and its others are the rest of them.
+// way, or the first of those that tie, and its others are the rest of them that aren't left out.
 pub spec fn is_in_right_chamber(rooms: [Chamber], margin: Millimetres, one: Filed) -> Bool {
   is_measured(rooms, margin, one.position, one.home)
     and not gives_way(rooms, margin, one.position, one.home.chamber)
     and (every other in one.others {
-      is_measured(rooms, margin, one.position, other) and other.chamber != one.home.chamber
+      is_measured(rooms, margin, one.position, other)
+        and other.chamber != one.home.chamber
+        and not is_left_out(rooms, margin, one.position, other.chamber)
     })
     and every chamber, room in rooms {
       if chamber != one.home.chamber and depth_if_near(room, one.position, margin) is some(depth) {
         (depth < one.home.depth
             or (depth == one.home.depth and chamber > one.home.chamber)
             or gives_way(rooms, margin, one.position, chamber))
-          and one.others.has(Nearby { chamber, depth })
+          and (one.others.has(Nearby { chamber, depth })
+            or is_left_out(rooms, margin, one.position, chamber))
       }
     }
 }
@@ -129,6 +139,14 @@ pub spec fn is_in_right_chamber(rooms: [Chamber], margin: Millimetres, one: File
 spec fn gives_way(rooms: [Chamber], margin: Millimetres, position: Point, outer: Int) -> Bool {
   any inner, room in rooms {
     holds(rooms, margin, outer, inner) and depth_if_near(room, position, margin) is not none
+  }
+}
+
+spec fn is_left_out(rooms: [Chamber], margin: Millimetres, position: Point, outer: Int) -> Bool {
+  any inner, room in rooms {
+    holds(rooms, margin, outer, inner)
+      and depth_if_near(room, position, margin) is some(depth)
+      and depth > margin
   }
 }
 
@@ -159,14 +177,21 @@ fn file_one(annotation: Size, position: Point, edit nested: Nesting) -> Filed? {
   }
 
   nearby = chambers_near(position, nested.rooms, nested.margin)
-  if nearby is [home] { return Filed { annotation, position, home, others: [] } }
+  first = try deepest(nearby)
+  if nearby.size == 1 {
+    return Filed { annotation, position, home: first, others: [], deepest: first.chamber }
+  }
+
   for near in nearby { nested.look_into(near.chamber) }
 
   // With many levels, this order lets each search for an inner chamber end at once.
   innermost_first = nearby.sorted_by(near => nested.inner[near.chamber].size)
   home = try deepest(nearby.filter(near => not holds_any(nested, near.chamber, innermost_first)))
-  others = nearby.filter(other => other.chamber != home.chamber)
-  Filed { annotation, position, home, others }
+  well_inside = innermost_first.filter(near => near.depth > nested.margin)
+  others = nearby.filter(
+    other => other.chamber != home.chamber and not holds_any(nested, other.chamber, well_inside)
+  )
+  Filed { annotation, position, home, others, deepest: first.chamber }
 }
 
 fn holds_any(nested: Nesting, outer: Size, nearby: [Nearby]) -> Bool {
@@ -223,7 +248,7 @@ pub table Boundary | text: Str {
 }
 
 pub fn Filed.boundary(self, margin: Millimetres) -> Boundary? {
-  // An annotation only goes unreported if it's well inside its chamber, and near no other.
+  // An annotation only goes unreported if it's well inside its chamber, and no other is named.
   claim (result is none) == (@others.is_empty() and @home.depth > margin and @home.depth >= 0)
 
   if not @others.is_empty() { return :between }

@@ -85,3 +85,15 @@ test "a chamber that only overlaps competes with the inner one, and not with the
   expect filed_among([hall, shrine, pit], vec3(3.1, 3.0, 0.5)).0 == "pit"
   expect filed_among([hall, shrine, pit], vec3(3.9, 3.0, 0.5)).0 == "shrine"
 }
+
+test "a chamber is left out by any that's inside it, wherever the annotation is filed" {
+  pit = "pit,-1,1,2 2; 4 2; 4 4; 2 4"
+  expect filed_among([hall, shrine, pit], vec3(3.1, 3.0, 0.5)) == ("pit", "shrine")
+  expect filed_among([hall, shrine, pit], vec3(3.05, 3.0, 0.5)) == ("pit", "hall shrine")
+}
+
+test "a chamber isn't left out by one that's only inside a third" {
+  expect filed_among([hall, niche, chest], vec3(9.2, 2.5, 1.5)) == ("chest", "")
+  expect filed_among([hall, niche, chest], vec3(9.97, 2.5, 1.5)) == ("chest", "")
+  expect filed_among([hall, niche, chest], vec3(9.99, 2.5, 1.5)) == ("chest", "hall")
+}

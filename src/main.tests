@@ -258,3 +258,139 @@ test "whatever fails, the archive is whole or absent" with scenarios {
 test "two runs at once don't mix their archives" with scenarios {
   with_survey(() => check_concurrent("in out", "in out", busy: ["in progress"]))
 }
+
+// Runs a survey whose one scan stands at the site's origin, and returns what the report says of its
+// annotations.
+fn report_on(rooms: [Str], points: [Str], options: Str = "") -> List<Text> {
+  write_file("in/scans.csv", "scan,unit,axes\ns,m,RFU\n")
+  write_file("in/markers.csv", "marker,east,north,up,heading\nM,0,0,0,0\n")
+  write_file("in/links.csv", link_columns + "L,s,M,0,0,0,0 0 0,1\n")
+  write_file("in/chambers.csv", "chamber,floor,ceiling,outline\n" + rooms.join("\n"))
+  write_file("in/annotations.csv", "annotation,scan,x,y,z\n" + points.join("\n"))
+  result = run_command("in out{options}")
+  lines = result.stdout.lines().map(line => "{line}")
+  expect result.exit_code == 0
+  expect lines[0] == "Scans: 1 placed, 0 unanchored"
+  expect lines[1] == "Links: 1 used, 0 agreeing, 0 disagreeing, 0 unanchored, 0 rejected"
+  expect lines[3] == "Annotation positions are in metres, rounded to 0.1 mm."
+  lines[2..3] + lines[4..]
+}
+
+const hall = "Hall,0,4,0 0; 10 0; 10 6; 0 6"
+const shrine = "Shrine,0,2.7,3 1.5; 8 1.5; 8 4.8; 3 4.8"
+
+test "a shrine inside its hall keeps its annotations" with scenarios {
+  with_survey(() => {
+    rooms = [hall, shrine]
+    expect report_on(rooms, ["a,s,5,3,1", "b,s,1,1,1"])
+      == ["Annotations: 2 filed (0 near a boundary), 0 unplaced"]
+    expect rows_of("annotations.csv")
+      == ["b,Hall,1.0000,1.0000,1.0000,s,1,1,1", "a,Shrine,5.0000,3.0000,1.0000,s,5,3,1"]
+    expect rows_of("boundaries.csv").is_empty()
+  })
+}
+
+test "a note on a shrine's wall is the shrine's, and names the hall" with scenarios {
+  with_survey(() => {
+    rooms = [hall, shrine]
+    expect report_on(rooms, ["a,s,2.95,3,1", "b,s,2.9499,3,1", "c,s,3.05,3,1", "d,s,3.0501,3,1"])
+      == [
+        "Annotations: 4 filed (2 near a boundary), 0 unplaced",
+        "",
+        "Annotations within 50.0 mm of a second chamber:",
+        "  a: filed in Shrine, but also near Hall",
+        "  c: filed in Shrine, but also near Hall",
+      ]
+    expect rows_of("boundaries.csv")
+      == ["a,Shrine,between chambers,-50.0,Hall", "c,Shrine,between chambers,50.0,Hall"]
+  })
+}
+
+test "chambers may be inside one another to several levels" with scenarios {
+  with_survey(() => {
+    rooms = [shrine, "Sarcophagus,0.5,1.5,4 2.5; 7 2.5; 7 3.5; 4 3.5", hall]
+    expect report_on(rooms, ["a,s,5,3,1", "b,s,3.99,3,1", "c,s,3.5,3,1"]) == [
+      "Annotations: 3 filed (1 near a boundary), 0 unplaced",
+      "",
+      "Annotations within 50.0 mm of a second chamber:",
+      "  b: filed in Sarcophagus, but also near Shrine",
+    ]
+  })
+}
+
+test "a chamber that sticks out by more than the margin only overlaps" with scenarios {
+  with_survey(() => {
+    rooms = [
+      hall,
+      "Niche,1,2,9 1; 10.05 1; 10.05 1.6; 9 1.6",
+      "Recess,1,2,9 4; 10.0501 4; 10.0501 4.6; 9 4.6",
+      "Pit,-1,0.5,4 2; 6 2; 6 4; 4 4",
+    ]
+    expect report_on(rooms, ["a,s,9.5,1.3,1.5", "b,s,9.5,4.3,1.5", "c,s,5,3,0.4"]) == [
+      "Annotations: 3 filed (2 near a boundary), 0 unplaced",
+      "",
+      "Annotations within 50.0 mm of a second chamber:",
+      "  b: filed in Hall, but also near Recess",
+      "  c: filed in Hall, but also near Pit",
+    ]
+  })
+}
+
+test "of two inner chambers the deeper wins, and then the first by name" with scenarios {
+  with_survey(() => {
+    rooms = [hall, "East chest,0,1,5 2; 6 2; 6 3; 5 3", "West chest,0,1,3 2; 5 2; 5 3; 3 3"]
+    expect report_on(rooms, ["a,s,4.98,2.5,0.5", "b,s,5,2.5,0.5"]) == [
+      "Annotations: 2 filed (2 near a boundary), 0 unplaced",
+      "",
+      "Annotations within 50.0 mm of a second chamber:",
+      "  a: filed in West chest, but also near East chest, Hall",
+      "  b: filed in East chest, but also near Hall, West chest",
+    ]
+  })
+}
+
+test "where no chamber is inside another, the report goes by chamber" with scenarios {
+  with_survey(() => {
+    rooms = ["East chest,0,1,5 2; 6 2; 6 3; 5 3", "West chest,0,1,3 2; 5 2; 5 3; 3 3"]
+    expect report_on(rooms, ["a,s,4.98,2.5,0.5", "b,s,5,2.5,0.5"])[3..] == [
+      "  b: filed in East chest, but also near West chest",
+      "  a: filed in West chest, but also near East chest",
+    ]
+  })
+}
+
+test "a store that the hall wraps around isn't inside it" with scenarios {
+  with_survey(() => {
+    rooms = ["Hall,0,4,0 0; 10 0; 10 6; 6 6; 6 3; 4 3; 4 6; 0 6", "Store,0,4,4 3; 6 3; 6 6; 4 6"]
+    expect report_on(rooms, ["a,s,3.98,4,1"]) == [
+      "Annotations: 1 filed (1 near a boundary), 0 unplaced",
+      "",
+      "Annotations within 50.0 mm of a second chamber:",
+      "  a: filed in Hall, but also near Store",
+    ]
+  })
+}
+
+test "an outline that's drawn twice isn't inside itself" with scenarios {
+  with_survey(() => {
+    rooms = [hall, "Hall again,0,4,10 6; 10 0; 0 0; 0 6"]
+    expect report_on(rooms, ["a,s,5,3,1"]) == [
+      "Annotations: 1 filed (1 near a boundary), 0 unplaced",
+      "",
+      "Annotations within 50.0 mm of a second chamber:",
+      "  a: filed in Hall, but also near Hall again",
+    ]
+  })
+}
+
+test "with no margin, only a note exactly on a shrine's wall names the hall" with scenarios {
+  with_survey(() => {
+    rooms = [hall, shrine]
+    expect report_on(rooms, ["a,s,3,3,1", "b,s,2.9999,3,1", "c,s,3.0001,3,1"], " --margin 0") == [
+      "Annotations: 3 filed (1 near a boundary), 0 unplaced",
+      "",
+      "Annotations within 0.0 mm of a second chamber:",
+      "  a: filed in Shrine, but also near Hall",
+    ]
+  })
+}

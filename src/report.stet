@@ -59,12 +59,12 @@ fn unplaced(done: Conversion) -> List<Text> {
 
 // The rest of those near a boundary are left to boundaries.csv, as that's most of a painted tomb.
 fn contested(done: Conversion) -> List<Text> {
-  var lines = List<Text>()
-  for filed in done.filing.filed {
-    if filed.others.is_empty() { continue }
-    (name, home) = (done.notes.all[filed.annotation].name, done.rooms[filed.home.chamber].name)
-    lines.push("{name}: filed in {home}, but also near {done.other_chambers(filed)}")
-  }
+  var between = done.filing.filed.filter(filed => not filed.others.is_empty())
 
-  lines
+  // This keeps a hall's annotations together with those of the chambers inside it.
+  between.sort_by(filed => (filed.deepest, filed.annotation))
+  between.map(filed => {
+    (name, home) = (done.notes.all[filed.annotation].name, done.rooms[filed.home.chamber].name)
+    "{name}: filed in {home}, but also near {done.other_chambers(filed)}"
+  })
 }
