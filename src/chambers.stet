@@ -169,6 +169,8 @@ pub fn is_inside(inner: Chamber, outer: Chamber, margin: Millimetres) -> Bool {
     == (inner.volume.value() < outer.volume.value()
       and every index in 0..inner.corners.size { is_wall_near(inner, index, outer, margin) })
 
+  // Most pairs are far apart, and this settles those quickly.
+  if outer.is_far_from(Point.of(inner.corners[0], inner.low.z), reach(margin)) { return false }
   if inner.volume.compare(outer.volume) >= 0 { return false }
   for index in 0..inner.corners.size {
     if not is_wall_near(inner, index, outer, margin) { return false }
