@@ -56,6 +56,8 @@ pub fn file_all(all: [Annotation], site: Site, rooms: [Chamber], margin: Millime
 
   var filed = List<Filed>(), unplaced = List<Unplaced>(), nested = Nesting(rooms, margin)
   for annotation, each in all {
+    invariant identical(nested.rooms, rooms) and nested.margin == margin
+    invariant every one in filed { is_in_right_chamber(rooms, margin, one) }
     invariant every number in 0..all.size {
       times_listed(filed, unplaced, number) == if number < annotation { 1 } else { 0 }
     }
@@ -76,7 +78,9 @@ pub fn file_all(all: [Annotation], site: Site, rooms: [Chamber], margin: Millime
     }
   }
 
+  spec unsorted = filed
   filed.sort_by(each => each.home.chamber)
+  proof permutation_all(filed, unsorted, one => is_in_right_chamber(rooms, margin, one))
   Filing { filed, unplaced }
 }
 
@@ -118,6 +122,8 @@ pub spec fn is_true_reason(
 // Its candidates are the chambers that it's in or near. Its home is the deepest that doesn't give
 // way, or the first of those that tie, and its others are the rest of them that aren't left out.
 pub spec fn is_in_right_chamber(rooms: [Chamber], margin: Millimetres, one: Filed) -> Bool {
+  opaque
+
   is_measured(rooms, margin, one.position, one.home)
     and not gives_way(rooms, margin, one.position, one.home.chamber)
     and (every other in one.others {
@@ -134,6 +140,31 @@ pub spec fn is_in_right_chamber(rooms: [Chamber], margin: Millimetres, one: File
             or is_left_out(rooms, margin, one.position, chamber))
       }
     }
+}
+
+// No chamber takes an annotation from one that's inside it.
+pub proof fn inner_chambers_lose_nothing(rooms: [Chamber], margin: Millimetres, one: Filed) {
+  require is_in_right_chamber(rooms, margin, one)
+  claim every room in rooms {
+    if chambers.is_inside(room, rooms[one.home.chamber], margin) {
+      depth_if_near(room, one.position, margin) is none
+    }
+  }
+}
+
+// Where no chamber is inside another, the deepest candidate wins, and all the others are named.
+pub proof fn otherwise_depth_decides(rooms: [Chamber], margin: Millimetres, one: Filed) {
+  require is_in_right_chamber(rooms, margin, one)
+  require every outer in rooms {
+    every room in rooms { not chambers.is_inside(room, outer, margin) }
+  }
+
+  claim every chamber, room in rooms {
+    if chamber != one.home.chamber and depth_if_near(room, one.position, margin) is some(depth) {
+      (depth < one.home.depth or (depth == one.home.depth and chamber > one.home.chamber))
+        and one.others.has(Nearby { chamber, depth })
+    }
+  }
 }
 
 spec fn gives_way(rooms: [Chamber], margin: Millimetres, position: Point, outer: Int) -> Bool {
@@ -168,6 +199,7 @@ fn locate(source: Source, site: Site) -> Location {
 }
 
 fn file_one(annotation: Size, position: Point, edit nested: Nesting) -> Filed? {
+  claim identical(nested.rooms, old nested.rooms), nested.margin == old nested.margin
   claim if result is some(one) {
     one.annotation == annotation
       and identical(one.position, position)
@@ -183,20 +215,52 @@ fn file_one(annotation: Size, position: Point, edit nested: Nesting) -> Filed? {
   }
 
   for near in nearby { nested.look_into(near.chamber) }
+  remaining = without_holders(nearby, nearby, nested)
 
-  // With many levels, this order lets each search for an inner chamber end at once.
-  innermost_first = nearby.sorted_by(near => nested.inner[near.chamber].size)
-  home = try deepest(nearby.filter(near => not holds_any(nested, near.chamber, innermost_first)))
-  well_inside = innermost_first.filter(near => near.depth > nested.margin)
-  others = nearby.filter(
-    other => other.chamber != home.chamber and not holds_any(nested, other.chamber, well_inside)
-  )
+  // The smallest candidate never gives way, so nesting can't leave an annotation unplaced.
+  prove remaining.has(nearby[smallest(nearby, nested.rooms)])
+  home = try deepest(remaining)
+  well_inside = nearby.filter(near => near.depth > nested.margin)
+  others =
+    without_holders(nearby, well_inside, nested).filter(other => other.chamber != home.chamber)
   Filed { annotation, position, home, others, deepest: first.chamber }
 }
 
-fn holds_any(nested: Nesting, outer: Size, nearby: [Nearby]) -> Bool {
-  inner = nested.inner[outer]
-  not inner.is_empty() and nearby.any(near => inner.has(near.chamber))
+// The place in `nearby` of a chamber with the least volume.
+spec fn smallest(nearby: [Nearby], rooms: [Chamber]) -> Int {
+  require not nearby.is_empty(), every near in nearby { near.chamber < rooms.size }
+  claim 0 <= result < nearby.size
+  claim every near in nearby {
+    rooms[nearby[result].chamber].volume.value() <= rooms[near.chamber].volume.value()
+  }
+
+  last = nearby.size - 1
+  if last == 0 { return 0 }
+  best = smallest(nearby[..last], rooms)
+  if rooms[nearby[last].chamber].volume.value() < rooms[nearby[best].chamber].volume.value() {
+    last
+  } else {
+    best
+  }
+}
+
+// Returns the chambers of `nearby` that have none of `held` inside them.
+fn without_holders(nearby: [Nearby], held: [Nearby], nested: Nesting) -> List<Nearby> {
+  claim every near: Nearby {
+    result.has(near)
+      == (nearby.has(near) and every each in held {
+        not holds(nested.rooms, nested.margin, near.chamber, each.chamber)
+      })
+  }
+
+  claim if are_in_order(nearby) { are_in_order(result) }
+
+  // With many levels, this order lets each search end at once.
+  innermost_first = held.sorted_by(each => nested.inner[each.chamber].size)
+  nearby.filter(near => {
+    inner = nested.inner[near.chamber]
+    inner.is_empty() or not innermost_first.any(each => inner.has(each.chamber))
+  })
 }
 
 fn chambers_near(position: Point, rooms: [Chamber], margin: Millimetres) -> List<Nearby> {

@@ -23,11 +23,20 @@ pub fn Nesting.new(rooms: [Chamber], margin: Millimetres) -> Nesting {
   Nesting { rooms, margin, inner: Map() }
 }
 
-// After this, `inner` has the chambers that are inside `outer`.
+// Adds the chambers that are inside `outer` to `inner`, unless they're there already.
 pub fn Nesting.look_into(edit self, outer: Size) {
+  claim identical(@rooms, old @rooms), @margin == old @margin
+  claim every each: Size {
+    @inner.has(each) == (each == outer or (old @inner).has(each))
+  }
+
   if @inner.has(outer) { return }
   var found = Set<Size>()
   for chamber, room in @rooms {
+    invariant every each: Size {
+      found.has(each) == (each < chamber and holds(@rooms, @margin, outer, each))
+    }
+
     if is_inside(room, @rooms[outer], @margin) { found.add(chamber) }
   }
 
