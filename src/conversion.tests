@@ -1,3 +1,4 @@
+import arrays
 import random
 import ./archive
 import ./report
@@ -174,4 +175,82 @@ test "twice the survey gives about twice the archive, however much of it disagre
 
 test "tables with no rows give an empty archive" {
   expect output_of(sample().map(text => "{text.lines()[0]}")).contains("0 placed, 0 unanchored")
+}
+
+// The model below has chambers that are boxes on a grid of 25 mm, so that the margin is two steps.
+// It works in whole numbers, from the rules in NOTES.md.
+data Block { name: Text, low: [Int; 3], high: [Int; 3] }
+
+fn Block.volume(self) -> Int {
+  (@high[0] - @low[0]) * (@high[1] - @low[1]) * (@high[2] - @low[2])
+}
+
+// The square of the depth, which is negative outside.
+fn Block.squared_depth(self, point: [Int; 3]) -> Int {
+  depths = [0, 1, 2].map(axis => min(point[axis] - @low[axis], @high[axis] - point[axis]))
+  least = depths.min() else panic("there are three")
+  if least >= 0 { least * least } else { -depths.sum(depth => min(depth, 0).pow(2)) }
+}
+
+// No middle of a wall is further out of a box than both of that wall's corners.
+fn Block.is_inside(self, outer: Block) -> Bool {
+  corners = List.filled_by(8, bits => arrays.map([0, 1, 2], axis => if (bits >> axis) & 1 == 0 {
+    @low[axis]
+  } else {
+    @high[axis]
+  }))
+
+  @volume() < outer.volume() and corners.all(corner => outer.squared_depth(corner) >= -4)
+}
+
+// Returns the point's chamber and the others that are named. The blocks are in order of their
+// names.
+fn model_filing(blocks: [Block], point: [Int; 3]) -> (Text, Text)? {
+  candidates = blocks.filter(block => block.squared_depth(point) >= -4)
+  staying = candidates.filter(block => not candidates.any(inner => inner.is_inside(block)))
+  home = try staying.max_by(block => block.squared_depth(point))
+  others = candidates.filter(
+    block => block != home
+      and not blocks.any(inner => inner.is_inside(block) and inner.squared_depth(point) > 4)
+  )
+  (home.name, others.map(block => block.name).join(", "))
+}
+
+fn metres(steps: Int) -> F64 { F64(steps) / 40.0 }
+
+fn Block.row(self) -> Text {
+  (west, south, east, north) =
+    (metres(@low[0]), metres(@low[1]), metres(@high[0]), metres(@high[1]))
+  "{@name},{metres(@low[2])},{metres(@high[2])},"
+    + "{west} {south}; {east} {south}; {east} {north}; {west} {north}"
+}
+
+test "filing matches a plain model, in any order of rows" (seed: u32) {
+  var rng = random.new(seed), blocks = List<Block>(), points = List<[Int; 3]>()
+  for name in ["a", "b", "c", "d", "e", "f"] {
+    inset = rng.below(7)  // The blocks are around one centre, so that many are inside others.
+    low = arrays.map([inset; 3], from => from + rng.below(4))
+    high = arrays.map([20 - inset; 3], from => from - rng.below(4))
+    blocks.push(Block { name, low, high })
+  }
+
+  for _ in 0..40 { points.push(arrays.map([0; 3], _ => rng.below(16) - 1)) }
+  var rooms = blocks.map(block => block.row())
+  var notes = List.filled_by(
+    points.size,
+    at => "{at},O," + points[at].map(steps => "{metres(steps)}").join(","),
+  )
+  rng.shuffle(edit rooms)
+  rng.shuffle(edit notes)
+
+  var tables = sample().map(text => "{text.lines()[0]}\n")
+  tables[1].add("O,0,0,0,0")
+  tables[3].add(rooms.join("\n"))
+  tables[4].add(notes.join("\n"))
+  done = converted(tables)
+  for at, point in points {
+    filed = done.filing.filed.first_where(one => done.notes.all[one.annotation].name == "{at}")
+    expect filed.map(one => (done.rooms[one.home.chamber].name, done.other_chambers(one)))
+      == model_filing(blocks, point)
+  }
 }

@@ -68,6 +68,21 @@ expect_exit 1 "$PROGRAM" long long-archive
 expect_text out '20001 disagreeing'
 [ "$(cat long-archive/* | wc -c)" -lt 40000000 ] || { echo "the archive is too large"; exit 1; }
 
+# Each of 1,000 chambers is a metre inside the last, and has ten annotations clear of the next.
+cp -R "$example" nested
+echo 'origin,0,0,0,0' >> nested/markers.csv
+awk 'BEGIN {
+  for (n = 1; n <= 1000; n++) {
+    far = 2001 - n
+    print "C" n ",0,3," n " " n "; " far " " n "; " far " " far "; " n " " far >> "nested/chambers.csv"
+    for (k = 0; k < 10; k++) print "C" n "-" k ",origin," (n + 0.5) ",1000.5,1." k ","
+  }
+}' >> nested/annotations.csv
+expect_exit 1 "$PROGRAM" nested nested-archive
+expect_text out '10005 filed (2 near a boundary)'
+[ "$(grep -c '^\(C[0-9]*\)-.,\1,' nested-archive/annotations.csv)" = 10000 ] ||
+  { echo "an annotation isn't in its innermost chamber"; exit 1; }
+
 expect_exit 2 "$PROGRAM" missing other
 expect_text err 'no such file or folder'
 
