@@ -42,7 +42,9 @@ A folder of five CSV tables in UTF-8, each with a heading row. The site frame is
   - Or it's a matrix of nine numbers, row by row, that takes directions in the scan's own axes to the reference's. One that would mirror or stretch the scene is rejected.
   - `error_mm` is the link's uncertainty. A chain's error is the square root of the sum of its links' squared errors, and the least wins.
 - **A chamber** is an `outline` of east and north corners, as in `0 0; 4 0; 4 3; 0 3`, between two heights.
-- **An annotation's** `x`, `y` and `z` are in its scan's unit and axes. It's filed in the chamber that it's deepest inside. If it's in none, it goes to the nearest one within the margin, since a note on a wall may fall just outside.
+  - It's **inside** another if its volume is smaller, and each of its corners and the middle of each of its walls, at both floor and ceiling, is in the other or within the margin of it. There may be any number of levels.
+  - **Only those points are looked at.** So a chamber counts as inside even if a wall sticks out between them, as it may across a gap in a U-shaped hall.
+- **An annotation's** `x`, `y` and `z` are in its scan's unit and axes. Its candidates are the chambers that it's in or within the margin of, since a note on a wall may fall just outside. A candidate gives way if another is inside it, and the annotation is filed in the deepest of the rest. So a note on a shrine's outer face goes to the shrine, and not to its hall.
 
 ## The archive
 | File | Has |
@@ -52,7 +54,7 @@ A folder of five CSV tables in UTF-8, each with a heading row. The site frame is
 | links.csv | Every link's status: `used`, `agrees`, `disagrees`, `unanchored` or `rejected`. One that disagrees names the other links and markers of its loop, any of which may be the one at fault. After 50 links it says `the used links between` two frames, which `placed_from` and `by_link` in scans.csv trace back until they meet or reach their markers. |
 | annotations.csv | The filed annotations, by chamber. **Site positions are rounded to 0.1 mm.** |
 | unplaced.csv | The other annotations, each with the reason. |
-| boundaries.csv | The filed annotations that are `just inside` or `just outside` their chamber, or `between chambers`. `depth_mm` is negative outside. |
+| boundaries.csv | The filed annotations that are `just inside` or `just outside` their chamber, or `between chambers`. `depth_mm` is the depth in that chamber, and is negative outside. `other_chambers` names the other candidates, but leaves one out if the annotation is more than the margin deep in a chamber inside it. So a note in the middle of a shrine has no row, and one on its wall names the hall. |
 | report.txt | The report that was printed. |
 
 ## What's proved, checked and tested
@@ -64,7 +66,7 @@ A folder of five CSV tables in UTF-8, each with a heading row. The site frame is
 - **Scans.** Each scan of the survey has one row: in scans.csv, with its own origin, matrix, marker and last step, if it has a chain, and otherwise in unanchored.csv, with only its name.
 - **Links.** Each row of the survey's links.csv is kept or rejected, and has one row in the archive's, with its status and any gap. A kept link is `used` exactly when a chain uses it, and `unanchored` exactly when neither end has a position. Any other `agrees` if its gap is within the options' limits, and `disagrees` if not. Measuring the gap is only tested, and so is which matrices are rejected.
 - **Annotations.** Each one in the survey has exactly one row, in annotations.csv or in unplaced.csv. The row's position is the one that its own scan gives it, and is blank if that scan has no chain.
-- **Filing.** An annotation is only unplaced if its scan is unknown or unanchored, a coordinate is blank, or no chamber was found within the margin, and the reason that's recorded is true. Otherwise it's in the deepest chamber that was found, and has a row in boundaries.csv unless it's more than the margin inside that one and near no other. Measuring a depth is only tested, and so is the quick test that skips distant chambers.
+- **Filing.** An annotation is only unplaced if its scan is unknown or unanchored, a coordinate is blank, or no chamber was found within the margin, and the reason that's recorded is true. Otherwise it's in the deepest candidate that doesn't give way, so it's never filed in a chamber while it's in or near one that was found to be inside that. It has a row in boundaries.csv unless it's more than the margin inside its chamber, and every other candidate is left out. Where no chamber is inside another, the deepest wins and none is left out. Measuring a depth or a volume is only tested, and so are the quick test that skips distant chambers, and which points of a chamber are looked at.
 - **Saving.** A table's CSV text reads back as exactly its rows. The only way that files are changed is one save of the archive's folder, which isn't asked to replace anything.
 
 **Checked on every run,** which stops without writing if a check fails:
@@ -77,4 +79,4 @@ A folder of five CSV tables in UTF-8, each with a heading row. The site frame is
 - Writing: a number's digits, a reason's words, the headings, the cells that aren't named above, the report and the exit code.
 - Saving: that each table's text goes into its file, and that the folder appears whole or not at all, despite a crash, a failing disk or a second run.
 
-test/known_tomb.py invents 20,000 scans in every convention, and compares the archive with the true positions. Run with 200,000 scans and a million annotations, the command took 3 to 8 seconds and 1.4 GB.
+test/known_tomb.py invents 20,000 scans in every convention, and compares the archive with the true positions. Run with 200,000 scans and a million annotations, the command took 3 to 8 seconds and 1.4 GB. Finding which chambers are inside others grows as the square of the levels or the corners: 5,000 levels took 4 seconds, and so did two outlines of 20,000 corners each.
