@@ -1,4 +1,3 @@
-import arrays
 import random
 import ./archive
 import ./report
@@ -179,14 +178,14 @@ test "tables with no rows give an empty archive" {
 
 // The model below has chambers that are boxes on a grid of 25 mm, so that the margin is two steps.
 // It works in whole numbers, from the rules in NOTES.md.
-data Block { name: Text, low: [Int; 3], high: [Int; 3] }
+data Block { name: Text, low: List<Int>, high: List<Int> }
 
 fn Block.volume(self) -> Int {
   (@high[0] - @low[0]) * (@high[1] - @low[1]) * (@high[2] - @low[2])
 }
 
 // The square of the depth, which is negative outside.
-fn Block.squared_depth(self, point: [Int; 3]) -> Int {
+fn Block.squared_depth(self, point: [Int]) -> Int {
   depths = [0, 1, 2].map(axis => min(point[axis] - @low[axis], @high[axis] - point[axis]))
   least = depths.min() else panic("there are three")
   if least >= 0 { least * least } else { -depths.sum(depth => min(depth, 0).pow(2)) }
@@ -194,7 +193,7 @@ fn Block.squared_depth(self, point: [Int; 3]) -> Int {
 
 // No middle of a wall is further out of a box than both of that wall's corners.
 fn Block.is_inside(self, outer: Block) -> Bool {
-  corners = List.filled_by(8, bits => arrays.map([0, 1, 2], axis => if (bits >> axis) & 1 == 0 {
+  corners = List.filled_by(8, bits => [0, 1, 2].map(axis => if (bits >> axis) & 1 == 0 {
     @low[axis]
   } else {
     @high[axis]
@@ -205,7 +204,7 @@ fn Block.is_inside(self, outer: Block) -> Bool {
 
 // Returns the point's chamber and the others that are named. The blocks are in order of their
 // names.
-fn model_filing(blocks: [Block], point: [Int; 3]) -> (Text, Text)? {
+fn model_filing(blocks: [Block], point: [Int]) -> (Text, Text)? {
   candidates = blocks.filter(block => block.squared_depth(point) >= -4)
   staying = candidates.filter(block => not candidates.any(inner => inner.is_inside(block)))
   home = try staying.max_by(block => block.squared_depth(point))
@@ -226,15 +225,15 @@ fn Block.row(self) -> Text {
 }
 
 test "filing matches a plain model, in any order of rows" (seed: u32) {
-  var rng = random.new(seed), blocks = List<Block>(), points = List<[Int; 3]>()
+  var rng = random.new(seed), blocks = List<Block>(), points = List<List<Int>>()
   for name in ["a", "b", "c", "d", "e", "f"] {
     inset = rng.below(7)  // The blocks are around one centre, so that many are inside others.
-    low = arrays.map([inset; 3], from => from + rng.below(4))
-    high = arrays.map([20 - inset; 3], from => from - rng.below(4))
+    low = List.filled_by(3, _ => inset + rng.below(4))
+    high = List.filled_by(3, _ => 20 - inset - rng.below(4))
     blocks.push(Block { name, low, high })
   }
 
-  for _ in 0..40 { points.push(arrays.map([0; 3], _ => rng.below(16) - 1)) }
+  for _ in 0..40 { points.push(List.filled_by(3, _ => rng.below(16) - 1)) }
   var rooms = blocks.map(block => block.row())
   var notes = List.filled_by(
     points.size,
