@@ -1,20 +1,22 @@
 # Notes
 
 ## Open questions
-- **In what order does the report list annotations that are between chambers?** The owner's case of two chests in a hall lists West chest's `a` before East chest's `b`. But with no hall the report has to stay as it was, which is `b` first. Both hold if the lines go by each annotation's deepest candidate, even one that gave way, and then by its name, so they do. The tables go by the chamber where it's filed, and the report could too, if that case's order wasn't meant.
-- **Can a chamber that only touches another be inside it?** It can, if all its corners and the middles of its walls are within the margin of the other, as for a false door 40 mm deep that's drawn against its hall's wall. The owner's definition of inside was taken to outrank "chambers that only touch are treated as before", so the false door gets the annotations within the margin of it.
+- **Should a long witness be named in full?** A disagreeing link names at most 50 links of its loop, since scans.csv can trace the rest. Nothing else records a witness, and the ticket gives no limit, so all its links are named. If thousands of links are each outvoted by a witness of thousands, links.csv and the report run to hundreds of megabytes.
 
 ## Rules that must always hold
 1. Two annotations of one scan are as far apart in the archive as they were in the scan, to within 0.2 mm.
 2. No scene comes out mirrored.
 3. Every annotation is exported once or listed as unplaced, and never both.
 4. A scan with no chain to a fixed marker is never given a site position, and nor are its annotations.
-5. Every other scan is placed by its most trustworthy chain.
-6. No link is dropped silently: each is used, checked against the chosen chains, or rejected with a reason.
+5. Every other scan is placed by its most trustworthy chain, of the links that aren't rejected or discarded.
+6. No link is dropped silently: each is listed once, and is used, checked against the chosen chains, unanchored, or rejected or discarded with a reason.
 7. The archive's folder appears whole or not at all, and nothing that was there is overwritten.
 8. An annotation is never filed in a chamber while it's in, or within the margin of, a chamber that's inside that one.
 9. Where no chamber is inside another, each annotation is filed in its deepest candidate, and all the others are named.
 10. The order of rows never matters.
+11. Vetting never leaves a scan unanchored that had a chain.
+12. Where the markers and all links but one fit exactly, none of those links is outvoted.
+13. Scans and annotations are placed as if the discarded links' rows weren't there.
 
 ## Other rules
 - The survey and the archive are folders of CSV tables, as README.md describes them.
@@ -22,12 +24,20 @@
 - Of two chains with the same error, the one with fewer links wins, and then the one whose last link's name sorts first.
 - A marker is level, has a heading, and never moves. A link between two markers is only checked.
 - A disagreement is reported, and not averaged away: the scan stays where its chain put it.
-- One limit on a gap holds for all links, whatever their own errors. So a tape that's good to 50 mm disagrees at 11 mm, and a link that's good to 0.1 mm agrees at 9 mm.
+- Without `--vet`, one limit on a gap holds for all links, whatever their own errors. So a tape that's good to 50 mm disagrees at 11 mm, and a link that's good to 0.1 mm agrees at 9 mm.
 - A link's gap is measured at its scan's origin. It's rounded to 0.1 mm and 0.001 degrees, and a depth to 0.1 mm, before it's compared. A value that equals its limit is within it.
+- With `--vet`, the limits for two routes are 3 mm and 0.03 degrees for each millimetre of their combined error, or `--max-shift` and `--max-turn`, whichever is more. A widened limit isn't rounded, so a gap of 13.5 mm exceeds one of 13.48 mm. The report's heading still gives the options' limits.
+- With `--vet`, an unused link's error is combined with those of both its ends' chains, leaving out the links that they share.
+- With `--vet`, a link is outvoted if it conflicts with both its witnesses, and they don't conflict with each other. Links are tried from the largest error down, rounded as for chains, and then by name. An outvoted one is discarded at once, and rounds repeat until one discards nothing. Unanchored links, and links between two markers, are never tried.
+- The first witness is the most trustworthy other route between a link's ends, and the second is the most trustworthy that shares no link with the first. The first is never changed to make room for a second. A tie goes to fewer links, and then by the links' names from the scan's end. A route may pass between markers with no link and no error.
+- An outvoted link's gap and witnesses are those of the moment when it was discarded, so they may name a link that was discarded later. It's never brought back. The markers that a witness passes between aren't named.
+- A link with more than spaces in `discard_reason` is discarded before anything is vetted. It still needs a name of its own, but its ends needn't exist, and its numbers aren't read.
+- The archive's links.csv has the kept links, then the discarded and then the rejected, each by name.
 - A link is rejected if it names an unknown scan or marker, or the same one at both ends. Its numbers aren't read then.
 - A matrix within 0.001 of a rotation is corrected to one, and one that's more than 0.004 away is rejected. In between, it may be either. That's measured over all nine numbers together, so three decimal places are enough, though they can turn a scan by about 0.1 degrees.
 - A chamber's floor and ceiling are flat. A sloping corridor is given its lowest floor and highest ceiling.
 - A chamber is inside another if its volume is smaller, and each of its corners and the middle of each of its walls, at both floor and ceiling, is in the other or within the margin of it. That's measured and rounded as an annotation's depth is.
+- A chamber that only touches another may be inside it, as a false door is that's 40 mm deep and drawn against its hall's wall.
 - Volumes are compared exactly, from the corners and the height rounded to 0.001 mm. Of two chambers with the same volume, neither is inside the other.
 - Each pair of chambers is judged by itself. A chest that sticks out of its niche, which sticks out of its hall, can be inside the niche and not inside the hall.
 - An annotation's candidates are the chambers that it's in or within the margin of. A candidate gives way if another is inside it, even one that gives way itself. The deepest that doesn't give way wins, and a tie goes to the first by name.
@@ -39,4 +49,4 @@
 - Names are case-sensitive, and have no control characters. Headings, units and axes may be in either case. Spaces around any of these are ignored, even no-break ones, and so are empty rows, of any length and even above the headings.
 - Names aren't normalized, so ḥ as one character doesn't match h with a dot added, and a link or an annotation that mixes them is reported as naming an unknown scan. A direction mark, which Arabic text may have, counts as a control character and stops the run.
 - An annotation's cells are written back unchanged, even one that starts with `=`, as transliterations do. So import the tables into a spreadsheet as text. Its headings are put in lower case, and in both tables `chamber`, `reason`, `east`, `north` and `up` get `source_` in front.
-- report.txt counts all the annotations near a boundary, but only names those between chambers. Being near a boundary doesn't change the exit code.
+- report.txt counts all the annotations near a boundary, but only names those between chambers, by the chamber where they're filed and then by name. Being near a boundary doesn't change the exit code.
