@@ -10,13 +10,7 @@ import ./sites { Site }
 pub data Nearby { chamber: Size, depth: Millimetres }
 
 // `annotation` is an index into the annotations. `others` are the other chambers to report.
-pub data Filed {
-  annotation: Size,
-  position: Point,
-  home: Nearby,
-  others: List<Nearby>,
-  deepest: Size,  // The chamber that it's deepest in, even if that one gave way.
-}
+pub data Filed { annotation: Size, position: Point, home: Nearby, others: List<Nearby> }
 
 pub data Unplaced { annotation: Size, reason: Reason }
 pub type Reason = unknown_scan | no_coordinates | unanchored_scan | outside_chambers(Point)
@@ -211,7 +205,7 @@ fn file_one(annotation: Size, position: Point, edit nested: Nesting) -> Filed? {
   nearby = chambers_near(position, nested.rooms, nested.margin)
   first = try deepest(nearby)
   if nearby.size == 1 {
-    return Filed { annotation, position, home: first, others: [], deepest: first.chamber }
+    return Filed { annotation, position, home: first, others: [] }
   }
 
   for near in nearby { nested.look_into(near.chamber) }
@@ -223,7 +217,7 @@ fn file_one(annotation: Size, position: Point, edit nested: Nesting) -> Filed? {
   well_inside = nearby.filter(near => near.depth > nested.margin)
   others =
     without_holders(nearby, well_inside, nested).filter(other => other.chamber != home.chamber)
-  Filed { annotation, position, home, others, deepest: first.chamber }
+  Filed { annotation, position, home, others }
 }
 
 // The place in `nearby` of a chamber with the least volume.

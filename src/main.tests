@@ -343,17 +343,18 @@ test "of two inner chambers the deeper wins, and then the first by name" with sc
       "Annotations: 2 filed (2 near a boundary), 0 unplaced",
       "",
       "Annotations within 50.0 mm of a second chamber:",
-      "  a: filed in West chest, but also near East chest, Hall",
       "  b: filed in East chest, but also near Hall, West chest",
+      "  a: filed in West chest, but also near East chest, Hall",
     ]
   })
 }
 
-test "where no chamber is inside another, the report goes by chamber" with scenarios {
+test "the report goes by chamber, and then by name" with scenarios {
   with_survey(() => {
     rooms = ["East chest,0,1,5 2; 6 2; 6 3; 5 3", "West chest,0,1,3 2; 5 2; 5 3; 3 3"]
-    expect report_on(rooms, ["a,s,4.98,2.5,0.5", "b,s,5,2.5,0.5"])[3..] == [
+    expect report_on(rooms, ["c,s,5.02,2.5,0.5", "a,s,4.98,2.5,0.5", "b,s,5,2.5,0.5"])[3..] == [
       "  b: filed in East chest, but also near West chest",
+      "  c: filed in East chest, but also near West chest",
       "  a: filed in West chest, but also near East chest",
     ]
   })

@@ -59,10 +59,7 @@ fn unplaced(done: Conversion) -> List<Text> {
 
 // The rest of those near a boundary are left to boundaries.csv, as that's most of a painted tomb.
 fn contested(done: Conversion) -> List<Text> {
-  var between = done.filing.filed.filter(filed => not filed.others.is_empty())
-
-  // This keeps a hall's annotations together with those of the chambers inside it.
-  between.sort_by(filed => (filed.deepest, filed.annotation))
+  between = done.filing.filed.filter(filed => not filed.others.is_empty())
   between.map(filed => {
     (name, home) = (done.notes.all[filed.annotation].name, done.rooms[filed.home.chamber].name)
     "{name}: filed in {home}, but also near {done.other_chambers(filed)}"
