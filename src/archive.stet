@@ -6,7 +6,7 @@ import ./conventions { Point, Unit }
 import ./conversion { Conversion }
 import ./filing { Filed, Unplaced }
 import ./sites { Site }
-import ./survey { RejectedLink, Survey }
+import ./survey { DiscardedLink, RejectedLink, Survey }
 
 type Row = List<Text>
 
@@ -192,19 +192,28 @@ fn link_table(site: Site, verdicts: [Verdict]) -> Table {
   columns = names("link,scan,reference,status,shift_mm,turn_degrees,detail")
   var rows =
     List.filled_by(site.survey.links.size, number => link_row(site, number, verdicts[number]))
+  rows.append(site.survey.discarded.map(discarded_row))
   rows.append(site.survey.rejected.map(rejected_row))
   Table { name: "links.csv", columns, rows }
 }
 
-// Whether the rows are the kept links with their verdicts, and then the rejected ones.
+// Whether the rows are the kept links with their verdicts, then the discarded and the rejected.
 spec fn shows_links(survey: Survey, verdicts: [Verdict], rows: [Row]) -> Bool {
-  rows.size == survey.links.size + survey.rejected.size
+  rows.size == survey.links.size + survey.discarded.size + survey.rejected.size
     and (every at, link in survey.links {
       verdicts.get(at) is some(verdict) and shows_verdict(link.name, verdict, rows[at])
     })
+    and (every at, link in survey.discarded { shows_discard(link, rows[survey.links.size + at]) })
     and every at, link in survey.rejected {
-      shows_link(link.name, "rejected", rows[survey.links.size + at])
+      shows_link(link.name, "rejected", rows[survey.links.size + survey.discarded.size + at])
     }
+}
+
+spec fn shows_discard(link: DiscardedLink, row: [Text]) -> Bool {
+  shows_link(link.name, "discarded", row)
+    and row.get(4) == ""
+    and row.get(5) == ""
+    and row.get(6) == link.reason
 }
 
 spec fn shows_link(name: Str, status: Str, row: [Text]) -> Bool {
@@ -242,6 +251,10 @@ fn link_row(site: Site, number: Int, verdict: Verdict) -> Row {
   link = site.survey.links[number]
   ends = [link.scan, link.reference].map(frame => site.survey.frames[frame].name)
   [link.name] + ends + outcome
+}
+
+fn discarded_row(link: DiscardedLink) -> Row {
+  [link.name, link.scan, link.reference, "discarded", "", "", link.reason]
 }
 
 fn rejected_row(link: RejectedLink) -> Row {

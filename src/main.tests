@@ -2,7 +2,7 @@
 import server/scenarios {
   CommandResult, check_all_or_nothing, check_concurrent, read_file, run_command, write_file,
 }
-import ./samples { link_columns, markers }
+import ./samples { columns_with_reason, link_columns, markers }
 
 const scans = "scan,unit,axes\nA,m,RFU\nB,cm,RUF\n"
 const links = link_columns + "L1,A,M,0,2,0,0 0 0,3\nL2,B,A,1,0,0,90 0 0,4\n"
@@ -393,5 +393,57 @@ test "with no margin, only a note exactly on a shrine's wall names the hall" wit
       "Annotations within 0.0 mm of a second chamber:",
       "  a: filed in Shrine, but also near Hall",
     ]
+  })
+}
+
+// Writes a survey of a corridor, whose scans are in metres and whose marker M is at the origin.
+fn write_corridor(names: [Str], rows: [Str], points: Str = "", columns: Str = link_columns) {
+  write_file("in/scans.csv", "scan,unit,axes\n" + names.map(name => "{name},m,RFU\n").join(""))
+  write_file("in/markers.csv", "marker,east,north,up,heading\nM,0,0,0,0\n")
+  write_file("in/links.csv", columns + rows.join("\n"))
+  write_file(
+    "in/chambers.csv",
+    "chamber,floor,ceiling,outline\nCorridor,0,3,-1 0; 1 0; 1 20; -1 20",
+  )
+  write_file("in/annotations.csv", "annotation,scan,x,y,z\n{points}")
+}
+
+test "a link with a reason is discarded, and needs no attention" with scenarios {
+  with_survey(() => {
+    rows = [
+      "L6,gone,a,,,,,,Scan was lost",
+      "L1,a,M,0,4,0,0 0 0,2,",
+      "L2,b,a,0.09,4,0,0 0 0,2, Tripod was knocked ",
+      "L3,c,b,0,4,0,0 0 0,2,  ",
+      "L4,b,M,0,8,0,0 0 0,4,",
+      "L5,c,a,0,8,0,0 0 0,4,",
+    ]
+    write_corridor(["a", "b", "c"], rows, "n,c,1,0,1", columns_with_reason)
+    stdout = """
+      Scans: 3 placed, 0 unanchored
+      Links: 3 used, 1 agreeing, 0 disagreeing, 0 unanchored, 0 rejected, 2 discarded
+      Annotations: 1 filed (1 near a boundary), 0 unplaced
+      Annotation positions are in metres, rounded to 0.1 mm.
+
+      Discarded links:
+        L2: Tripod was knocked
+        L6: Scan was lost
+
+      """
+    expect run_command("in out") == CommandResult { stdout }
+    expect rows_of("links.csv")[4..]
+      == ["L2,b,a,discarded,,,Tripod was knocked", "L6,gone,a,discarded,,,Scan was lost"]
+    expect rows_of("annotations.csv") == ["n,Corridor,1.0000,12.0000,1.0000,c,1,0,1"]
+  })
+}
+
+test "a reason is archived as it was written, but can't control the terminal" with scenarios {
+  with_survey(() => {
+    reason = "\"Knocked,\ntwice\u{1b}[2J\""
+    write_corridor(["a"], ["L1,a,M,0,4,0,0 0 0,2,{reason}"], "", columns_with_reason)
+    result = run_command("in out")
+    expect result.exit_code == 1 and rows_of("unanchored.csv") == ["a"]
+    expect result.stdout.ends_with("\n  L1: Knocked,\u{fffd}twice\u{fffd}[2J\n")
+    expect rows_of("links.csv").join("\n") == "L1,a,M,discarded,,,{reason}"
   })
 }

@@ -13,6 +13,10 @@ pub fn text(done: Conversion) -> Text {
       disagreements(done),
     ),
     section(
+      "Discarded links",
+      done.site.survey.discarded.map(link => "{link.name}: {link.reason}"),
+    ),
+    section(
       "Rejected links",
       done.site.survey.rejected.map(link => "{link.name}: {link.reason.text()}"),
     ),
@@ -26,12 +30,13 @@ fn summary(done: Conversion) -> Text {
   unanchored = done.site.unanchored_scans().size
   placed = survey.frames.count(frame => frame.fixed is none) - unanchored
   near = filed.count(each => each.boundary(done.tolerances.margin) is not none)
+  discarded = if survey.discarded.is_empty() { "" } else { ", {survey.discarded.size} discarded" }
   "Scans: {placed} placed, {unanchored} unanchored\n"
     + "Links: {verdicts.count(verdict => verdict is :used)} used, "
     + "{verdicts.count(verdict => verdict is :agrees(_))} agreeing, "
     + "{verdicts.count(verdict => verdict is :disagrees(_))} disagreeing, "
     + "{verdicts.count(verdict => verdict is :unanchored)} unanchored, "
-    + "{survey.rejected.size} rejected\n"
+    + "{survey.rejected.size} rejected{discarded}\n"
     + "Annotations: {filed.size} filed ({near} near a boundary), "
     + "{done.filing.unplaced.size} unplaced\n"
     + "Annotation positions are in metres, rounded to 0.1 mm.\n"

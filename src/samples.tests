@@ -6,6 +6,7 @@ import ./survey { Survey }
 pub const scans = "scan,unit,axes\nA,m,RFU\nB,cm,RUF\nC,mm,RUB\nD,ft,RFU\n"
 pub const markers = "marker,east,north,up,heading\nM,100,200,10,90\nN,110,200,10,0\n"
 pub const link_columns = "link,scan,reference,x,y,z,rotation,error_mm\n"
+pub const columns_with_reason = "link,scan,reference,x,y,z,rotation,error_mm,discard_reason\n"
 
 pub fn site_with(links: [Str]) -> Site {
   Site.solve(Survey.read(scans, markers, link_columns + links.join("\n")))

@@ -180,6 +180,11 @@ pub fn Sheet.name(self) -> Text { unicode.trim(@reader.row[@name_at]) }
 
 pub fn Sheet.cell(self, column: Str) -> Str { unicode.trim(@reader.row[@position_of(column)]) }
 
+// A column that the table doesn't have is blank in every row.
+pub fn Sheet.optional_cell(self, column: Str) -> Str {
+  if @columns.any(name => name == column) { @cell(column) } else { "" }
+}
+
 fn Sheet.position_of(self, column: Str) -> Size {
   @columns.find_where(name => name == column) else panic("only required columns are read")
 }

@@ -31,9 +31,13 @@ pub fn Rejection.text(self) -> Text {
   }
 }
 
+// A row of links.csv that was set aside, and is only kept on record.
+pub data DiscardedLink { name: Text, scan: Text, reference: Text, reason: Text }
+
 pub type Survey {
   pub readonly frames: List<Frame>,
   pub readonly links: List<Link> = [],
+  pub readonly discarded: List<DiscardedLink> = [],
   pub readonly rejected: List<RejectedLink> = [],
   numbers: Map<Text, Size>,
 }
@@ -41,13 +45,15 @@ pub type Survey {
   claim every frame in @frames { @numbers.has(frame.name) }
   claim every name, number in @numbers { number < @frames.size and @frames[number].name == name }
 
-// How many links have this name, whether they were kept or rejected.
+// How many links have this name, whether they were kept, discarded or rejected.
 pub spec fn Survey.links_named(self, name: Str) -> Int {
-  @links.count(link => link.name == name) + @rejected.count(link => link.name == name)
+  @links.count(link => link.name == name)
+    + @discarded.count(link => link.name == name)
+    + @rejected.count(link => link.name == name)
 }
 
 pub fn Survey.read(scans: Str, markers: Str, links: Str) -> Survey {
-  // Each row of links.csv is either kept or rejected, and each scan and marker becomes a frame.
+  // Each row of links.csv is kept, discarded or rejected, and each scan and marker becomes a frame.
   claim if succeeds {
     every name: Text { result.links_named(name) == rows_named(links, "link", name) }
   }
@@ -167,9 +173,15 @@ fn Survey.add_links(edit self, text: Str) {
         == (old self).links_named(name) + rows_named(text, "link", name)
     }
 
-    link = @read_link(sheet) catch Rejection(reason) {
-      (scan, reference) = (sheet.cell("scan"), sheet.cell("reference"))
-      @rejected.push(RejectedLink { name: sheet.name(), scan, reference, reason })
+    (scan, reference) = (sheet.cell("scan"), sheet.cell("reference"))
+    reason = sheet.optional_cell("discard_reason")
+    if not reason.is_empty() {
+      @discarded.push(DiscardedLink { name: sheet.name(), scan, reference, reason })
+      continue
+    }
+
+    link = @read_link(sheet) catch Rejection(rejection) {
+      @rejected.push(RejectedLink { name: sheet.name(), scan, reference, reason: rejection })
       continue
     }
 
@@ -177,6 +189,7 @@ fn Survey.add_links(edit self, text: Str) {
   }
 
   @links.sort_by(link => link.name[..])
+  @discarded.sort_by(link => link.name[..])
   @rejected.sort_by(link => link.name[..])
 }
 

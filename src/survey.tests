@@ -127,3 +127,36 @@ test "any rotation that's written to three places is kept, and barely turned" (a
   expect links.size == 1
   expect turn.inverse().times(links[0].pose.turn).to_rotation_vector().length() < 0.002
 }
+
+fn with_reasons(links: Str) -> Survey {
+  Survey.read(scans, markers, link_columns.replace("\n", ", Discard_Reason\n") + links)
+}
+
+test "a discarded link is never rejected, and its numbers aren't read" {
+  link = each(
+    "L,S9,S1,0,0,0,0 0 0,1",
+    "L,S1,S1,0,0,0,0 0 0,1",
+    "L,S2,M,0,0,0,1 0 0 0 1 0 0 0 -1,1",
+    "L,S2,M,?,1e99,,north,-1",
+  )
+  survey = with_reasons("{link},\u{a0}Lost ")
+  expect survey.links.is_empty() and survey.rejected.is_empty()
+  expect survey.discarded.map(each => each.reason) == ["Lost"]
+}
+
+test "a reason of only spaces discards nothing" {
+  expect with_reasons("L,S2,M,0,0,0,0 0 0,1,{each("", "  ", "\u{a0}")}").links.size == 1
+}
+
+test "a discarded link still needs its own name" {
+  expect with_reasons("L,S2,M,0,0,0,0 0 0,1,\nL,,,,,,,,Lost") fails sheets.Invalid {
+    message: `links.csv line 3: link "L" is listed twice`,
+  }
+}
+
+test "ditto marks for a reason don't merge their rows" {
+  links = "A,S1,M,,,,,,Lost\nB,S1,M,,,,,,\"\nC,S2,M,0,0,0,0 0 0,1,\"\n"
+  expect with_reasons(links) fails sheets.Invalid {
+    message: "links.csv line 3: a quoted cell seems to hold another row, so look for a stray quote",
+  }
+}
