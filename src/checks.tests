@@ -96,3 +96,39 @@ test "a long loop names 50 links, and says where the rest are" {
   expect rival_after(50) == fifty_links_from(50)
   expect rival_after(300) == "{fifty_links_from(300)}, the used links between S250 and M"
 }
+
+fn conflicts(shift: Millimetres, turn: Degrees, squared_mm: Int) -> Bool {
+  is_conflict(Gap { shift, turn }, allowed, squared_mm * 1_000_000)
+}
+
+test conflicts {
+  15.0, 0.15, 25  => false
+  15.1, 0.0, 25   => true
+  0.0, 0.151, 25  => true
+  10.0, 0.1, 1    => false  // The options' limits are never narrowed.
+  10.1, 0.0, 1    => true
+  14.6, 0.146, 24 => false  // The limits are 14.697 mm and 0.14697 degrees.
+  14.7, 0.0, 24   => true
+  0.0, 0.147, 24  => true
+}
+
+test "each limit is widened by itself" {
+  wide = Gap { shift: 100.0, turn: 0.1 }
+  expect not is_conflict(Gap { shift: 100.0, turn: 0.15 }, wide, 25_000_000)
+  expect is_conflict(Gap { shift: 100.0, turn: 0.151 }, wide, 25_000_000)
+}
+
+test "a loop's error leaves out what the chains share" {
+  site = site_with([
+    "1,A,M,0,0,0,0 0 0,100",
+    "2,B,A,0,0,0,0 0 0,1",
+    "3,C,A,0,0,0,0 0 0,2",
+    "4,D,N,0,0,0,0 0 0,30",
+    "5,B,C,0,0,0,0 0 0,4",
+    "6,A,B,0,0,0,0 0 0,5",
+    "7,D,B,0,0,0,0 0 0,200",
+    "8,M,N,0,0,0,0 0 0,6",
+  ])
+  expect [4, 5, 6, 7].map(number => loop_variance(site, number) / 1_000_000)
+    == [16 + 1 + 4, 25 + 1, 40_000 + 900 + 1 + 10_000, 36]
+}

@@ -8,7 +8,7 @@ import ./sites { Site }
 import ./survey { Survey }
 
 pub data Inputs { scans: Text, markers: Text, links: Text, chambers: Text, annotations: Text }
-pub data Tolerances { gap: Gap, margin: Millimetres }
+pub data Tolerances { gap: Gap, margin: Millimetres, vet: Bool = false }
 
 pub type Conversion {
   pub readonly tolerances: Tolerances,
@@ -21,7 +21,7 @@ pub type Conversion {
   // Each part was made from the others, so what's proved of it holds for the archive's writers.
   claim @verdicts.size == @site.survey.links.size
   claim every number, verdict in @verdicts {
-    checks.is_verdict_on(@site, number, @tolerances.gap, verdict)
+    checks.is_verdict_on(@site, number, @tolerances.gap, @tolerances.vet, verdict)
   }
   claim every name: Text {
     filing.times_named(@notes.all, @filing.filed, @filing.unplaced, name) == @notes.named(name)
@@ -51,7 +51,7 @@ pub fn convert(inputs: Inputs, tolerances: Tolerances) -> Conversion {
   site = Site.solve(Survey.read(inputs.scans, inputs.markers, inputs.links))
   rooms = chambers.read_chambers(inputs.chambers)
   notes = Annotations.read(inputs.annotations, site.survey)
-  verdicts = checks.check_links(site, tolerances.gap)
+  verdicts = checks.check_links(site, tolerances.gap, tolerances.vet)
   filed = filing.file_all(notes.all, site, rooms, tolerances.margin)
   Conversion { tolerances, site, verdicts, rooms, notes, filing: filed }
 }

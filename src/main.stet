@@ -18,6 +18,7 @@ data Options {
   max_shift: Distance = 10.0,  // how far an unused link may be from the chains, in millimetres
   max_turn: Angle = 0.1,       // how far it may be turned from them, in degrees
   margin: Distance = 50.0,     // how close to a boundary counts as near it, in millimetres
+  vet: Bool,                   // widen a gap's limits by the links' errors
 }
 
 type Distance = Millimetres where it >= 0, "can't be negative"
@@ -70,6 +71,7 @@ fn run(options: Options) -> Bool {
     limits.gap.shift == options.max_shift
       and limits.gap.turn == options.max_turn
       and limits.margin == options.margin
+      and limits.vet == options.vet
   }
 
   folder = options.survey.path()
@@ -82,7 +84,7 @@ fn run(options: Options) -> Bool {
   }
 
   gap = Gap { shift: options.max_shift, turn: options.max_turn }
-  done = conversion.convert(inputs, Tolerances { gap, margin: options.margin })
+  done = conversion.convert(inputs, Tolerances { gap, margin: options.margin, vet: options.vet })
   summary = report.text(done)
   save(options.archive.path(), archive.tables(done), summary)
   io.with_stdout(add => add(summary)) catch e {

@@ -447,3 +447,50 @@ test "a reason is archived as it was written, but can't control the terminal" wi
     expect rows_of("links.csv").join("\n") == "L1,a,M,discarded,,,{reason}"
   })
 }
+
+// Runs a survey with --vet, and returns its exit code and what the report says of its links.
+fn vetted() -> (Int, List<Text>) {
+  result = run_command("in out --vet")
+  lines = result.stdout.lines().map(line => "{line}")
+  (result.exit_code, lines[1..2] + lines[4..])
+}
+
+test "vetting widens the limits by the errors of a link's loop" with scenarios {
+  with_survey(() => {
+    write_corridor(
+      ["a", "b", "c", "d"],
+      [
+        "A1,a,M,0,4,0,0 0 0,3",
+        "A2,a,M,0.015,4,0,0.15 0 0,4",
+        "B1,b,a,0,4,0,0 0 0,3",
+        "B2,b,a,0.0151,4,0,0 0 0,4",
+        "C1,c,M,0,2,0,0 0 0,3",
+        "C2,c,M,0,2,0,0.151 0 0,4",
+        "D1,d,M,0,1,0,0 0 0,1",
+        "D2,d,M,0.01,1,0,0.1 0 0,2",
+      ],
+    )
+    expect run_command("in plain").stdout.contains("1 agreeing, 3 disagreeing")
+    expect vetted()
+      == (
+        1,
+        [
+          "Links: 4 used, 2 agreeing, 2 disagreeing, 0 unanchored, 0 rejected",
+          "",
+          "Links that disagree by more than 10.0 mm or 0.100 degrees:",
+          "  B2: 15.1 mm and 0.000 degrees, against link B1",
+          "  C2: 0.0 mm and 0.151 degrees, against link C1",
+        ],
+      )
+  })
+}
+
+test "poor links that are within their errors of a good one agree with it" with scenarios {
+  with_survey(() => {
+    write_corridor(
+      ["s"],
+      ["L1,s,M,0,4,0,0 0 0,1", "L2,s,M,0.04,4,0,1 0 0,50", "L3,s,M,0.04,4,0,1 0 0,50"],
+    )
+    expect vetted() == (0, ["Links: 1 used, 2 agreeing, 0 disagreeing, 0 unanchored, 0 rejected"])
+  })
+}

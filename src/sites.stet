@@ -1,5 +1,5 @@
 // Follows the chosen chains, to find where each frame stands in the site.
-import ./chains { Chain, Edge, Step, Variance }
+import ./chains { Chain, Edge, Step }
 import ./placements { Placement }
 import ./poses { Pose }
 import ./sheets { Invalid }
@@ -113,11 +113,7 @@ fn edges(survey: Survey) -> List<Edge> {
       and result[number].variance == link.error_micrometres * link.error_micrometres
   }
 
-  survey.links.map(link => Edge { a: link.scan, b: link.reference, variance: variance_of(link) })
-}
-
-fn variance_of(link: Link) -> Variance {
-  i128(link.error_micrometres) * i128(link.error_micrometres)
+  survey.links.map(link => Edge { a: link.scan, b: link.reference, variance: link.variance() })
 }
 
 // Takes the shorter chains first, so that each one starts from a frame that has its pose.

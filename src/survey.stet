@@ -2,6 +2,7 @@
 // list is sorted by name, so that no result depends on the order of the rows.
 import vectors { vec3 }
 import extra/space { Mat3, Quat }
+import ./chains { Variance }
 import ./conventions { Axes, Convention, Point, Unit }
 import ./placements { max_coordinate }
 import ./poses { Pose, Rotation }
@@ -13,6 +14,8 @@ pub data Frame { name: Text, convention: Convention, fixed: Pose? }
 // Says that the frame `scan` stands at `pose` in the frame `reference`.
 pub data Link { name: Text, scan: Size, reference: Size, pose: Pose, error_micrometres: Int }
   where error_micrometres > 0
+
+pub fn Link.variance(self) -> Variance { i128(@error_micrometres) * i128(@error_micrometres) }
 
 pub spec fn Link.joins(self, one: Int, other: Int) -> Bool {
   (@scan == one and @reference == other) or (@scan == other and @reference == one)
