@@ -210,10 +210,12 @@ spec fn shows_links(survey: Survey, verdicts: [Verdict], rows: [Row]) -> Bool {
 }
 
 spec fn shows_discard(link: DiscardedLink, row: [Text]) -> Bool {
-  shows_link(link.name, "discarded", row)
-    and row.get(4) == ""
-    and row.get(5) == ""
-    and row.get(6) == link.reason
+  shows_link(link.name, "discarded", row) and match link.reason {
+    :by_hand(reason) => row.get(4) == "" and row.get(5) == "" and row.get(6) == reason
+    :outvoted(gap, detail) => {
+      row.get(4) == gap.shift.text() and row.get(5) == gap.turn.text() and row.get(6) == detail
+    }
+  }
 }
 
 spec fn shows_link(name: Str, status: Str, row: [Text]) -> Bool {
@@ -254,7 +256,14 @@ fn link_row(site: Site, number: Int, verdict: Verdict) -> Row {
 }
 
 fn discarded_row(link: DiscardedLink) -> Row {
-  [link.name, link.scan, link.reference, "discarded", "", "", link.reason]
+  claim shows_discard(link, result)
+
+  outcome: List<Text> = match link.reason {
+    :by_hand(reason) => ["discarded", "", "", reason]
+    :outvoted(gap, detail) => ["discarded", "{gap.shift}", "{gap.turn}", detail]
+  }
+
+  [link.name, link.scan, link.reference] + outcome
 }
 
 fn rejected_row(link: RejectedLink) -> Row {

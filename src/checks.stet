@@ -102,7 +102,7 @@ fn loop_variance(site: Site, number: Int) -> Variance {
   variance
 }
 
-fn gap_between(a: Pose, b: Pose) -> Gap {
+pub fn gap_between(a: Pose, b: Pose) -> Gap {
   radians = a.turn.inverse().times(b.turn).to_rotation_vector().length()
   Gap {
     shift: to_millimetres((a.at - b.at).length()),

@@ -6,6 +6,7 @@ import ./filing { Filed, Filing }
 import ./sheets { rows_named }
 import ./sites { Site }
 import ./survey { Survey }
+import ./vetting
 
 pub data Inputs { scans: Text, markers: Text, links: Text, chambers: Text, annotations: Text }
 pub data Tolerances { gap: Gap, margin: Millimetres, vet: Bool = false }
@@ -48,7 +49,8 @@ pub fn convert(inputs: Inputs, tolerances: Tolerances) -> Conversion {
 
   claim if succeeds { result.tolerances == tolerances }
 
-  site = Site.solve(Survey.read(inputs.scans, inputs.markers, inputs.links))
+  given = Survey.read(inputs.scans, inputs.markers, inputs.links)
+  site = Site.solve(if tolerances.vet { vetting.vet(given, tolerances.gap) } else { given })
   rooms = chambers.read_chambers(inputs.chambers)
   notes = Annotations.read(inputs.annotations, site.survey)
   verdicts = checks.check_links(site, tolerances.gap, tolerances.vet)
@@ -61,11 +63,13 @@ pub fn Conversion.needs_attention(self) -> Bool {
   claim (not result)
     == (@site.anchors.all(anchor => anchor is not none)
       and @site.survey.rejected.is_empty()
+      and @site.survey.discarded.all(link => link.reason is :by_hand(_))
       and @verdicts.all(verdict => verdict is :used | :agrees(_))
       and @filing.unplaced.is_empty())
 
   not @site.unanchored_scans().is_empty()
     or not @site.survey.rejected.is_empty()
+    or @site.survey.discarded.any(link => link.reason is :outvoted(_, _))
     or @verdicts.any(verdict => verdict is :disagrees(_))
     or not @filing.unplaced.is_empty()
 }

@@ -18,7 +18,7 @@ data Options {
   max_shift: Distance = 10.0,  // how far an unused link may be from the chains, in millimetres
   max_turn: Angle = 0.1,       // how far it may be turned from them, in degrees
   margin: Distance = 50.0,     // how close to a boundary counts as near it, in millimetres
-  vet: Bool,                   // widen a gap's limits by the links' errors
+  vet: Bool,                   // weigh the links' errors, and discard outvoted links
 }
 
 type Distance = Millimetres where it >= 0, "can't be negative"

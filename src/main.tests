@@ -494,3 +494,160 @@ test "poor links that are within their errors of a good one agree with it" with 
     expect vetted() == (0, ["Links: 1 used, 2 agreeing, 0 disagreeing, 0 unanchored, 0 rejected"])
   })
 }
+
+const slipped = [
+  "L1,a,M,0,4,0,0 0 0,2",
+  "L2,b,a,0.09,4,0,0 0 0,2",
+  "L3,c,b,0,4,0,0 0 0,2",
+  "L4,b,M,0,8,0,0 0 0,4",
+  "L5,c,a,0,8,0,0 0 0,4",
+]
+
+test "a trusted link with a slip is outvoted, and places nothing" with scenarios {
+  with_survey(() => {
+    write_corridor(["a", "b", "c"], slipped, "n,c,1,0,1")
+    stdout = """
+      Scans: 3 placed, 0 unanchored
+      Links: 3 used, 1 agreeing, 0 disagreeing, 0 unanchored, 0 rejected, 1 discarded
+      Annotations: 1 filed (1 near a boundary), 0 unplaced
+      Annotation positions are in metres, rounded to 0.1 mm.
+
+      Discarded links:
+        L2: 90.0 mm and 0.000 degrees, outvoted by link L3, link L5 and by link L4, link L1
+
+      """
+    expect run_command("in out --vet") == CommandResult { exit_code: 1, stdout }
+    expect rows_of("links.csv")[4..]
+      == [`L2,b,a,discarded,90.0,0.000,"outvoted by link L3, link L5 and by link L4, link L1"`]
+    expect rows_of("annotations.csv") == ["n,Corridor,1.0000,12.0000,1.0000,c,1,0,1"]
+    expect not run_command("in plain").stdout.contains("discarded")
+    expect run_command("in loose --vet --max-shift 90").stdout.lines()[1]
+      == "Links: 3 used, 2 agreeing, 0 disagreeing, 0 unanchored, 0 rejected"
+  })
+}
+
+test "a link may be outvoted once a faulty witness has gone" with scenarios {
+  with_survey(() => {
+    write_corridor(["a", "b", "c"], slipped + ["L6,b,M,-0.2,8,0,0 0 0,5"])
+    expect vetted()
+      == (
+        1,
+        [
+          "Links: 3 used, 1 agreeing, 0 disagreeing, 0 unanchored, 0 rejected, 2 discarded",
+          "",
+          "Discarded links:",
+          "  L2: 90.0 mm and 0.000 degrees, outvoted by link L3, link L5 and by link L4, link L1",
+          "  L6: 200.0 mm and 0.000 degrees, outvoted by link L4 and by link L3, link L5, link L1",
+        ],
+      )
+  })
+}
+
+test "a witness may pass between markers, but a link between two is never tried" with scenarios {
+  with_survey(() => {
+    write_corridor(
+      [],
+      [
+        "L1,s,M1,4,3,0,2 0 0,1",
+        "L2,s,M2,-3,-6,0,-90 0 0,2",
+        "L3,M3,s,-400,0,-700,180 0 0,3",
+        "L4,M2,M1,10.5,0,0,90 0 0,5",
+      ],
+    )
+    write_file("in/scans.csv", "scan,unit,axes\ns,cm,RUB\n")
+    write_file(
+      "in/markers.csv",
+      "marker,east,north,up,heading\nM1,0,0,0,0\nM2,10,0,0,90\nM3,0,10,0,180\n",
+    )
+    expect vetted()
+      == (
+        1,
+        [
+          "Links: 1 used, 1 agreeing, 1 disagreeing, 0 unanchored, 0 rejected, 1 discarded",
+          "",
+          "Links that disagree by more than 10.0 mm or 0.100 degrees:",
+          "  L4: 500.0 mm and 0.000 degrees, against marker M2, marker M1",
+          "",
+          "Discarded links:",
+          "  L1: 0.0 mm and 2.000 degrees, outvoted by link L2 and by link L3",
+        ],
+      )
+  })
+}
+
+test "a link stays if its witnesses conflict, or if it's unanchored" with scenarios {
+  with_survey(() => {
+    write_corridor(
+      ["s", "u", "v"],
+      [
+        "L1,s,M,0,4,0,0 0 0,1",
+        "L2,s,M,0.1,4,0,0 0 0,2",
+        "L3,s,M,0.2,4,0,0 0 0,2",
+        "U1,u,v,0.5,4,0,0 0 0,1",
+        "U2,u,v,0,4,0,0 0 0,2",
+        "U3,u,v,0,4,0,0 0 0,2",
+      ],
+    )
+    expect vetted()
+      == (
+        1,
+        [
+          "Links: 1 used, 0 agreeing, 2 disagreeing, 3 unanchored, 0 rejected",
+          "",
+          "Unanchored scans, which have no site position:",
+          "  u",
+          "  v",
+          "",
+          "Links that disagree by more than 10.0 mm or 0.100 degrees:",
+          "  L2: 100.0 mm and 0.000 degrees, against link L1",
+          "  L3: 200.0 mm and 0.000 degrees, against link L1",
+        ],
+      )
+  })
+}
+
+test "a link that's discarded by hand or rejected is no witness" with scenarios {
+  with_survey(() => {
+    rows = [
+      "L1,a,M,0,4,0,0 0 0,1,",
+      "L2,a,M,0.1,4,0,0 0 0,2,",
+      "L3,a,M,0.1,4,0,0 0 0,2,Copied from L2",
+      "L4,b,a,0,4,0,0 0 0,2,Wrong target",
+      "L5,b,a,0,4,0,-1 0 0 0 1 0 0 0 1,2,",
+    ]
+    write_corridor(["a", "b"], rows, "n,b,0,0,1", columns_with_reason)
+    expect vetted()
+      == (
+        1,
+        [
+          "Links: 1 used, 0 agreeing, 1 disagreeing, 0 unanchored, 1 rejected, 2 discarded",
+          "",
+          "Unanchored scans, which have no site position:",
+          "  b",
+          "",
+          "Links that disagree by more than 10.0 mm or 0.100 degrees:",
+          "  L2: 100.0 mm and 0.000 degrees, against link L1",
+          "",
+          "Discarded links:",
+          "  L3: Copied from L2",
+          "  L4: Wrong target",
+          "",
+          "Rejected links:",
+          "  L5: its matrix would mirror the scan, so check the axes of both ends",
+          "",
+          "Unplaced annotations:",
+          "  n: unanchored scan",
+        ],
+      )
+  })
+}
+
+test "an outvoted link can't put a chain out of range" with scenarios {
+  with_survey(() => {
+    good = ["L1,a,M,0,9e6,0,0 0 0,1", "L3,b,a,0,9,0,0 0 0,2", "L4,b,a,0,9,0,0 0 0,2"]
+    write_corridor(["a", "b"], good + ["L2,b,a,0,9e6,0,0 0 0,1"])
+    expect run_command("in plain").exit_code == 2
+    expect vetted().1.last()
+      == "  L2: 8999991000.0 mm and 0.000 degrees, outvoted by link L3 and by link L4"
+  })
+}

@@ -12,10 +12,7 @@ pub fn text(done: Conversion) -> Text {
       "Links that disagree by more than {allowed.shift} mm or {allowed.turn} degrees",
       disagreements(done),
     ),
-    section(
-      "Discarded links",
-      done.site.survey.discarded.map(link => "{link.name}: {link.reason}"),
-    ),
+    section("Discarded links", discards(done)),
     section(
       "Rejected links",
       done.site.survey.rejected.map(link => "{link.name}: {link.reason.text()}"),
@@ -56,6 +53,13 @@ fn disagreements(done: Conversion) -> List<Text> {
   }
 
   lines
+}
+
+fn discards(done: Conversion) -> List<Text> {
+  done.site.survey.discarded.map(link => match link.reason {
+    :by_hand(reason) => "{link.name}: {reason}"
+    :outvoted(gap, detail) => "{link.name}: {gap.shift} mm and {gap.turn} degrees, {detail}"
+  })
 }
 
 fn unplaced(done: Conversion) -> List<Text> {

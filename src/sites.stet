@@ -98,14 +98,14 @@ pub fn Site.unanchored_scans(self) -> List<Text> {
   names
 }
 
-fn marker_flags(survey: Survey) -> List<Bool> {
+pub fn marker_flags(survey: Survey) -> List<Bool> {
   claim result.size == survey.frames.size
   claim every number, frame in survey.frames { result[number] == (frame.fixed is not none) }
 
   survey.frames.map(frame => frame.fixed is not none)
 }
 
-fn edges(survey: Survey) -> List<Edge> {
+pub fn edges(survey: Survey) -> List<Edge> {
   // The search sees every link, with the square of its stated error.
   claim result.size == survey.links.size
   claim every number, link in survey.links {

@@ -3,6 +3,7 @@
 import vectors { vec3 }
 import extra/space { Mat3, Quat }
 import ./chains { Variance }
+import ./checks { Gap }
 import ./conventions { Axes, Convention, Point, Unit }
 import ./placements { max_coordinate }
 import ./poses { Pose, Rotation }
@@ -35,7 +36,10 @@ pub fn Rejection.text(self) -> Text {
 }
 
 // A row of links.csv that was set aside, and is only kept on record.
-pub data DiscardedLink { name: Text, scan: Text, reference: Text, reason: Text }
+pub data DiscardedLink { name: Text, scan: Text, reference: Text, reason: Discard }
+
+// An outvoted link's gap is from its first witness.
+pub type Discard = by_hand(reason: Text) | outvoted(gap: Gap, detail: Text)
 
 pub type Survey {
   pub readonly frames: List<Frame>,
@@ -95,6 +99,25 @@ pub fn Survey.find(self, name: Str) -> Size? {
   }
 
   @numbers.get(name)
+}
+
+// Discards each link that has a reason at its place in `reasons`.
+pub fn Survey.discard(edit self, reasons: [Discard?]) {
+  require reasons.size == @links.size
+  claim every name: Text { @links_named(name) == (old self).links_named(name) }
+
+  var kept = List<Link>()
+  for number, link in @links {
+    if reasons[number] is some(reason) {
+      (scan, reference) = (@frames[link.scan].name, @frames[link.reference].name)
+      @discarded.push(DiscardedLink { name: link.name, scan, reference, reason })
+    } else {
+      kept.push(link)
+    }
+  }
+
+  @links = kept
+  @discarded.sort_by(link => link.name[..])
 }
 
 fn read_scans(text: Str) -> List<Frame> {
@@ -179,7 +202,13 @@ fn Survey.add_links(edit self, text: Str) {
     (scan, reference) = (sheet.cell("scan"), sheet.cell("reference"))
     reason = sheet.optional_cell("discard_reason")
     if not reason.is_empty() {
-      @discarded.push(DiscardedLink { name: sheet.name(), scan, reference, reason })
+      @discarded.push(DiscardedLink {
+        name: sheet.name(),
+        scan,
+        reference,
+        reason: :by_hand(reason),
+      })
+
       continue
     }
 

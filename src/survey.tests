@@ -141,7 +141,7 @@ test "a discarded link is never rejected, and its numbers aren't read" {
   )
   survey = with_reasons("{link},\u{a0}Lost ")
   expect survey.links.is_empty() and survey.rejected.is_empty()
-  expect survey.discarded.map(each => each.reason) == ["Lost"]
+  expect survey.discarded.map(each => each.reason) == [:by_hand("Lost")]
 }
 
 test "a reason of only spaces discards nothing" {

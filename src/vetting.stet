@@ -1,0 +1,116 @@
+// Discards each link that two other routes between its ends, its witnesses, outvote.
+import ./chains { Variance }
+import ./checks { Gap, gap_between, is_conflict }
+import ./poses { Pose }
+import ./routes { Network }
+import ./sites { edges, marker_flags }
+import ./survey { Discard, Link, Survey }
+
+// Returns the survey with its outvoted links discarded.
+pub fn vet(take survey: Survey, allowed: Gap) -> Survey {
+  anchored = anchored_frames(survey)
+  var vetted = survey
+  vetted.discard(outvoted_links(vetted, anchored, allowed))
+  if anchored_frames(vetted) != anchored { panic("a witness takes a discarded link's place") }
+  vetted
+}
+
+fn anchored_frames(survey: Survey) -> List<Bool> {
+  chains.choose(marker_flags(survey), edges(survey)).map(chain => chain is not none)
+}
+
+// Says of each link why it's discarded, if it is.
+fn outvoted_links(survey: Survey, anchored: [Bool], allowed: Gap) -> List<Discard?> {
+  var network = Network(marker_flags(survey), edges(survey))
+  var discards: List<Discard?> = List.filled(survey.links.size, none)
+  order = trial_order(survey, anchored)
+  loop {
+    var is_settled = true
+    for number in order {
+      if discards[number] is not none { continue }
+      vote = try_link(survey, number, allowed, edit network) else continue
+      discards[number] = :outvoted(vote.gap, vote.detail(survey))
+      network.close(number)
+      is_settled = false
+    }
+
+    if is_settled { return discards }
+  }
+}
+
+// The largest error comes first. The links are in order of their names, which breaks a tie.
+fn trial_order(survey: Survey, anchored: [Bool]) -> List<Size> {
+  numbers: List<Size> = List.filled_by(survey.links.size, number => number)
+  numbers
+    .filter(number => {
+      link = survey.links[number]
+      anchored[link.scan] and not are_markers(survey, link.scan, link.reference)
+    })
+    .sorted_by(number => -survey.links[number].error_micrometres)
+}
+
+fn are_markers(survey: Survey, a: Size, b: Size) -> Bool {
+  survey.frames[a].fixed is not none and survey.frames[b].fixed is not none
+}
+
+// The witnesses that outvoted a link, from its scan to its reference, and its gap from the first.
+data Vote { gap: Gap, first: List<Size>, second: List<Size> }
+
+fn Vote.detail(self, survey: Survey) -> Text {
+  "outvoted by {names_of(survey, @first)} and by {names_of(survey, @second)}"
+}
+
+fn names_of(survey: Survey, route: [Size]) -> Text {
+  route.map(number => "link {survey.links[number].name}").join(", ")
+}
+
+// Returns none if the link stays.
+fn try_link(survey: Survey, number: Size, allowed: Gap, edit network: Network) -> Vote? {
+  link = survey.links[number]
+  own = Sighting { pose: link.pose, variance: link.variance() }
+  first = try network.best_route(link.scan, link.reference, [number])
+  by_first = sighting_along(survey, link, first)
+  if not own.conflicts_with(by_first, allowed) { return none }
+
+  second = try network.best_route(link.scan, link.reference, first + [number])
+  by_second = sighting_along(survey, link, second)
+  if not own.conflicts_with(by_second, allowed) or by_first.conflicts_with(by_second, allowed) {
+    return none
+  }
+
+  Vote { gap: gap_between(own.pose, by_first.pose), first, second }
+}
+
+// Where a route says that a link's scan stands, as seen from the link's reference.
+data Sighting { pose: Pose, variance: Variance }
+
+fn Sighting.conflicts_with(self, other: Sighting, allowed: Gap) -> Bool {
+  is_conflict(gap_between(@pose, other.pose), allowed, @variance + other.variance)
+}
+
+// The route leads from the link's scan to its reference.
+fn sighting_along(survey: Survey, link: Link, route: [Size]) -> Sighting {
+  var frame = link.scan, pose = Pose.identity(), variance: Variance = 0
+  for number in route {
+    step = survey.links[number]
+    (near, far, across) = if step.scan == frame or are_markers(survey, step.scan, frame) {
+      (step.scan, step.reference, step.pose)
+    } else {
+      (step.reference, step.scan, step.pose.inverse())
+    }
+
+    pose = poses.compose(across, seen_from(survey, near, frame, pose))
+    frame = far
+    variance += step.variance()
+  }
+
+  Sighting { pose: seen_from(survey, link.reference, frame, pose), variance }
+}
+
+// Takes a pose in `frame` to `viewer`, which is either that frame or, like it, a marker.
+fn seen_from(survey: Survey, viewer: Size, frame: Size, pose: Pose) -> Pose {
+  if viewer == frame { return pose }
+  (some(to), some(from)) = (survey.frames[viewer].fixed, survey.frames[frame].fixed)
+    else panic("a route only passes between markers without a link")
+  poses.compose(poses.compose(to.inverse(), from), pose)
+}
