@@ -20,7 +20,7 @@ fn Exit.cost(self) -> Cost { Cost { variance: @variance, length: 1 } }
 pub type Network {
   nodes: List<Size>,
   exits: List<List<Exit>>,
-  is_closed: List<Bool>,
+  pub readonly is_closed: List<Bool>,
   outward: Search,
   inward: Search,
 }

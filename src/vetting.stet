@@ -23,15 +23,26 @@ fn anchored_frames(survey: Survey) -> List<Bool> {
 fn outvoted_links(survey: Survey, anchored: [Bool], allowed: Gap) -> List<Discard?> {
   var network = Network(marker_flags(survey), edges(survey))
   var discards: List<Discard?> = List.filled(survey.links.size, none)
+  var witnesses: List<List<Size>?> = List.filled(survey.links.size, none)
   order = trial_order(survey, anchored)
   loop {
     var is_settled = true
     for number in order {
       if discards[number] is not none { continue }
-      vote = try_link(survey, number, allowed, edit network) else continue
-      discards[number] = :outvoted(vote.gap, vote.detail(survey))
-      network.close(number)
-      is_settled = false
+
+      // Discarding other links can't improve on a witness, so the link would stay again.
+      if witnesses[number] is some(links) and not links.any(link => network.is_closed[link]) {
+        continue
+      }
+
+      match try_link(survey, number, allowed, edit network) {
+        :stays(links) => witnesses[number] = links
+        :outvoted(vote) => {
+          discards[number] = :outvoted(vote.gap, vote.detail(survey))
+          network.close(number)
+          is_settled = false
+        }
+      }
     }
 
     if is_settled { return discards }
@@ -64,21 +75,23 @@ fn names_of(survey: Survey, route: [Size]) -> Text {
   route.map(number => "link {survey.links[number].name}").join(", ")
 }
 
-// Returns none if the link stays.
-fn try_link(survey: Survey, number: Size, allowed: Gap, edit network: Network) -> Vote? {
+// A link that stays has the links of the witnesses that were needed to decide that.
+type Outcome = stays(List<Size>) | outvoted(Vote)
+
+fn try_link(survey: Survey, number: Size, allowed: Gap, edit network: Network) -> Outcome {
   link = survey.links[number]
   own = Sighting { pose: link.pose, variance: link.variance() }
-  first = try network.best_route(link.scan, link.reference, [number])
+  first = network.best_route(link.scan, link.reference, [number]) else return :stays([])
   by_first = sighting_along(survey, link, first)
-  if not own.conflicts_with(by_first, allowed) { return none }
+  if not own.conflicts_with(by_first, allowed) { return :stays(first) }
 
-  second = try network.best_route(link.scan, link.reference, first + [number])
+  second = network.best_route(link.scan, link.reference, first + [number]) else return :stays(first)
   by_second = sighting_along(survey, link, second)
   if not own.conflicts_with(by_second, allowed) or by_first.conflicts_with(by_second, allowed) {
-    return none
+    return :stays(first + second)
   }
 
-  Vote { gap: gap_between(own.pose, by_first.pose), first, second }
+  :outvoted(Vote { gap: gap_between(own.pose, by_first.pose), first, second })
 }
 
 // Where a route says that a link's scan stands, as seen from the link's reference.
