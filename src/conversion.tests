@@ -5,7 +5,7 @@ import ./samples { chamber_table, link_columns, markers, scans }
 
 const tolerances = Tolerances { gap: Gap { shift: 10.0, turn: 0.1 }, margin: 50.0 }
 
-fn converted(tables: [Text]) -> Conversion {
+fn converted(tables: [Text], vet: Bool = false) -> Conversion {
   inputs = Inputs {
     scans: tables[0],
     markers: tables[1],
@@ -14,11 +14,11 @@ fn converted(tables: [Text]) -> Conversion {
     annotations: tables[4],
   }
 
-  convert(inputs, tolerances)
+  convert(inputs, Tolerances { ..tolerances, vet })
 }
 
-fn output_of(tables: [Text]) -> Text {
-  done = converted(tables)
+fn output_of(tables: [Text], vet: Bool = false) -> Text {
+  done = converted(tables, vet)
   archive.tables(done).map(each => each.text()).join("") + report.text(done)
 }
 
@@ -43,7 +43,8 @@ test "the order of the rows makes no difference" (seed: u32) {
     shuffled.push(lines.join("\n"))
   }
 
-  expect output_of(shuffled) == output_of(sample())
+  vet = each(false, true)
+  expect output_of(shuffled, vet) == output_of(sample(), vet)
 }
 
 fn cells_of(text: Str) -> List<List<Text>> {
@@ -51,15 +52,16 @@ fn cells_of(text: Str) -> List<List<Text>> {
 }
 
 // Converts the sample, with these rows in place of one of its tables.
-fn output_with(number: Int, rows: [List<Text>]) -> Text {
+fn output_with(number: Int, rows: [List<Text>], vet: Bool = false) -> Text {
   var tables = sample()
   tables[number] = rows.map(cells => cells.join(",")).join("\n")
-  output_of(tables)
+  output_of(tables, vet)
 }
 
 const odd_cells = ["", "0", "-0", "1e7", "-1e7", "1e308", "1e-320", "nan", "A", "M", "\"", "0 0"]
 
 test "an odd cell anywhere is converted or refused, and never crashes" {
+  vet = each(false, true)
   for number, text in sample() {
     rows = cells_of(text)
     for row in 0..rows.size {
@@ -67,7 +69,9 @@ test "an odd cell anywhere is converted or refused, and never crashes" {
         for cell in odd_cells {
           var changed = copy rows
           changed[row][column] = cell
-          _ = output_with(number, changed) catch invalid { expect invalid.message.contains(".csv") }
+          _ = output_with(number, changed, vet) catch invalid {
+            expect invalid.message.contains(".csv")
+          }
         }
       }
     }

@@ -651,3 +651,23 @@ test "an outvoted link can't put a chain out of range" with scenarios {
       == "  L2: 8999991000.0 mm and 0.000 degrees, outvoted by link L3 and by link L4"
   })
 }
+
+test "a link whose first witness leaves no second is tried again when that changes" with scenarios {
+  with_survey(() => {
+    write_corridor(
+      ["a", "b", "s"],
+      [
+        "A,s,a,0,0,0,0 0 0,1",
+        "B,a,b,0.09,0,0,0 0 0,1",
+        "C,b,M,0,0,0,0 0 0,1",
+        "D,s,b,0,0,0,0 0 0,3",
+        "E,a,M,0,0,0,0 0 0,3",
+        "X,s,M,0.3,0,0,0 0 0,9",
+      ],
+    )
+    expect vetted().1[3..] == [
+      "  B: 90.0 mm and 0.000 degrees, outvoted by link A, link D and by link E, link C",
+      "  X: 300.0 mm and 0.000 degrees, outvoted by link A, link E and by link D, link C",
+    ]
+  })
+}

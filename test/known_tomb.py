@@ -142,3 +142,41 @@ for row in filed:
     other_position, other_metres = last_in_scan.get(row["scan"], (position, metres))
     assert abs(math.dist(position, other_position) - math.dist(metres, other_metres)) <= 0.0002, row
     last_in_scan[row["scan"]] = (position, metres)
+
+# A second tomb is vetted. Each of its 5,000 scans is linked to the three before it, or else to a
+# marker, and one link in 151 has a slip of 90 mm.
+os.makedirs("vetted/survey")
+os.chdir("vetted")
+markers = [Frame(f"M{c}", point_in(c), turned([DIRECTIONS[each] for each in "RFU"], c, 0, 0))
+           for c in range(CHAMBERS)]
+frames, links, slipped = markers[:3], [], set()
+for n in range(5_000):
+    chamber = n * CHAMBERS // 5_000
+    scan = Frame(f"S{n}", point_in(chamber), turned(frames[-1].body, *rng.sample(range(360), 3)),
+                 rng.choice(list(UNITS)), rng.choice(AXES))
+    for other in [frames[-1], frames[-2], markers[chamber] if n % 10 == 0 else frames[-3]]:
+        name, shift = f"L{len(links)}", 0.09 if len(links) % 151 == 100 else 0
+        links.append(link(name, *rng.sample([scan, other], 2), rng.randint(1, 4), shift=shift))
+        if shift:
+            slipped.add(name)
+    frames.append(scan)
+
+write("scans", "scan,unit,axes", [[scan.name, scan.unit, scan.letters] for scan in frames[3:]])
+write("markers", "marker,east,north,up,heading",
+      [[each.name, *each.origin, heading] for heading, each in enumerate(markers)])
+write("links", "link,scan,reference,x,y,z,rotation,error_mm", links)
+write("annotations", "annotation,scan,x,y,z", [])
+write("chambers", "chamber,floor,ceiling,outline", [])
+run = subprocess.run([os.environ["PROGRAM"], "survey", "archive", "--vet"],
+                     stdout=subprocess.DEVNULL, timeout=30)
+assert run.returncode == 1
+
+checked, transforms = read("links"), {row["scan"]: row for row in read("scans")}
+assert sorted(row["link"] for row in checked) == sorted(row[0] for row in links)
+for row in checked:
+    if row["link"] in slipped:
+        assert row["status"] == "discarded" and row["shift_mm"] == "90.0", row
+    else:
+        assert row["status"] in ("used", "agrees"), row
+for scan in frames[3:]:
+    assert math.dist(position_of(transforms[scan.name]), scan.origin) <= 0.000002, scan.name
