@@ -71,6 +71,7 @@ fn check_link(site: Site, number: Int, allowed: Gap, vet: Bool) -> Verdict {
 
 // Whether two routes with this gap conflict, if `variance` is the square of their combined error.
 pub fn is_conflict(gap: Gap, allowed: Gap, variance: Variance) -> Bool {
+  require variance >= 0
   claim result == not is_explained(gap, allowed, variance)
 
   // Each micrometre of error allows 0.03 of a unit, both of Millimetres and of Degrees. Comparing

@@ -46,14 +46,24 @@ pub fn Network.close(edit self, edge: Size) { @is_closed[edge] = true }
 // Returns the edges of the best route that has none of `avoided`, in order from `start`. Of routes
 // with the same cost, it's the one with the earliest edge where they first differ.
 pub fn Network.best_route(edit self, start: Size, end: Size, avoided: [Size]) -> List<Size>? {
+  claim if result is some(route) {
+    every edge in route { not avoided.has(edge) }
+  }
+
   reopened = avoided.filter(edge => not @is_closed[edge])
-  for edge in reopened { @is_closed[edge] = true }
+  for edge in avoided { @is_closed[edge] = true }
   route = @search(@nodes[start], @nodes[end])
+  if route is some(found) and found.any(edge => @is_closed[edge]) {
+    panic("no route has a closed edge")
+  }
+
   for edge in reopened { @is_closed[edge] = false }
   route
 }
 
 fn Network.search(edit self, start: Size, end: Size) -> List<Size>? {
+  claim @is_closed == old @is_closed
+
   if start == end { return [] }
   @outward.restart(start)
   @inward.restart(end)

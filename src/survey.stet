@@ -105,9 +105,18 @@ pub fn Survey.find(self, name: Str) -> Size? {
 pub fn Survey.discard(edit self, reasons: [Discard?]) {
   require reasons.size == @links.size
   claim every name: Text { @links_named(name) == (old self).links_named(name) }
+  claim identical(@links, (old self).links_without(reasons))
+  claim identical(@frames, old @frames), @rejected == old @rejected
 
   var kept = List<Link>()
   for number, link in @links {
+    invariant identical(kept, (old self).links_without(reasons[..number]))
+    invariant every name: Text {
+      kept.count(each => each.name == name) + @discarded.count(each => each.name == name)
+        == @links[..number].count(each => each.name == name)
+          + (old @discarded).count(each => each.name == name)
+    }
+
     if reasons[number] is some(reason) {
       (scan, reference) = (@frames[link.scan].name, @frames[link.reference].name)
       @discarded.push(DiscardedLink { name: link.name, scan, reference, reason })
@@ -118,6 +127,17 @@ pub fn Survey.discard(edit self, reasons: [Discard?]) {
 
   @links = kept
   @discarded.sort_by(link => link.name[..])
+}
+
+// The links that have no reason at their place in `reasons`, in their order.
+pub spec fn Survey.links_without(self, reasons: [Discard?]) -> [Link] {
+  reason = reasons.last() else return []
+  earlier = @links_without(reasons[..reasons.size - 1])
+  if reason is none and @links.get(reasons.size - 1) is some(link) {
+    earlier + [link]
+  } else {
+    earlier
+  }
 }
 
 fn read_scans(text: Str) -> List<Frame> {

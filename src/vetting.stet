@@ -1,6 +1,6 @@
 // Discards each link that two other routes between its ends, its witnesses, outvote.
 import ./chains { Variance }
-import ./checks { Gap, gap_between, is_conflict }
+import ./checks { Gap, gap_between, is_conflict, is_explained }
 import ./poses { Pose }
 import ./routes { Network }
 import ./sites { edges, marker_flags }
@@ -8,9 +8,23 @@ import ./survey { Discard, Link, Survey }
 
 // Returns the survey with its outvoted links discarded.
 pub fn vet(take survey: Survey, allowed: Gap) -> Survey {
+  claim every name: Text { result.links_named(name) == (old survey).links_named(name) }
+  claim identical(result.frames, (old survey).frames)
+
+  // No scan loses its chain.
+  claim anchored_frames(result) == anchored_frames(old survey)
+
+  // A link is only lost if it's outvoted.
+  claim every number, link in (old survey).links {
+    result.links.any(kept => identical(kept, link))
+      or any vote: Vote { is_outvoted(old survey, number, vote, allowed) }
+  }
+
   anchored = anchored_frames(survey)
+  votes = find_votes(survey, anchored, allowed)
+  reasons: List<Discard?> = votes.map(vote => vote.map(cast => cast.reason(survey)))
   var vetted = survey
-  vetted.discard(outvoted_links(vetted, anchored, allowed))
+  vetted.discard(reasons)
   if anchored_frames(vetted) != anchored { panic("a witness takes a discarded link's place") }
   vetted
 }
@@ -19,16 +33,21 @@ fn anchored_frames(survey: Survey) -> List<Bool> {
   chains.choose(marker_flags(survey), edges(survey)).map(chain => chain is not none)
 }
 
-// Says of each link why it's discarded, if it is.
-fn outvoted_links(survey: Survey, anchored: [Bool], allowed: Gap) -> List<Discard?> {
+// Returns the vote against each link that's outvoted, and none for each that stays.
+fn find_votes(survey: Survey, anchored: [Bool], allowed: Gap) -> List<Vote?> {
+  claim result.size == survey.links.size
+  claim every number, vote in result {
+    if vote is some(cast) { is_outvoted(survey, number, cast, allowed) }
+  }
+
   var network = Network(marker_flags(survey), edges(survey))
-  var discards: List<Discard?> = List.filled(survey.links.size, none)
+  var votes: List<Vote?> = List.filled(survey.links.size, none)
   var witnesses: List<List<Size>?> = List.filled(survey.links.size, none)
   order = trial_order(survey, anchored)
   loop {
     var is_settled = true
     for number in order {
-      if discards[number] is not none { continue }
+      if votes[number] is not none { continue }
 
       // Discarding other links can't improve on a witness, so the link would stay again.
       if witnesses[number] is some(links) and not links.any(link => network.is_closed[link]) {
@@ -38,14 +57,14 @@ fn outvoted_links(survey: Survey, anchored: [Bool], allowed: Gap) -> List<Discar
       match try_link(survey, number, allowed, edit network) {
         :stays(links) => witnesses[number] = links
         :outvoted(vote) => {
-          discards[number] = :outvoted(vote.gap, vote.detail(survey))
+          votes[number] = vote
           network.close(number)
           is_settled = false
         }
       }
     }
 
-    if is_settled { return discards }
+    if is_settled { return votes }
   }
 }
 
@@ -67,8 +86,27 @@ fn are_markers(survey: Survey, a: Size, b: Size) -> Bool {
 // The witnesses that outvoted a link, from its scan to its reference, and its gap from the first.
 data Vote { gap: Gap, first: List<Size>, second: List<Size> }
 
-fn Vote.detail(self, survey: Survey) -> Text {
-  "outvoted by {names_of(survey, @first)} and by {names_of(survey, @second)}"
+// The link conflicts with two witnesses, which don't conflict, and which share no link with it or
+// with each other.
+spec fn is_outvoted(survey: Survey, number: Int, vote: Vote, allowed: Gap) -> Bool {
+  link = survey.links.get(number) else return false
+  (first, second) =
+    (sighting_along(survey, link, vote.first), sighting_along(survey, link, vote.second))
+  variance = link.error_micrometres * link.error_micrometres
+  vote.gap == gap_between(link.pose, first.pose)
+    and not is_explained(vote.gap, allowed, variance + first.variance)
+    and not is_explained(gap_between(link.pose, second.pose), allowed, variance + second.variance)
+    and is_explained(
+      gap_between(first.pose, second.pose),
+      allowed,
+      first.variance + second.variance,
+    )
+    and (every other in vote.first { other != number })
+    and every other in vote.second { other != number and not vote.first.has(other) }
+}
+
+fn Vote.reason(self, survey: Survey) -> Discard {
+  :outvoted(@gap, "outvoted by {names_of(survey, @first)} and by {names_of(survey, @second)}")
 }
 
 fn names_of(survey: Survey, route: [Size]) -> Text {
@@ -79,6 +117,8 @@ fn names_of(survey: Survey, route: [Size]) -> Text {
 type Outcome = stays(List<Size>) | outvoted(Vote)
 
 fn try_link(survey: Survey, number: Size, allowed: Gap, edit network: Network) -> Outcome {
+  claim if result is :outvoted(vote) { is_outvoted(survey, number, vote, allowed) }
+
   link = survey.links[number]
   own = Sighting { pose: link.pose, variance: link.variance() }
   first = network.best_route(link.scan, link.reference, [number]) else return :stays([])
