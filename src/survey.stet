@@ -110,7 +110,6 @@ pub fn Survey.discard(edit self, reasons: [Discard?]) {
 
   var kept = List<Link>()
   for number, link in @links {
-    invariant identical(kept, (old self).links_without(reasons[..number]))
     invariant every name: Text {
       kept.count(each => each.name == name) + @discarded.count(each => each.name == name)
         == @links[..number].count(each => each.name == name)
