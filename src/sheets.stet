@@ -172,6 +172,14 @@ fn Sheet.could_be_row(self, line: Str) -> Bool {
   })
 }
 
+// For a row whose clue may not fit, since it isn't read. Any line with enough commas could be one.
+pub fn Sheet.refuse_merged_rows(self) {
+  unquoted = @reader.row.join(",")
+  if unquoted.lines().count(line => line.count(",") >= @columns.size - 1) > 1 {
+    fail @stray_quote()
+  }
+}
+
 fn Sheet.stray_quote(self) -> Invalid {
   @problem("a quoted cell seems to hold another row, so look for a stray quote")
 }

@@ -221,6 +221,7 @@ fn Survey.add_links(edit self, text: Str) {
     (scan, reference) = (sheet.cell("scan"), sheet.cell("reference"))
     reason = sheet.optional_cell("discard_reason")
     if not reason.is_empty() {
+      sheet.refuse_merged_rows()
       @discarded.push(DiscardedLink {
         name: sheet.name(),
         scan,

@@ -154,8 +154,13 @@ test "a discarded link still needs its own name" {
   }
 }
 
-test "ditto marks for a reason don't merge their rows" {
-  links = "A,S1,M,,,,,,Lost\nB,S1,M,,,,,,\"\nC,S2,M,0,0,0,0 0 0,1,\"\n"
+test "a reason may have several lines" {
+  expect with_reasons("L,S1,M,?,?,?,?,?,\"Lost,\nwith 1, 2, 3\"").discarded.size == 1
+}
+
+test "ditto marks for a reason don't merge their rows, whatever their numbers are" {
+  numbers = [",,,,", "0,0,0,0 0 0,1", "?,?,?,?,?"]
+  links = "A,S1,M,,,,,,Lost\nB,S1,M,{each(numbers)},\"\nC,S2,M,{each(numbers)},\"\n"
   expect with_reasons(links) fails sheets.Invalid {
     message: "links.csv line 3: a quoted cell seems to hold another row, so look for a stray quote",
   }
