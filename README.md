@@ -12,11 +12,12 @@ That reads the survey in example/, writes the new folder tmp/archive, and prints
 | `--max-shift N` | 10 | how far an unused link may be from the chains, in millimetres |
 | `--max-turn N` | 0.1 | how far it may be turned from them, in degrees |
 | `--margin N` | 50 | how close to a chamber's boundary counts as near it, in millimetres |
+| `--vet` | off | whether links' errors widen the first two limits, and outvoted links are discarded (see Vetting) |
 
 | Exit code | Means |
 |-|-|
 | 0 | The archive was written. |
-| 1 | It was written, but has an unanchored scan, a disagreeing or rejected link, or an unplaced annotation. |
+| 1 | It was written, but has an unanchored scan, a disagreeing, outvoted or rejected link, or an unplaced annotation. |
 | 2 | The input or the command line is invalid, and nothing was written. |
 | 3 | The archive couldn't be saved, or it was saved but the report couldn't be printed. The message says which. |
 | 141 | It was written, but the report's pipe was closed, as by `head`. |
@@ -30,7 +31,7 @@ A folder of five CSV tables in UTF-8, each with a heading row. The site frame is
 |-|-|
 | scans.csv | `scan`, `unit`, `axes` |
 | markers.csv | `marker`, `east`, `north`, `up`, `heading` |
-| links.csv | `link`, `scan`, `reference`, `x`, `y`, `z`, `rotation`, `error_mm` |
+| links.csv | `link`, `scan`, `reference`, `x`, `y`, `z`, `rotation`, `error_mm`, and optionally `discard_reason` |
 | chambers.csv | `chamber`, `floor`, `ceiling`, `outline` |
 | annotations.csv | `annotation`, `scan`, `x`, `y`, `z`, and any others, which are carried along |
 
@@ -41,17 +42,25 @@ A folder of five CSV tables in UTF-8, each with a heading row. The site frame is
   - `rotation` is three angles in degrees, as in `90 0 0`. Starting out aligned with the reference's right, forward and up, the scan turns to the right by the first, lifts its front by the second, and lowers its right side by the third.
   - Or it's a matrix of nine numbers, row by row, that takes directions in the scan's own axes to the reference's. One that would mirror or stretch the scene is rejected.
   - `error_mm` is the link's uncertainty. A chain's error is the square root of the sum of its links' squared errors, and the least wins.
+  - Anything but spaces in `discard_reason` **discards the link by hand.** It's kept on record, but its numbers aren't read, and it's never rejected. That doesn't itself change the exit code, though it may leave scans unanchored.
 - **A chamber** is an `outline` of east and north corners, as in `0 0; 4 0; 4 3; 0 3`, between two heights.
   - It's **inside** another if its volume is smaller, and each of its corners and the middle of each of its walls, at both floor and ceiling, is in the other or within the margin of it. There may be any number of levels.
   - **Only those points are looked at.** So a chamber counts as inside even if a wall sticks out between them, as it may across a gap in a U-shaped hall.
 - **An annotation's** `x`, `y` and `z` are in its scan's unit and axes. Its candidates are the chambers that it's in or within the margin of, since a note on a wall may fall just outside. A candidate gives way if another is inside it, and the annotation is filed in the deepest of the rest. So a note on a shrine's outer face goes to the shrine, and not to its hall.
+
+## Vetting
+`--vet` weighs the links' errors, and looks for the link that's at fault.
+- **Conflicts.** Two routes' combined error is the square root of the sum of all their links' squared errors. They conflict if their gap is more than 3 mm or 0.03 degrees for each millimetre of that, and also more than `--max-shift` or `--max-turn`. An unused link only disagrees if it conflicts with the rest of its loop.
+- **Witnesses.** A link's first witness is the most trustworthy other route between its ends, and its second is the most trustworthy that shares no link with the first. A route may pass from any marker to any other.
+- **A link is outvoted,** and discarded, if it conflicts with both witnesses and they don't conflict with each other. Without two witnesses, it stays. The poorest links are tried first, and rounds repeat until nothing more is discarded. Chains are then chosen from the links that remain.
+- **A right link can be outvoted** by a wrong marker, by drift, or by links that share a mistake. So check an outvoted link's witnesses before you blame it.
 
 ## The archive
 | File | Has |
 |-|-|
 | scans.csv | Each placed scan's transform and chain. A point p, as the scan writes it, is at (`east`, `north`, `up`) + `metres_per_unit` × R p, where R is `r11` to `r33`. |
 | unanchored.csv | The scans with no chain to a marker. |
-| links.csv | Every link's status: `used`, `agrees`, `disagrees`, `unanchored` or `rejected`. One that disagrees names the other links and markers of its loop, any of which may be the one at fault. After 50 links it says `the used links between` two frames, which `placed_from` and `by_link` in scans.csv trace back until they meet or reach their markers. |
+| links.csv | Every link's status: `used`, `agrees`, `disagrees`, `unanchored`, `discarded` or `rejected`. A discarded link's `detail` is its reason, or else all the links of the two witnesses that outvoted it, from scan to reference, and then its gap is from the first. One that disagrees names the other links and markers of its loop, any of which may be the one at fault. After 50 links it says `the used links between` two frames, which `placed_from` and `by_link` in scans.csv trace back until they meet or reach their markers. |
 | annotations.csv | The filed annotations, by chamber. **Site positions are rounded to 0.1 mm.** |
 | unplaced.csv | The other annotations, each with the reason. |
 | boundaries.csv | The filed annotations that are `just inside` or `just outside` their chamber, or `between chambers`. `depth_mm` is the depth in that chamber, and is negative outside. `other_chambers` names the other candidates, but leaves one out if the annotation is more than the margin deep in a chamber inside it. So a note in the middle of a shrine has no row, and one on its wall names the hall. |
@@ -64,7 +73,8 @@ A folder of five CSV tables in UTF-8, each with a heading row. The site frame is
 - **No mirrors.** Each scan's formula in scans.csv is within 0.051 mm, along each axis, of where any of its points is put. Its matrix flips left-handed axes, and no others. This and the distances are about the numbers before they're turned into digits.
 - **Positions.** A marker stays where it was put. A scan has a position exactly when it has a chain, and stands where that chain's last link puts it from the frame before, and so on back to the marker. The arithmetic of one such step is a library's, and is only tested.
 - **Scans.** Each scan of the survey has one row: in scans.csv, with its own origin, matrix, marker and last step, if it has a chain, and otherwise in unanchored.csv, with only its name.
-- **Links.** Each row of the survey's links.csv is kept or rejected, and has one row in the archive's, with its status and any gap. A kept link is `used` exactly when a chain uses it, and `unanchored` exactly when neither end has a position. Any other `agrees` if its gap is within the options' limits, and `disagrees` if not. Measuring the gap is only tested, and so is which matrices are rejected.
+- **Links.** Each row of the survey's links.csv is kept, discarded or rejected, and has one row in the archive's, with its status and any gap. A kept link is `used` exactly when a chain uses it, and `unanchored` exactly when neither end has a position. Any other `agrees` if its gap is within the options' limits, widened with `--vet` by its loop's error, and `disagrees` if not. No chain has a discarded link. Measuring the gap and adding up the loop's error are only tested, and so is which links are rejected for their matrices or discarded by hand.
+- **Vetting.** It only discards a link that conflicts with two routes that don't conflict with each other. Finding those routes and adding them up is only tested. So is that they're the most trustworthy of those that remain, that they're the ones named, and that every outvoted link is found.
 - **Annotations.** Each one in the survey has exactly one row, in annotations.csv or in unplaced.csv. The row's position is the one that its own scan gives it, and is blank if that scan has no chain.
 - **Filing.** An annotation is only unplaced if its scan is unknown or unanchored, a coordinate is blank, or no chamber was found within the margin, and the reason that's recorded is true. Otherwise it's in the deepest candidate that doesn't give way, so it's never filed in a chamber while it's in or near one that was found to be inside that. It has a row in boundaries.csv unless it's more than the margin inside its chamber, and every other candidate is left out. Where no chamber is inside another, the deepest wins and none is left out. Measuring a depth or a volume is only tested, and so are the quick test that skips distant chambers, and which points of a chamber are looked at.
 - **Saving.** A table's CSV text reads back as exactly its rows. The only way that files are changed is one save of the archive's folder, which isn't asked to replace anything.
@@ -72,11 +82,15 @@ A folder of five CSV tables in UTF-8, each with a heading row. The site frame is
 **Checked on every run,** which stops without writing if a check fails:
 - Each scan's rotation neither stretches nor mirrors. The proofs about distances and mirrors rely on this.
 - The chosen chains are consistent with every link. It's proved that chains which pass this check really lead to a marker, that no other chain has less error, and that no scan which could be anchored is left out.
+- With `--vet`, the same scans are anchored afterward as before. Each witness joins its link's ends, and shares no link with it or with the other witness.
 
 **Only tested,** besides what's named above:
 - Reading: that a valid survey is accepted, what a cell's unit, axes, angles, matrix or error means, a marker's position, the chambers and their outlines, and that what's read from a row stays with that row's name. The proofs count rows as CSV defines them, so noticing rows that stray quotes have merged is only tested, and can miss some.
 - Chains: which one wins a tie, and the loop that a disagreeing link names.
+- Vetting: the order of its trials, that one wrong link never gets another outvoted, and that the archive is placed as if the discarded rows weren't there. It's compared with a plain model that lists every route.
 - Writing: a number's digits, a reason's words, the headings, the cells that aren't named above, the report and the exit code.
 - Saving: that each table's text goes into its file, and that the folder appears whole or not at all, despite a crash, a failing disk or a second run.
 
 test/known_tomb.py invents 20,000 scans in every convention, and compares the archive with the true positions. Run with 200,000 scans and a million annotations, the command took 3 to 8 seconds and 1.4 GB. Finding which chambers are inside others grows as the square of the levels or the corners: 5,000 levels took 4 seconds, and so did two outlines of 20,000 corners each.
+
+The same script vets 5,000 scans with 15,000 links, and finds just the 99 that have slips, which takes 0.1 seconds. Long loops cost more: with thousands of links that each span the tomb, that size took 5 to 15 seconds and up to 450 MB. Vetting the 200,000 scans took 100 seconds.
