@@ -1,7 +1,7 @@
 # Notes
 
 ## Open questions
-- **Should a long witness be named in full?** A disagreeing link names at most 50 links of its loop, since scans.csv can trace the rest. Nothing else records a witness, and the ticket gives no limit, so all its links are named. If thousands of links are each outvoted by a witness of thousands, links.csv and the report run to hundreds of megabytes.
+- **Should a choice be able to take an annotation from a chamber that's inside the chosen one?** The ticket on `chosen_chamber` files an annotation in its chosen chamber whenever it's in or near it. But rule 8 forbids that for a note on a shrine's outer face whose choice is the hall, and the ticket doesn't mention that rule. So rule 8 is kept: the note stays in the shrine, the report lists the choice as not followed, and the exit code is 1. If the team should have the last word there too, rule 8 needs an exception.
 
 ## Rules that must always hold
 1. Two annotations of one scan are as far apart in the archive as they were in the scan, to within 0.2 mm.
@@ -12,11 +12,14 @@
 6. No link is dropped silently: each is listed once, and is used, checked against the chosen chains, unanchored, or rejected or discarded with a reason.
 7. The archive's folder appears whole or not at all, and nothing that was there is overwritten.
 8. An annotation is never filed in a chamber while it's in, or within the margin of, a chamber that's inside that one.
-9. Where no chamber is inside another, each annotation is filed in its deepest candidate, and all the others are named.
+9. Where no chamber is inside another, each annotation is filed in its chosen chamber if that's a candidate, and otherwise in its deepest candidate. All the others are named.
 10. The order of rows never matters.
 11. Vetting never leaves a scan unanchored that had a chain.
 12. Where the markers and all links but one fit exactly, none of those links is outvoted.
 13. Scans and annotations are placed as if the discarded links' rows weren't there.
+14. A choice of chamber never changes a site position, or where any other annotation is filed.
+15. The report names every annotation that's filed anywhere but in its chosen chamber.
+16. A survey with no `chosen_chamber` column is converted as if nobody had chosen.
 
 ## Other rules
 - The survey and the archive are folders of CSV tables, as README.md describes them.
@@ -30,7 +33,7 @@
 - With `--vet`, an unused link's error is combined with those of both its ends' chains, leaving out the links that they share.
 - With `--vet`, a link is outvoted if it conflicts with both its witnesses, and they don't conflict with each other. Links are tried from the largest error down, rounded as for chains, and then by name. An outvoted one is discarded at once, and rounds repeat until one discards nothing. Unanchored links, and links between two markers, are never tried.
 - The first witness is the most trustworthy other route between a link's ends, and the second is the most trustworthy that shares no link with the first. The first is never changed to make room for a second. A tie goes to fewer links, and then by the links' names from the scan's end. A route may pass between markers with no link and no error.
-- An outvoted link's gap and witnesses are those of the moment when it was discarded, so they may name a link that was discarded later. It's never brought back. The markers that a witness passes between aren't named.
+- An outvoted link's gap and witnesses are those of the moment when it was discarded, so they may name a link that was discarded later. It's never brought back. A witness's links are all named, however many there are, but the markers that it passes between aren't.
 - A link with more than spaces in `discard_reason` is discarded before anything is vetted. It still needs a name of its own, but its ends needn't exist, and its numbers aren't read.
 - The archive's links.csv has the kept links, then the discarded and then the rejected, each by name.
 - A link is rejected if it names an unknown scan or marker, or the same one at both ends. Its numbers aren't read then.
@@ -40,7 +43,10 @@
 - A chamber that only touches another may be inside it, as a false door is that's 40 mm deep and drawn against its hall's wall.
 - Volumes are compared exactly, from the corners and the height rounded to 0.001 mm. Of two chambers with the same volume, neither is inside the other.
 - Each pair of chambers is judged by itself. A chest that sticks out of its niche, which sticks out of its hall, can be inside the niche and not inside the hall.
-- An annotation's candidates are the chambers that it's in or within the margin of. A candidate gives way if another is inside it, even one that gives way itself. The deepest that doesn't give way wins, and a tie goes to the first by name.
+- An annotation's candidates are the chambers that it's in or within the margin of. A candidate gives way if another is inside it, even one that gives way itself. Of those that don't give way, the chosen chamber wins, or else the deepest, and a tie goes to the first by name.
+- `chosen_chamber` is matched like any other name, and a blank is no choice. It's carried along as it was written.
+- A choice isn't followed if no chamber has that name, if that chamber isn't a candidate, or if it gives way. The annotation is then filed and reported as if it had no choice, and the exit code is 1. The report's last section lists these by the annotation's name, with the reason. For a chamber that gives way, that's like `it's in or near Shrine, which is inside Hall`, and names the first such candidate by name.
+- An unplaced annotation stays unplaced whatever its choice, and is only listed as unplaced.
 - The other candidates are named, except one that has a chamber inside it in which the annotation is more than the margin deep, whether or not it's filed there. It's only between chambers if some other candidate is named.
 - An annotation is unplaced if its scan is unknown or unanchored, a coordinate is blank, or it's outside every chamber by more than the margin. Only the last kind has a site position. If its scan is unknown or a coordinate is blank, its numbers aren't read. An annotation may name a marker in place of a scan.
 - Any other fault in a table stops the run at the first one, with its file and line. That includes a repeated name, a marker named like a scan, and an outline that crosses or touches itself.
@@ -49,4 +55,4 @@
 - Names are case-sensitive, and have no control characters. Headings, units and axes may be in either case. Spaces around any of these are ignored, even no-break ones, and so are empty rows, of any length and even above the headings.
 - Names aren't normalized, so ḥ as one character doesn't match h with a dot added, and a link or an annotation that mixes them is reported as naming an unknown scan. A direction mark, which Arabic text may have, counts as a control character and stops the run.
 - An annotation's cells are written back unchanged, even one that starts with `=`, as transliterations do. So import the tables into a spreadsheet as text. Its headings are put in lower case, and in both tables `chamber`, `reason`, `east`, `north` and `up` get `source_` in front.
-- report.txt counts all the annotations near a boundary, but only names those between chambers, by the chamber where they're filed and then by name. Being near a boundary doesn't change the exit code.
+- report.txt counts all the annotations near a boundary, but only names those between chambers, by the chamber where they're filed and then by name. It leaves out one whose choice was followed, even if it would have been filed there anyway. Being near a boundary doesn't change the exit code.
