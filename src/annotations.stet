@@ -8,7 +8,8 @@ import ./survey { Survey }
 pub type Source = point(frame: Size, point: Point) | unknown_scan | no_coordinates
 
 // `cells` is the rest of the annotation's row, which is carried into the archive as it was written.
-pub data Annotation { name: Text, source: Source, cells: List<Text> }
+// `chosen` is the name of the chamber that the team wants it in, or is empty.
+pub data Annotation { name: Text, source: Source, chosen: Text, cells: List<Text> }
 
 // `columns` names each annotation's cells. The annotations are in order of their names.
 pub data Annotations { columns: List<Text>, all: List<Annotation> }
@@ -41,7 +42,8 @@ pub fn Annotations.read(text: Str, scans: Survey) -> Annotations {
     }
 
     source = read_source(sheet, scans)
-    all.push(Annotation { name: sheet.name(), source, cells: sheet.other_cells() })
+    chosen = sheet.optional_cell("chosen_chamber")
+    all.push(Annotation { name: sheet.name(), source, chosen, cells: sheet.other_cells() })
   }
 
   all.sort_by(annotation => annotation.name[..])

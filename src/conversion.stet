@@ -30,7 +30,7 @@ pub type Conversion {
   }
   claim every one in @filing.filed {
     filing.is_position_of(@notes.all, @site, one.annotation, one.position)
-      and filing.is_in_right_chamber(@rooms, @tolerances.margin, one)
+      and filing.is_rightly_filed(@notes.all, @rooms, @tolerances.margin, one)
   }
   claim every one in @filing.unplaced {
     filing.is_true_reason(@notes.all, @site, @rooms, @tolerances.margin, one)

@@ -10,7 +10,16 @@ import ./sites { Site }
 pub data Nearby { chamber: Size, depth: Millimetres }
 
 // `annotation` is an index into the annotations. `others` are the other chambers to report.
-pub data Filed { annotation: Size, position: Point, home: Nearby, others: List<Nearby> }
+pub data Filed {
+  annotation: Size,
+  position: Point,
+  home: Nearby,
+  others: List<Nearby>,
+  choice: Choice,
+}
+
+// What became of the team's choice of chamber.
+pub type Choice = not_made | followed | refused
 
 pub data Unplaced { annotation: Size, reason: Reason }
 pub type Reason = unknown_scan | no_coordinates | unanchored_scan | outside_chambers(Point)
@@ -43,7 +52,7 @@ pub fn file_all(all: [Annotation], site: Site, rooms: [Chamber], margin: Millime
 
   // An annotation is only unplaced for a reason that's true, and otherwise is in the right chamber.
   claim every one in result.unplaced { is_true_reason(all, site, rooms, margin, one) }
-  claim every one in result.filed { is_in_right_chamber(rooms, margin, one) }
+  claim every one in result.filed { is_rightly_filed(all, rooms, margin, one) }
   claim every at in 1..result.filed.size {
     result.filed[at - 1].home.chamber <= result.filed[at].home.chamber
   }
@@ -51,7 +60,7 @@ pub fn file_all(all: [Annotation], site: Site, rooms: [Chamber], margin: Millime
   var filed = List<Filed>(), unplaced = List<Unplaced>(), nested = Nesting(rooms, margin)
   for annotation, each in all {
     invariant identical(nested.rooms, rooms) and nested.margin == margin
-    invariant every one in filed { is_in_right_chamber(rooms, margin, one) }
+    invariant every one in filed { is_rightly_filed(all, rooms, margin, one) }
     invariant every number in 0..all.size {
       times_listed(filed, unplaced, number) == if number < annotation { 1 } else { 0 }
     }
@@ -63,7 +72,7 @@ pub fn file_all(all: [Annotation], site: Site, rooms: [Chamber], margin: Millime
     match locate(each.source, site) {
       :nowhere(reason) => unplaced.push(Unplaced { annotation, reason })
       :at(position) => {
-        if file_one(annotation, position, edit nested) is some(one) {
+        if file_one(annotation, position, each.chosen, edit nested) is some(one) {
           filed.push(one)
         } else {
           unplaced.push(Unplaced { annotation, reason: :outside_chambers(position) })
@@ -74,7 +83,7 @@ pub fn file_all(all: [Annotation], site: Site, rooms: [Chamber], margin: Millime
 
   spec unsorted = filed
   filed.sort_by(each => each.home.chamber)
-  proof permutation_all(filed, unsorted, one => is_in_right_chamber(rooms, margin, one))
+  proof permutation_all(filed, unsorted, one => is_rightly_filed(all, rooms, margin, one))
   Filing { filed, unplaced }
 }
 
@@ -113,9 +122,25 @@ pub spec fn is_true_reason(
   }
 }
 
-// Its candidates are the chambers that it's in or near. Its home is the deepest that doesn't give
-// way, or the first of those that tie, and its others are the rest of them that aren't left out.
-pub spec fn is_in_right_chamber(rooms: [Chamber], margin: Millimetres, one: Filed) -> Bool {
+// Of all the annotations' choices, only its own counts.
+pub spec fn is_rightly_filed(
+  all: [Annotation],
+  rooms: [Chamber],
+  margin: Millimetres,
+  one: Filed,
+) -> Bool {
+  all.get(one.annotation) is some(note) and is_in_right_chamber(rooms, margin, note.chosen, one)
+}
+
+// Its candidates are the chambers that it's in or near. Of those that don't give way, its home is
+// the chosen one, or else the deepest, or the first of those that tie. Its others are the rest of
+// the candidates that aren't left out.
+pub spec fn is_in_right_chamber(
+  rooms: [Chamber],
+  margin: Millimetres,
+  chosen: Str,
+  one: Filed,
+) -> Bool {
   opaque
 
   is_measured(rooms, margin, one.position, one.home)
@@ -127,8 +152,7 @@ pub spec fn is_in_right_chamber(rooms: [Chamber], margin: Millimetres, one: File
     })
     and every chamber, room in rooms {
       if chamber != one.home.chamber and depth_if_near(room, one.position, margin) is some(depth) {
-        (depth < one.home.depth
-            or (depth == one.home.depth and chamber > one.home.chamber)
+        (beats(rooms, chosen, one.home, chamber, depth)
             or gives_way(rooms, margin, one.position, chamber))
           and (one.others.has(Nearby { chamber, depth })
             or is_left_out(rooms, margin, one.position, chamber))
@@ -136,9 +160,24 @@ pub spec fn is_in_right_chamber(rooms: [Chamber], margin: Millimetres, one: File
     }
 }
 
-// No chamber takes an annotation from one that's inside it.
-pub proof fn inner_chambers_lose_nothing(rooms: [Chamber], margin: Millimetres, one: Filed) {
-  require is_in_right_chamber(rooms, margin, one)
+spec fn beats(rooms: [Chamber], chosen: Str, home: Nearby, rival: Int, depth: Millimetres) -> Bool {
+  is_chosen(rooms, chosen, home.chamber)
+    or (not is_chosen(rooms, chosen, rival)
+      and (depth < home.depth or (depth == home.depth and rival > home.chamber)))
+}
+
+spec fn is_chosen(rooms: [Chamber], chosen: Str, chamber: Int) -> Bool {
+  chosen != "" and rooms.get(chamber)?.name == chosen
+}
+
+// No chamber takes an annotation from one that's inside it, whatever was chosen.
+pub proof fn inner_chambers_lose_nothing(
+  rooms: [Chamber],
+  margin: Millimetres,
+  chosen: Str,
+  one: Filed,
+) {
+  require is_in_right_chamber(rooms, margin, chosen, one)
   claim every room in rooms {
     if chambers.is_inside(room, rooms[one.home.chamber], margin) {
       depth_if_near(room, one.position, margin) is none
@@ -146,17 +185,22 @@ pub proof fn inner_chambers_lose_nothing(rooms: [Chamber], margin: Millimetres, 
   }
 }
 
-// Where no chamber is inside another, the deepest candidate wins, and all the others are named.
-pub proof fn otherwise_depth_decides(rooms: [Chamber], margin: Millimetres, one: Filed) {
-  require is_in_right_chamber(rooms, margin, one)
+// Where no chamber is inside another, the deepest candidate wins unless another was chosen, and all
+// the others are named.
+pub proof fn otherwise_depth_decides(
+  rooms: [Chamber],
+  margin: Millimetres,
+  chosen: Str,
+  one: Filed,
+) {
+  require is_in_right_chamber(rooms, margin, chosen, one)
   require every outer in rooms {
     every room in rooms { not chambers.is_inside(room, outer, margin) }
   }
 
   claim every chamber, room in rooms {
     if chamber != one.home.chamber and depth_if_near(room, one.position, margin) is some(depth) {
-      (depth < one.home.depth or (depth == one.home.depth and chamber > one.home.chamber))
-        and one.others.has(Nearby { chamber, depth })
+      beats(rooms, chosen, one.home, chamber, depth) and one.others.has(Nearby { chamber, depth })
     }
   }
 }
@@ -192,12 +236,12 @@ fn locate(source: Source, site: Site) -> Location {
   }
 }
 
-fn file_one(annotation: Size, position: Point, edit nested: Nesting) -> Filed? {
+fn file_one(annotation: Size, position: Point, chosen: Str, edit nested: Nesting) -> Filed? {
   claim identical(nested.rooms, old nested.rooms), nested.margin == old nested.margin
   claim if result is some(one) {
     one.annotation == annotation
       and identical(one.position, position)
-      and is_in_right_chamber(nested.rooms, nested.margin, one)
+      and is_in_right_chamber(nested.rooms, nested.margin, chosen, one)
   } else {
     every room in nested.rooms { depth_if_near(room, position, nested.margin) is none }
   }
@@ -205,7 +249,8 @@ fn file_one(annotation: Size, position: Point, edit nested: Nesting) -> Filed? {
   nearby = chambers_near(position, nested.rooms, nested.margin)
   first = try deepest(nearby)
   if nearby.size == 1 {
-    return Filed { annotation, position, home: first, others: [] }
+    choice = outcome_of(chosen, first, nested)
+    return Filed { annotation, position, home: first, others: [], choice }
   }
 
   for near in nearby { nested.look_into(near.chamber) }
@@ -213,11 +258,21 @@ fn file_one(annotation: Size, position: Point, edit nested: Nesting) -> Filed? {
 
   // The smallest candidate never gives way, so nesting can't leave an annotation unplaced.
   prove remaining.has(nearby[smallest(nearby, nested.rooms)])
-  home = try deepest(remaining)
+  home = chosen_among(remaining, chosen, nested.rooms) else try deepest(remaining)
   well_inside = nearby.filter(near => near.depth > nested.margin)
   others =
     without_holders(nearby, well_inside, nested).filter(other => other.chamber != home.chamber)
-  Filed { annotation, position, home, others }
+  Filed { annotation, position, home, others, choice: outcome_of(chosen, home, nested) }
+}
+
+fn outcome_of(chosen: Str, home: Nearby, nested: Nesting) -> Choice {
+  if chosen.is_empty() { return :not_made }
+  if nested.rooms[home.chamber].name == chosen { :followed } else { :refused }
+}
+
+fn chosen_among(nearby: [Nearby], chosen: Str, rooms: [Chamber]) -> Nearby? {
+  if chosen.is_empty() { return none }
+  nearby.first_where(near => rooms[near.chamber].name == chosen)
 }
 
 // The place in `nearby` of a chamber with the least volume.

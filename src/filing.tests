@@ -55,10 +55,10 @@ test "a coordinate that isn't a number is refused" {
 }
 
 // Files a point of the site among these chambers, and returns the names of its home and its others.
-fn filed_among(rows: [Str], point: Point) -> (Text, Text) {
+fn filed_among(rows: [Str], point: Point, chosen: Str = "") -> (Text, Text) {
   rooms = chambers.read_chambers("chamber,floor,ceiling,outline\n" + rows.join("\n"))
   var nested = Nesting(rooms, margin)
-  one = file_one(0, point, edit nested) else panic("the point is near a chamber")
+  one = file_one(0, point, chosen, edit nested) else panic("the point is near a chamber")
   (rooms[one.home.chamber].name, one.others.map(other => rooms[other.chamber].name).join(" "))
 }
 
@@ -96,4 +96,23 @@ test "a chamber isn't left out by one that's only inside a third" {
   expect filed_among([hall, niche, chest], vec3(9.2, 2.5, 1.5)) == ("chest", "")
   expect filed_among([hall, niche, chest], vec3(9.97, 2.5, 1.5)) == ("chest", "")
   expect filed_among([hall, niche, chest], vec3(9.99, 2.5, 1.5)) == ("chest", "hall")
+}
+
+test "a chosen chamber wins over a deeper one, from as far away as the margin" {
+  annexe = "annexe,0,4,10 0; 13 0; 13 6; 10 6"
+  expect filed_among([hall, annexe], vec3(each(9.95, 9.98), 3.0, 1.0), "annexe")
+    == ("annexe", "hall")
+  expect filed_among([hall, annexe], vec3(10.0, 3.0, 1.0), "hall") == ("hall", "annexe")
+  expect filed_among([hall, annexe], vec3(9.9499, 3.0, 1.0), "annexe") == ("hall", "")
+}
+
+test "a choice never takes an annotation from a chamber that's inside the chosen one" {
+  expect filed_among([hall, shrine], vec3(each(5.0, 3.0, 2.95), 3.0, 1.0), "hall").0 == "shrine"
+  expect filed_among([hall, shrine], vec3(2.9499, 3.0, 1.0), "hall").0 == "hall"
+}
+
+test "a chosen chamber may overlap an inner one, and the same others are left out" {
+  pit = "pit,-1,1,2 2; 4 2; 4 4; 2 4"
+  expect filed_among([hall, shrine, pit], vec3(3.9, 3.0, 0.5), "pit") == ("pit", "shrine")
+  expect filed_among([hall, shrine, pit], vec3(3.05, 3.0, 0.5), "shrine") == ("shrine", "hall pit")
 }

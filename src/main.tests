@@ -259,17 +259,25 @@ test "two runs at once don't mix their archives" with scenarios {
   with_survey(() => check_concurrent("in out", "in out", busy: ["in progress"]))
 }
 
-// Runs a survey whose one scan stands at the site's origin, and returns what the report says of its
-// annotations.
-fn report_on(rooms: [Str], points: [Str], options: Str = "") -> List<Text> {
+// Writes a survey whose one scan stands at the site's origin.
+fn write_rooms(rooms: [Str], columns: Str, points: [Str]) {
   write_file("in/scans.csv", "scan,unit,axes\ns,m,RFU\n")
   write_file("in/markers.csv", "marker,east,north,up,heading\nM,0,0,0,0\n")
   write_file("in/links.csv", link_columns + "L,s,M,0,0,0,0 0 0,1\n")
   write_file("in/chambers.csv", "chamber,floor,ceiling,outline\n" + rooms.join("\n"))
-  write_file("in/annotations.csv", "annotation,scan,x,y,z\n" + points.join("\n"))
+  write_file("in/annotations.csv", "{columns}\n" + points.join("\n"))
+}
+
+fn report_on(rooms: [Str], points: [Str], options: Str = "") -> List<Text> {
+  write_rooms(rooms, "annotation,scan,x,y,z", points)
+  annotation_report(0, options)
+}
+
+// Runs a survey that `write_rooms` wrote, and returns what the report says of its annotations.
+fn annotation_report(exit_code: Int, options: Str = "") -> List<Text> {
   result = run_command("in out{options}")
   lines = result.stdout.lines().map(line => "{line}")
-  expect result.exit_code == 0
+  expect result.exit_code == exit_code
   expect lines[0] == "Scans: 1 placed, 0 unanchored"
   expect lines[1] == "Links: 1 used, 0 agreeing, 0 disagreeing, 0 unanchored, 0 rejected"
   expect lines[3] == "Annotation positions are in metres, rounded to 0.1 mm."
@@ -669,5 +677,74 @@ test "a link whose first witness leaves no second is tried again when that chang
       "  B: 90.0 mm and 0.000 degrees, outvoted by link A, link D and by link E, link C",
       "  X: 300.0 mm and 0.000 degrees, outvoted by link A, link E and by link D, link C",
     ]
+  })
+}
+
+const hall_and_annexe = ["Hall,0,3,0 0; 4 0; 4 4; 0 4", "Annexe,0,3,4 0; 7 0; 7 4; 4 4"]
+const columns_with_choice = "annotation,scan,x,y,z,chosen_chamber"
+
+test "a seal on a doorway is filed in its chosen chamber" with scenarios {
+  with_survey(() => {
+    write_rooms(hall_and_annexe, columns_with_choice, ["A1,s,3.98,2,1,Annexe"])
+    expect annotation_report(0) == ["Annotations: 1 filed (1 near a boundary), 0 unplaced"]
+    expect lines_of("annotations.csv") == [
+      "annotation,chamber,east,north,up,scan,x,y,z,chosen_chamber",
+      "A1,Annexe,3.9800,2.0000,1.0000,s,3.98,2,1,Annexe",
+    ]
+    expect rows_of("boundaries.csv") == ["A1,Annexe,between chambers,-20.0,Hall"]
+  })
+}
+
+test "spaces around a choice are ignored, and a blank is no choice" with scenarios {
+  with_survey(() => {
+    write_rooms(hall_and_annexe, columns_with_choice, ["A1,s,3.98,2,1, Hall ", "A2,s,3.98,3,1,  "])
+    expect annotation_report(0) == [
+      "Annotations: 2 filed (2 near a boundary), 0 unplaced",
+      "",
+      "Annotations within 50.0 mm of a second chamber:",
+      "  A2: filed in Hall, but also near Annexe",
+    ]
+    expect rows_of("annotations.csv") == [
+      "A1,Hall,3.9800,2.0000,1.0000,s,3.98,2,1, Hall ",
+      "A2,Hall,3.9800,3.0000,1.0000,s,3.98,3,1,  ",
+    ]
+  })
+}
+
+test "a wider margin lets a choice reach further" with scenarios {
+  with_survey(() => {
+    write_rooms(hall_and_annexe, columns_with_choice, [
+      "A1,s,3.95,2,1,Annexe", "A2,s,3.9499,2,1,Annexe",
+    ])
+    expect annotation_report(0, " --margin 100")
+      == ["Annotations: 2 filed (2 near a boundary), 0 unplaced"]
+    expect rows_of("boundaries.csv")
+      == ["A1,Annexe,between chambers,-50.0,Hall", "A2,Annexe,between chambers,-50.1,Hall"]
+  })
+}
+
+test "an unplaced annotation stays unplaced whatever its choice, and is listed once"
+    with scenarios {
+  with_survey(() => {
+    write_rooms(hall_and_annexe, columns_with_choice, [
+      "A1,s,-0.2,2,1,Hall", "A2,u,2,2,1,Hall", "A3,s,2,,1,Crypt",
+    ])
+    write_file("in/scans.csv", "scan,unit,axes\ns,m,RFU\nu,m,RFU\n")
+    stdout = """
+      Scans: 1 placed, 1 unanchored
+      Links: 1 used, 0 agreeing, 0 disagreeing, 0 unanchored, 0 rejected
+      Annotations: 0 filed (0 near a boundary), 3 unplaced
+      Annotation positions are in metres, rounded to 0.1 mm.
+
+      Unanchored scans, which have no site position:
+        u
+
+      Unplaced annotations:
+        A1: outside every chamber
+        A2: unanchored scan
+        A3: missing coordinates
+
+      """
+    expect run_command("in out") == CommandResult { exit_code: 1, stdout }
   })
 }
