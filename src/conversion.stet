@@ -65,13 +65,15 @@ pub fn Conversion.needs_attention(self) -> Bool {
       and @site.survey.rejected.is_empty()
       and @site.survey.discarded.all(link => link.reason is :by_hand(_))
       and @verdicts.all(verdict => verdict is :used | :agrees(_))
-      and @filing.unplaced.is_empty())
+      and @filing.unplaced.is_empty()
+      and @filing.filed.all(one => one.choice is :not_made | :followed))
 
   not @site.unanchored_scans().is_empty()
     or not @site.survey.rejected.is_empty()
     or @site.survey.discarded.any(link => link.reason is :outvoted(_, _))
     or @verdicts.any(verdict => verdict is :disagrees(_))
     or not @filing.unplaced.is_empty()
+    or @filing.filed.any(one => one.choice is :refused(_))
 }
 
 pub fn Conversion.other_chambers(self, filed: Filed) -> Text {

@@ -19,7 +19,10 @@ pub data Filed {
 }
 
 // What became of the team's choice of chamber.
-pub type Choice = not_made | followed | refused
+pub type Choice = not_made | followed | refused(Refusal)
+
+// `inner` is a chamber that the annotation is in or near, and that's inside the chosen one.
+pub type Refusal = unknown_chamber | too_far | gives_way(inner: Size)
 
 pub data Unplaced { annotation: Size, reason: Reason }
 pub type Reason = unknown_scan | no_coordinates | unanchored_scan | outside_chambers(Point)
@@ -249,7 +252,7 @@ fn file_one(annotation: Size, position: Point, chosen: Str, edit nested: Nesting
   nearby = chambers_near(position, nested.rooms, nested.margin)
   first = try deepest(nearby)
   if nearby.size == 1 {
-    choice = outcome_of(chosen, first, nested)
+    choice = outcome_of(chosen, first, nearby, nested)
     return Filed { annotation, position, home: first, others: [], choice }
   }
 
@@ -262,12 +265,20 @@ fn file_one(annotation: Size, position: Point, chosen: Str, edit nested: Nesting
   well_inside = nearby.filter(near => near.depth > nested.margin)
   others =
     without_holders(nearby, well_inside, nested).filter(other => other.chamber != home.chamber)
-  Filed { annotation, position, home, others, choice: outcome_of(chosen, home, nested) }
+  Filed { annotation, position, home, others, choice: outcome_of(chosen, home, nearby, nested) }
 }
 
-fn outcome_of(chosen: Str, home: Nearby, nested: Nesting) -> Choice {
+fn outcome_of(chosen: Str, home: Nearby, nearby: [Nearby], nested: Nesting) -> Choice {
   if chosen.is_empty() { return :not_made }
-  if nested.rooms[home.chamber].name == chosen { :followed } else { :refused }
+  if nested.rooms[home.chamber].name == chosen { return :followed }
+  outer = chosen_among(nearby, chosen, nested.rooms) else {
+    is_known = nested.rooms.any(room => room.name == chosen)
+    return :refused(if is_known { :too_far } else { :unknown_chamber })
+  }
+
+  inner = nearby.first_where(near => nested.inner[outer.chamber].has(near.chamber))
+    else panic("a chosen candidate only loses by giving way")
+  :refused(:gives_way(inner.chamber))
 }
 
 fn chosen_among(nearby: [Nearby], chosen: Str, rooms: [Chamber]) -> Nearby? {

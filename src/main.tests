@@ -748,3 +748,76 @@ test "an unplaced annotation stays unplaced whatever its choice, and is listed o
     expect run_command("in out") == CommandResult { exit_code: 1, stdout }
   })
 }
+
+test "a choice that names no chamber is reported, and otherwise counts as none" with scenarios {
+  with_survey(() => {
+    write_rooms(hall_and_annexe, columns_with_choice, ["A1,s,3.98,2,1,annexe"])
+    expect annotation_report(1) == [
+      "Annotations: 1 filed (1 near a boundary), 0 unplaced",
+      "",
+      "Annotations within 50.0 mm of a second chamber:",
+      "  A1: filed in Hall, but also near Annexe",
+      "",
+      "Chamber choices that weren't followed:",
+      "  A1: no chamber is named annexe",
+    ]
+  })
+}
+
+test "a choice reaches as far as the margin, and no further" with scenarios {
+  with_survey(() => {
+    points = ["A1,s,3.95,2,1,Annexe", "A2,s,3.9499,2,1,Annexe"]
+    write_rooms(hall_and_annexe, columns_with_choice, points)
+    expect annotation_report(1) == [
+      "Annotations: 2 filed (1 near a boundary), 0 unplaced",
+      "",
+      "Chamber choices that weren't followed:",
+      "  A2: it isn't in or near Annexe",
+    ]
+    expect rows_of("annotations.csv") == [
+      "A1,Annexe,3.9500,2.0000,1.0000,s,3.95,2,1,Annexe",
+      "A2,Hall,3.9499,2.0000,1.0000,s,3.9499,2,1,Annexe",
+    ]
+  })
+}
+
+test "choices that weren't followed go by name, and not by chamber" with scenarios {
+  with_survey(() => {
+    points = ["A3,Hall,s,2,2,1,Jar", "A2,Hall,s,6,2,1,Bed", "A1,Crypt,s,1,2,1,Couch"]
+    write_rooms(hall_and_annexe, "annotation,Chosen_Chamber,scan,x,y,z,text", points)
+    expect annotation_report(1) == [
+      "Annotations: 3 filed (0 near a boundary), 0 unplaced",
+      "",
+      "Chamber choices that weren't followed:",
+      "  A1: no chamber is named Crypt",
+      "  A2: it isn't in or near Hall",
+    ]
+  })
+}
+
+test "choosing the hall for a note in or on its shrine is reported, and not followed"
+    with scenarios {
+  with_survey(() => {
+    points = ["a,s,5,3,1,Hall", "b,s,2.95,3,1,Hall", "c,s,2.9499,3,1,Hall", "d,s,2.95,3,1,Shrine"]
+    write_rooms([hall, shrine], columns_with_choice, points)
+    expect annotation_report(1) == [
+      "Annotations: 4 filed (2 near a boundary), 0 unplaced",
+      "",
+      "Annotations within 50.0 mm of a second chamber:",
+      "  b: filed in Shrine, but also near Hall",
+      "",
+      "Chamber choices that weren't followed:",
+      "  a: it's in or near Shrine, which is inside Hall",
+      "  b: it's in or near Shrine, which is inside Hall",
+    ]
+    expect rows_of("boundaries.csv")
+      == ["b,Shrine,between chambers,-50.0,Hall", "d,Shrine,between chambers,-50.0,Hall"]
+  })
+}
+
+test "a choice can't control the terminal" with scenarios {
+  with_survey(() => {
+    write_rooms(hall_and_annexe, columns_with_choice, ["A1,s,2,2,1,\"Hall\nor\u{1b}[2J\""])
+    expect annotation_report(1).last() == "  A1: no chamber is named Hall\u{fffd}or\u{fffd}[2J"
+  })
+}

@@ -19,6 +19,7 @@ pub fn text(done: Conversion) -> Text {
     ),
     section("Unplaced annotations", unplaced(done)),
     section("Annotations within {done.tolerances.margin} mm of a second chamber", contested(done)),
+    section("Chamber choices that weren't followed", refused_choices(done)),
   ].join("")
 }
 
@@ -73,5 +74,20 @@ fn contested(done: Conversion) -> List<Text> {
   between.map(filed => {
     (name, home) = (done.notes.all[filed.annotation].name, done.rooms[filed.home.chamber].name)
     "{name}: filed in {home}, but also near {done.other_chambers(filed)}"
+  })
+}
+
+fn refused_choices(done: Conversion) -> List<Text> {
+  refused = done.filing.filed.filter(filed => filed.choice is :refused(_))
+  refused.sorted_by(filed => filed.annotation).map(filed => {
+    :refused(refusal) = filed.choice else panic("these were refused")
+    note = done.notes.all[filed.annotation]
+    reason = match refusal {
+      :unknown_chamber => "no chamber is named {note.chosen}"
+      :too_far => "it isn't in or near {note.chosen}"
+      :gives_way(inner) => "it's in or near {done.rooms[inner].name}, which is inside {note.chosen}"
+    }
+
+    "{note.name}: {reason}"
   })
 }
