@@ -208,10 +208,10 @@ fn Block.is_inside(self, outer: Block) -> Bool {
 
 // Returns the point's chamber and the others that are named. The blocks are in order of their
 // names.
-fn model_filing(blocks: [Block], point: [Int]) -> (Text, Text)? {
+fn model_filing(blocks: [Block], point: [Int], choice: Str = "") -> (Text, Text)? {
   candidates = blocks.filter(block => block.squared_depth(point) >= -4)
   staying = candidates.filter(block => not candidates.any(inner => inner.is_inside(block)))
-  home = try staying.max_by(block => block.squared_depth(point))
+  home = try staying.max_by(block => (block.name == choice, block.squared_depth(point)))
   others = candidates.filter(
     block => block != home
       and not blocks.any(inner => inner.is_inside(block) and inner.squared_depth(point) > 4)
@@ -228,8 +228,10 @@ fn Block.row(self) -> Text {
     + "{west} {south}; {east} {south}; {east} {north}; {west} {north}"
 }
 
-test "filing matches a plain model, in any order of rows" (seed: u32) {
-  var rng = random.new(seed), blocks = List<Block>(), points = List<List<Int>>()
+data Scene { blocks: List<Block>, points: List<List<Int>> }
+
+fn Scene.random(edit rng: random.Rng) -> Scene {
+  var blocks = List<Block>(), points = List<List<Int>>()
   for name in ["a", "b", "c", "d", "e", "f"] {
     inset = rng.below(7)  // The blocks are around one centre, so that many are inside others.
     low = List.filled_by(3, _ => inset + rng.below(4))
@@ -238,22 +240,105 @@ test "filing matches a plain model, in any order of rows" (seed: u32) {
   }
 
   for _ in 0..40 { points.push(List.filled_by(3, _ => rng.below(16) - 1)) }
-  var rooms = blocks.map(block => block.row())
+  Scene { blocks, points }
+}
+
+fn note_name(at: Int) -> Text { at.zero_pad(2) }
+
+// The rows are shuffled. With no choices, there's no column for them.
+fn Scene.converted(self, edit rng: random.Rng, choices: [Text] = []) -> Conversion {
+  var rooms = @blocks.map(block => block.row())
   var notes = List.filled_by(
-    points.size,
-    at => "{at},O," + points[at].map(steps => "{metres(steps)}").join(","),
+    @points.size,
+    at => "{note_name(at)},O," + @points[at].map(steps => "{metres(steps)}").join(","),
   )
+  for at, choice in choices { notes[at].add(",{choice}") }
   rng.shuffle(edit rooms)
   rng.shuffle(edit notes)
 
   var tables = sample().map(text => "{text.lines()[0]}\n")
+  if not choices.is_empty() { tables[4] = "annotation,scan,x,y,z,chosen_chamber\n" }
   tables[1].add("O,0,0,0,0")
   tables[3].add(rooms.join("\n"))
   tables[4].add(notes.join("\n"))
-  done = converted(tables)
-  for at, point in points {
-    filed = done.filing.filed.first_where(one => done.notes.all[one.annotation].name == "{at}")
-    expect filed.map(one => (done.rooms[one.home.chamber].name, done.other_chambers(one)))
-      == model_filing(blocks, point)
+  converted(tables)
+}
+
+fn Conversion.filed_note(self, at: Int) -> Filed? {
+  @filing.filed.first_where(one => @notes.all[one.annotation].name == note_name(at))
+}
+
+fn Conversion.chambers_of(self, at: Int) -> (Text, Text)? {
+  @filed_note(at).map(one => (@rooms[one.home.chamber].name, @other_chambers(one)))
+}
+
+test "filing matches a plain model, in any order of rows" (seed: u32) {
+  var rng = random.new(seed)
+  scene = Scene.random(edit rng)
+  done = scene.converted(edit rng)
+  for at, point in scene.points {
+    expect done.chambers_of(at) == model_filing(scene.blocks, point)
+  }
+}
+
+// Returns why a filed point's choice isn't followed, or none if it is or there's no choice.
+fn model_refusal(blocks: [Block], point: [Int], choice: Str) -> Text? {
+  if choice == "" { return none }
+  chosen =
+    blocks.first_where(block => block.name == choice) else return "no chamber is named {choice}"
+  if chosen.squared_depth(point) < -4 { return "it isn't in or near {choice}" }
+  inner =
+    try blocks.first_where(block => block.is_inside(chosen) and block.squared_depth(point) >= -4)
+  "it's in or near {inner.name}, which is inside {choice}"
+}
+
+fn random_choices(edit rng: random.Rng, count: Size) -> List<Text> {
+  names: List<Text> = ["", "A", "a", "b", "c", "d", "e", "f"]
+  List.filled_by(count, _ => names[rng.below(names.size)])
+}
+
+// The lines of the report's section whose title starts with these words.
+fn section_of(done: Conversion, title: Str) -> List<Text> {
+  text = report.text(done)
+  section = text.split_text("\n\n").first_where(part => part.starts_with(title)) else return []
+  section.lines()[1..].map(line => "{line.trim()}")
+}
+
+test "choices are followed and reported as a plain model says" (seed: u32) {
+  var rng = random.new(seed), contested = List<(Text, Text)>(), refused = List<Text>()
+  scene = Scene.random(edit rng)
+  choices = random_choices(edit rng, scene.points.size)
+  done = scene.converted(edit rng, choices)
+  for at, point in scene.points {
+    expected = model_filing(scene.blocks, point, choices[at])
+    expect done.chambers_of(at) == expected
+    (home, others) = expected else continue
+    if others != "" and home != choices[at] {
+      contested.push((home, "{note_name(at)}: filed in {home}, but also near {others}"))
+    }
+
+    if model_refusal(scene.blocks, point, choices[at]) is some(reason) {
+      refused.push("{note_name(at)}: {reason}")
+    }
+  }
+
+  expect section_of(done, "Annotations within") == contested.sorted().map(each => each.1)
+  expect section_of(done, "Chamber choices") == refused
+}
+
+test "a choice moves nothing, and only refiles its own annotation or else is reported" (seed: u32) {
+  var rng = random.new(seed)
+  scene = Scene.random(edit rng)
+  choices = random_choices(edit rng, scene.points.size)
+  plain = scene.converted(edit rng)
+  done = scene.converted(edit rng, choices)
+  listed = section_of(done, "Chamber choices")
+  expect done.filing.unplaced == plain.filing.unplaced
+  for at, choice in choices {
+    expect done.filed_note(at)?.position == plain.filed_note(at)?.position
+    (home, _) = done.chambers_of(at) else continue
+    if home == choice { continue }
+    expect done.chambers_of(at) == plain.chambers_of(at)
+    expect listed.count(line => line.starts_with("{note_name(at)}: ")) == Int(choice != "")
   }
 }

@@ -18,6 +18,11 @@ expect_text() {
   grep -qF -- "$2" "$1" || { echo "expected '$2' in $1, but got: $(cat "$1")"; exit 1; }
 }
 
+expect_lines() {
+  found=$(grep -cF -- "$3" "$2") || true
+  [ "$found" = "$1" ] || { echo "expected $1 lines with '$3' in $2, but got $found"; exit 1; }
+}
+
 example=$(dirname "$0")/../example
 expect_exit 1 "$PROGRAM" "$example/" archive/
 diff out archive/report.txt
@@ -82,6 +87,21 @@ expect_exit 1 "$PROGRAM" nested nested-archive
 expect_text out '10005 filed (2 near a boundary)'
 [ "$(grep -c '^\(C[0-9]*\)-.,\1,' nested-archive/annotations.csv)" = 10000 ] ||
   { echo "an annotation isn't in its innermost chamber"; exit 1; }
+
+# Of 100,000 seals on a doorway, a quarter each choose the annexe, nothing, a far room and a typo.
+cp -R "$example" chosen
+echo 'origin,0,0,0,0' >> chosen/markers.csv
+printf 'Hall,0,3,0 0; 4 0; 4 4; 0 4\nAnnexe,0,3,4 0; 7 0; 7 4; 4 4\n' >> chosen/chambers.csv
+awk 'BEGIN {
+  print "annotation,scan,x,y,z,chosen_chamber"
+  split("Annexe,,Treasury,annexe", choices, ",")
+  for (n = 0; n < 100000; n++) print "N" n ",origin,3.98,2,1," choices[n % 4 + 1]
+}' > chosen/annotations.csv
+expect_exit 1 "$PROGRAM" chosen chosen-archive
+expect_lines 25000 chosen-archive/boundaries.csv ',Annexe,between chambers,-20.0,Hall'
+expect_lines 75000 out ': filed in Hall, but also near Annexe'
+expect_lines 25000 out ": it isn't in or near Treasury"
+expect_lines 25000 out ': no chamber is named annexe'
 
 expect_exit 2 "$PROGRAM" missing other
 expect_text err 'no such file or folder'
