@@ -66,14 +66,28 @@ pub fn Conversion.needs_attention(self) -> Bool {
       and @site.survey.discarded.all(link => link.reason is :by_hand(_))
       and @verdicts.all(verdict => verdict is :used | :agrees(_))
       and @filing.unplaced.is_empty()
-      and @filing.filed.all(one => one.choice is :not_made | :followed))
+      and every one in @filing.filed { not @is_filed_against_choice(one) })
 
+  proof refusals_are_against_choice(self)
   not @site.unanchored_scans().is_empty()
     or not @site.survey.rejected.is_empty()
     or @site.survey.discarded.any(link => link.reason is :outvoted(_, _))
     or @verdicts.any(verdict => verdict is :disagrees(_))
     or not @filing.unplaced.is_empty()
     or @filing.filed.any(one => one.choice is :refused(_))
+}
+
+// Whether the annotation has a choice, and is filed anywhere else.
+pub spec fn Conversion.is_filed_against_choice(self, one: Filed) -> Bool {
+  @notes.all.get(one.annotation) is some(note)
+    and note.chosen != ""
+    and @rooms.get(one.home.chamber)?.name != note.chosen
+}
+
+pub proof fn refusals_are_against_choice(done: Conversion) {
+  claim every one in done.filing.filed {
+    (one.choice is :refused(_)) == done.is_filed_against_choice(one)
+  }
 }
 
 pub fn Conversion.other_chambers(self, filed: Filed) -> Text {

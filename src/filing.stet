@@ -21,8 +21,8 @@ pub data Filed {
 // What became of the team's choice of chamber.
 pub type Choice = not_made | followed | refused(Refusal)
 
-// `inner` is a chamber that the annotation is in or near, and that's inside the chosen one.
-pub type Refusal = unknown_chamber | too_far | gives_way(inner: Size)
+// `outer` is the chosen chamber, and `inner` is one inside it that the annotation is in or near.
+pub type Refusal = unknown_chamber | too_far | gives_way(outer: Size, inner: Size)
 
 pub data Unplaced { annotation: Size, reason: Reason }
 pub type Reason = unknown_scan | no_coordinates | unanchored_scan | outside_chambers(Point)
@@ -132,7 +132,49 @@ pub spec fn is_rightly_filed(
   margin: Millimetres,
   one: Filed,
 ) -> Bool {
-  all.get(one.annotation) is some(note) and is_in_right_chamber(rooms, margin, note.chosen, one)
+  all.get(one.annotation) is some(note)
+    and is_in_right_chamber(rooms, margin, note.chosen, one)
+    and is_true_outcome(rooms, margin, note.chosen, one.position, one.home, one.choice)
+}
+
+spec fn is_true_outcome(
+  rooms: [Chamber],
+  margin: Millimetres,
+  chosen: Str,
+  position: Point,
+  home: Nearby,
+  choice: Choice,
+) -> Bool {
+  opaque
+
+  (choice is :not_made) == (chosen == "")
+    and (choice is :followed) == is_chosen(rooms, chosen, home.chamber)
+    and if choice is :refused(refusal) { is_true_refusal(rooms, margin, chosen, position, refusal) }
+}
+
+spec fn is_true_refusal(
+  rooms: [Chamber],
+  margin: Millimetres,
+  chosen: Str,
+  position: Point,
+  refusal: Refusal,
+) -> Bool {
+  opaque
+
+  match refusal {
+    :unknown_chamber => every room in rooms { room.name != chosen }
+    :too_far => {
+      (any room in rooms { room.name == chosen }) and every room in rooms {
+        if room.name == chosen { depth_if_near(room, position, margin) is none }
+      }
+    }
+    :gives_way(outer, inner) => {
+      rooms.get(inner) is some(room)
+        and depth_if_near(room, position, margin) is not none
+        and is_chosen(rooms, chosen, outer)
+        and holds(rooms, margin, outer, inner)
+    }
+  }
 }
 
 // Its candidates are the chambers that it's in or near. Of those that don't give way, its home is
@@ -208,6 +250,32 @@ pub proof fn otherwise_depth_decides(
   }
 }
 
+// An annotation's position and its own choice settle its chamber, so no other's choice can move it.
+pub proof fn own_choice_decides(
+  rooms: [Chamber],
+  margin: Millimetres,
+  chosen: Str,
+  one: Filed,
+  again: Filed,
+) {
+  require is_in_right_chamber(rooms, margin, chosen, one)
+  require is_in_right_chamber(rooms, margin, chosen, again)
+  require identical(one.position, again.position)
+  claim rooms[one.home.chamber].name == rooms[again.home.chamber].name
+}
+
+// An annotation that isn't in its chosen chamber is where it would be with no choice.
+pub proof fn refused_choices_change_nothing(
+  rooms: [Chamber],
+  margin: Millimetres,
+  chosen: Str,
+  one: Filed,
+) {
+  require is_in_right_chamber(rooms, margin, chosen, one)
+  require rooms[one.home.chamber].name != chosen
+  claim is_in_right_chamber(rooms, margin, "", one)
+}
+
 spec fn gives_way(rooms: [Chamber], margin: Millimetres, position: Point, outer: Int) -> Bool {
   any inner, room in rooms {
     holds(rooms, margin, outer, inner) and depth_if_near(room, position, margin) is not none
@@ -245,6 +313,7 @@ fn file_one(annotation: Size, position: Point, chosen: Str, edit nested: Nesting
     one.annotation == annotation
       and identical(one.position, position)
       and is_in_right_chamber(nested.rooms, nested.margin, chosen, one)
+      and is_true_outcome(nested.rooms, nested.margin, chosen, position, one.home, one.choice)
   } else {
     every room in nested.rooms { depth_if_near(room, position, nested.margin) is none }
   }
@@ -252,25 +321,43 @@ fn file_one(annotation: Size, position: Point, chosen: Str, edit nested: Nesting
   nearby = chambers_near(position, nested.rooms, nested.margin)
   first = try deepest(nearby)
   if nearby.size == 1 {
-    choice = outcome_of(chosen, first, nearby, nested)
+    choice = outcome_of(chosen, position, first, nested)
     return Filed { annotation, position, home: first, others: [], choice }
   }
 
   for near in nearby { nested.look_into(near.chamber) }
   remaining = without_holders(nearby, nearby, nested)
 
+  prove every near in nearby {
+    remaining.has(near) == not gives_way(nested.rooms, nested.margin, position, near.chamber)
+  }
+
   // The smallest candidate never gives way, so nesting can't leave an annotation unplaced.
   prove remaining.has(nearby[smallest(nearby, nested.rooms)])
   home = chosen_among(remaining, chosen, nested.rooms) else try deepest(remaining)
+  prove remaining.has(home)
+  prove every near in remaining {
+    if near.chamber != home.chamber { beats(nested.rooms, chosen, home, near.chamber, near.depth) }
+  }
+
   well_inside = nearby.filter(near => near.depth > nested.margin)
   others =
     without_holders(nearby, well_inside, nested).filter(other => other.chamber != home.chamber)
-  Filed { annotation, position, home, others, choice: outcome_of(chosen, home, nearby, nested) }
+  prove every near in nearby {
+    others.has(near)
+      == (near.chamber != home.chamber
+        and not is_left_out(nested.rooms, nested.margin, position, near.chamber))
+  }
+
+  Filed { annotation, position, home, others, choice: outcome_of(chosen, position, home, nested) }
 }
 
-fn outcome_of(chosen: Str, home: Nearby, nearby: [Nearby], nested: Nesting) -> Choice {
+fn outcome_of(chosen: Str, position: Point, home: Nearby, nested: Nesting) -> Choice {
+  claim is_true_outcome(nested.rooms, nested.margin, chosen, position, home, result)
+
   if chosen.is_empty() { return :not_made }
   if nested.rooms[home.chamber].name == chosen { return :followed }
+  nearby = chambers_near(position, nested.rooms, nested.margin)
   outer = chosen_among(nearby, chosen, nested.rooms) else {
     is_known = nested.rooms.any(room => room.name == chosen)
     return :refused(if is_known { :too_far } else { :unknown_chamber })
@@ -278,7 +365,7 @@ fn outcome_of(chosen: Str, home: Nearby, nearby: [Nearby], nested: Nesting) -> C
 
   inner = nearby.first_where(near => nested.inner[outer.chamber].has(near.chamber))
     else panic("a chosen candidate only loses by giving way")
-  :refused(:gives_way(inner.chamber))
+  :refused(:gives_way(outer.chamber, inner.chamber))
 }
 
 fn chosen_among(nearby: [Nearby], chosen: Str, rooms: [Chamber]) -> Nearby? {

@@ -2,6 +2,7 @@
 import printf
 import ./checks
 import ./conversion { Conversion }
+import ./filing { Filed }
 
 pub fn text(done: Conversion) -> Text {
   allowed = done.tolerances.gap
@@ -78,16 +79,31 @@ fn contested(done: Conversion) -> List<Text> {
 }
 
 fn refused_choices(done: Conversion) -> List<Text> {
-  refused = done.filing.filed.filter(filed => filed.choice is :refused(_))
-  refused.sorted_by(filed => filed.annotation).map(filed => {
-    :refused(refusal) = filed.choice else panic("these were refused")
-    note = done.notes.all[filed.annotation]
-    reason = match refusal {
-      :unknown_chamber => "no chamber is named {note.chosen}"
-      :too_far => "it isn't in or near {note.chosen}"
-      :gives_way(inner) => "it's in or near {done.rooms[inner].name}, which is inside {note.chosen}"
+  // Every annotation that's filed anywhere but in its chosen chamber has a line, and no other does.
+  claim result.size == done.filing.filed.count(one => done.is_filed_against_choice(one))
+  claim every one in done.filing.filed {
+    if done.is_filed_against_choice(one) {
+      any line in result { line.starts_with("{done.notes.all[one.annotation].name}: ") }
     }
+  }
 
-    "{note.name}: {reason}"
-  })
+  proof conversion.refusals_are_against_choice(done)
+  refused = done.filing.filed.filter(filed => filed.choice is :refused(_))
+  refused.sorted_by(filed => filed.annotation).map(filed => refusal_line(done, filed))
+}
+
+fn refusal_line(done: Conversion, filed: Filed) -> Text {
+  claim result.starts_with("{done.notes.all[filed.annotation].name}: ")
+
+  :refused(refusal) = filed.choice else panic("its choice was refused")
+  note = done.notes.all[filed.annotation]
+  reason = match refusal {
+    :unknown_chamber => "no chamber is named {note.chosen}"
+    :too_far => "it isn't in or near {note.chosen}"
+    :gives_way(outer, inner) => {
+      "it's in or near {done.rooms[inner].name}, which is inside {done.rooms[outer].name}"
+    }
+  }
+
+  "{note.name}: {reason}"
 }
