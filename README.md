@@ -17,7 +17,7 @@ That reads the survey in example/, writes the new folder tmp/archive, and prints
 | Exit code | Means |
 |-|-|
 | 0 | The archive was written. |
-| 1 | It was written, but has an unanchored scan, a disagreeing, outvoted or rejected link, or an unplaced annotation. |
+| 1 | It was written, but has an unanchored scan, a disagreeing, outvoted or rejected link, an unplaced annotation, or a choice of chamber that wasn't followed. |
 | 2 | The input or the command line is invalid, and nothing was written. |
 | 3 | The archive couldn't be saved, or it was saved but the report couldn't be printed. The message says which. |
 | 141 | It was written, but the report's pipe was closed, as by `head`. |
@@ -33,7 +33,7 @@ A folder of five CSV tables in UTF-8, each with a heading row. The site frame is
 | markers.csv | `marker`, `east`, `north`, `up`, `heading` |
 | links.csv | `link`, `scan`, `reference`, `x`, `y`, `z`, `rotation`, `error_mm`, and optionally `discard_reason` |
 | chambers.csv | `chamber`, `floor`, `ceiling`, `outline` |
-| annotations.csv | `annotation`, `scan`, `x`, `y`, `z`, and any others, which are carried along |
+| annotations.csv | `annotation`, `scan`, `x`, `y`, `z`, optionally `chosen_chamber`, and any others. All are carried along. |
 
 - **A scan's** `unit` is `m`, `cm`, `mm`, `ft` or `in`. Its `axes` say where x, y and z point, by three of the letters R, L, F, B, U and D (right, left, forward, back, up and down). Many scanners use `RFU`, OpenGL uses `RUB`, and Unity, which is left-handed, uses `RUF`. They're taken on trust: a wrong hand mirrors the scan, and links that give angles can't reveal that.
 - **A marker** is like a level scan in `m` and `RFU`. Its forward is `heading` degrees clockwise from north.
@@ -47,6 +47,9 @@ A folder of five CSV tables in UTF-8, each with a heading row. The site frame is
   - It's **inside** another if its volume is smaller, and each of its corners and the middle of each of its walls, at both floor and ceiling, is in the other or within the margin of it. There may be any number of levels.
   - **Only those points are looked at.** So a chamber counts as inside even if a wall sticks out between them, as it may across a gap in a U-shaped hall.
 - **An annotation's** `x`, `y` and `z` are in its scan's unit and axes. Its candidates are the chambers that it's in or within the margin of, since a note on a wall may fall just outside. A candidate gives way if another is inside it, and the annotation is filed in the deepest of the rest. So a note on a shrine's outer face goes to the shrine, and not to its hall.
+  - A name in `chosen_chamber` **files it in that chamber,** if that's a candidate, even if it's deeper in another. The report then doesn't list it as near a second chamber. A blank is no choice.
+  - **A chamber that gives way can't be chosen,** so the note on the shrine stays there even if its choice is the hall.
+  - If a choice isn't followed, the annotation is filed as if it had none, and the report's last section says why. An unplaced annotation stays unplaced, and isn't listed there.
 
 ## Vetting
 `--vet` weighs the links' errors, and looks for the link that's at fault.
@@ -76,7 +79,8 @@ A folder of five CSV tables in UTF-8, each with a heading row. The site frame is
 - **Links.** Each row of the survey's links.csv is kept, discarded or rejected, and has one row in the archive's, with its status and any gap. A kept link is `used` exactly when a chain uses it, and `unanchored` exactly when neither end has a position. Any other `agrees` if its gap is within the options' limits, widened with `--vet` by its loop's error, and `disagrees` if not. No chain has a discarded link. Measuring the gap and adding up the loop's error are only tested, and so is which links are rejected for their matrices or discarded by hand.
 - **Vetting.** It only discards a link that conflicts with two routes that don't conflict with each other. Finding those routes and adding them up is only tested. So is that they're the most trustworthy of those that remain, that they're the ones named, and that every outvoted link is found.
 - **Annotations.** Each one in the survey has exactly one row, in annotations.csv or in unplaced.csv. The row's position is the one that its own scan gives it, and is blank if that scan has no chain.
-- **Filing.** An annotation is only unplaced if its scan is unknown or unanchored, a coordinate is blank, or no chamber was found within the margin, and the reason that's recorded is true. Otherwise it's in the deepest candidate that doesn't give way, so it's never filed in a chamber while it's in or near one that was found to be inside that. It has a row in boundaries.csv unless it's more than the margin inside its chamber, and every other candidate is left out. Where no chamber is inside another, the deepest wins and none is left out. Measuring a depth or a volume is only tested, and so are the quick test that skips distant chambers, and which points of a chamber are looked at.
+- **Filing.** An annotation is only unplaced if its scan is unknown or unanchored, a coordinate is blank, or no chamber was found within the margin, and the reason that's recorded is true. Otherwise it's in a candidate that doesn't give way: the chosen one, or else the deepest. So whatever was chosen, it's never filed in a chamber while it's in or near one that was found to be inside that. It has a row in boundaries.csv unless it's more than the margin inside its chamber, and every other candidate is left out. Where no chamber is inside another, the chosen candidate or else the deepest wins, and none is left out. Measuring a depth or a volume is only tested, and so are the quick test that skips distant chambers, and which points of a chamber are looked at.
+- **Choices.** An annotation's chamber depends only on its own position and its own choice, and no choice changes a position. If it's filed anywhere but in its chosen chamber, it's where it would be with no choice, the reason that's recorded is true, and a line that starts with its name is made for the report's last section. Reading the choice from its cell, and putting those lines in order and into the report, are only tested.
 - **Saving.** A table's CSV text reads back as exactly its rows. The only way that files are changed is one save of the archive's folder, which isn't asked to replace anything.
 
 **Checked on every run,** which stops without writing if a check fails:
