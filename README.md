@@ -70,18 +70,28 @@ A folder of five CSV tables in UTF-8, each with a heading row. The site frame is
 | report.txt | The report that was printed. |
 
 ## What's proved, checked and tested
+**The proofs take a table's rows as CSV defines them.** Two stray quotes, such as ditto marks, merge several rows into one. The command looks for that, but misses some. A row is then lost without warning, and another may get its numbers (see REVIEWS.md). So don't use `"` as a ditto mark.
+
 **Proved,** of every run that gets as far as saving:
-- **Units and axes.** In every convention, a point stays as far right, forward and up of its scan as it was written. An annotation's numbers are read in its scan's convention, and a link's position in its reference's.
-- **Distances.** Two points, as their scan writes them, are the same distance apart in the site to within 0.2 mm.
-- **No mirrors.** Each scan's formula in scans.csv is within 0.051 mm, along each axis, of where any of its points is put. Its matrix flips left-handed axes, and no others. This and the distances are about the numbers before they're turned into digits.
-- **Positions.** A marker stays where it was put. A scan has a position exactly when it has a chain, and stands where that chain's last link puts it from the frame before, and so on back to the marker. The arithmetic of one such step is a library's, and is only tested.
-- **Scans.** Each scan of the survey has one row: in scans.csv, with its own origin, matrix, marker and last step, if it has a chain, and otherwise in unanchored.csv, with only its name.
-- **Links.** Each row of the survey's links.csv is kept, discarded or rejected, and has one row in the archive's, with its status and any gap. A kept link is `used` exactly when a chain uses it, and `unanchored` exactly when neither end has a position. Any other `agrees` if its gap is within the options' limits, widened with `--vet` by its loop's error, and `disagrees` if not. No chain has a discarded link. Measuring the gap and adding up the loop's error are only tested, and so is which links are rejected for their matrices or discarded by hand.
-- **Vetting.** It only discards a link that conflicts with two routes that don't conflict with each other. Finding those routes and adding them up is only tested. So is that they're the most trustworthy of those that remain, that they're the ones named, and that every outvoted link is found.
-- **Annotations.** Each one in the survey has exactly one row, in annotations.csv or in unplaced.csv. The row's position is the one that its own scan gives it, and is blank if that scan has no chain.
-- **Filing.** An annotation is only unplaced if its scan is unknown or unanchored, a coordinate is blank, or no chamber was found within the margin, and the reason that's recorded is true. Otherwise it's in a candidate that doesn't give way: the chosen one, or else the deepest. So whatever was chosen, it's never filed in a chamber while it's in or near one that was found to be inside that. It has a row in boundaries.csv unless it's more than the margin inside its chamber, and every other candidate is left out. Where no chamber is inside another, the chosen candidate or else the deepest wins, and none is left out. Measuring a depth or a volume is only tested, and so are the quick test that skips distant chambers, and which points of a chamber are looked at.
-- **Choices.** An annotation's chamber depends only on its own position and its own choice, and no choice changes a position. If it's filed anywhere but in its chosen chamber, it's where it would be with no choice, the reason that's recorded is true, and a line that starts with its name is made for the report's last section. Reading the choice from its cell, and putting those lines in order and into the report, are only tested.
-- **Saving.** A table's CSV text reads back as exactly its rows. The only way that files are changed is one save of the archive's folder, which isn't asked to replace anything.
+- **Units and axes.** Converting a point's unit and axes leaves it as far right, forward and up of its scan as it was written. An annotation is read in its scan's unit and axes, and a link's position in its reference's.
+- **Distances.** Two points of one scan are the same distance apart in the site as in the scan, to within 0.2 mm.
+- **No mirrors,** if the scans' `axes` are right. A scan's matrix in scans.csv flips left-handed axes, and no others. Its formula is within 0.051 mm, along each axis, of where any of its points is put.
+- **Positions.** A marker stays where it was put. A scan has a position exactly when it has a chain, and stands where that chain's links put it, one after another from the marker. The arithmetic of following one link is only tested.
+- **Scans.** Each scan has one row. If it has a chain, that's in scans.csv, with its own origin, matrix, marker and last link. Otherwise it's in unanchored.csv, with only its name.
+- **Links.** Each link has one row in the archive, with its status and any gap. No chain has a discarded or rejected link.
+  - Any other link is `used` exactly when a chain uses it, and `unanchored` exactly when neither end has a position.
+  - Each of the rest `agrees` if its gap is within the limits, and `disagrees` if not. The limits are the options', widened with `--vet` by the error of the link's loop.
+  - Only tested: measuring the gap, adding up the loop's error, and which links are rejected for their matrices or discarded by hand.
+- **Vetting.** It only discards a link that conflicts with two routes that don't conflict with each other.
+  - Only tested: finding and measuring those routes, that they're the most trustworthy ones left, and that they're the ones named. So is that every outvoted link is found, and that vetting runs just with `--vet`, by the options' limits.
+- **Annotations.** Each one has exactly one row, in annotations.csv or in unplaced.csv. The row's position is the one that its own scan gives it, and is blank if that scan has no chain. It's only unplaced for a true reason: its scan is unknown or unanchored, a coordinate is blank, or no chamber was found within the margin.
+- **Filing.** Of an annotation's candidates that don't give way, it's filed in the chosen one, or else the deepest.
+  - Whatever was chosen, it's never filed in a hall while it's in or near a chamber that was found to be inside that hall.
+  - It has a row in boundaries.csv, unless it's more than the margin inside its chamber and there's no other candidate to name.
+  - Only tested: finding which chambers a point is in or near, and how deep, and which chambers are inside others. So is all that a row of boundaries.csv says after the annotation's name.
+- **Choices.** No choice changes a position, or where any other annotation is filed. If an annotation is filed anywhere but in its chosen chamber, it's where it would be with no choice, and a line that names it is made for the report.
+  - Only tested: reading the choice from its cell, the reason that the line prints, and putting those lines in order and into the report.
+- **Saving.** A table's CSV text reads back as exactly its rows. The command changes files only by saving the archive's folder, once, and never asks to replace what's there.
 
 **Checked on every run,** which stops without writing if a check fails:
 - Each scan's rotation neither stretches nor mirrors. The proofs about distances and mirrors rely on this.
@@ -89,10 +99,10 @@ A folder of five CSV tables in UTF-8, each with a heading row. The site frame is
 - With `--vet`, the same scans are anchored afterward as before. Each witness joins its link's ends, and shares no link with it or with the other witness.
 
 **Only tested,** besides what's named above:
-- Reading: that a valid survey is accepted, what a cell's unit, axes, angles, matrix or error means, a marker's position, the chambers and their outlines, and that what's read from a row stays with that row's name. The proofs count rows as CSV defines them, so noticing rows that stray quotes have merged is only tested, and can miss some.
+- Reading: that a valid survey is accepted, what a cell's unit, axes, angles, matrix or error means, a marker's position, the chambers and their outlines, and that what's read from a row stays with that row's name.
 - Chains: which one wins a tie, and the loop that a disagreeing link names.
 - Vetting: the order of its trials, that one wrong link never gets another outvoted, and that the archive is placed as if the discarded rows weren't there. It's compared with a plain model that lists every route.
-- Writing: a number's digits, a reason's words, the headings, the cells that aren't named above, the report and the exit code.
+- Writing: turning a position or any other number into digits, a reason's words, the headings, the cells that aren't named above, the report and the exit code.
 - Saving: that each table's text goes into its file, and that the folder appears whole or not at all, despite a crash, a failing disk or a second run.
 
 test/known_tomb.py invents 20,000 scans in every convention, and compares the archive with the true positions. Run with 200,000 scans and a million annotations, the command took 3 to 8 seconds and 1.4 GB. Finding which chambers are inside others grows as the square of the levels or the corners: 5,000 levels took 4 seconds, and so did two outlines of 20,000 corners each.
