@@ -1,7 +1,7 @@
 # Notes
 
 ## Open questions
-- **Should a choice be able to take an annotation from a chamber that's inside the chosen one?** The ticket on `chosen_chamber` files an annotation in its chosen chamber whenever it's in or near it. But rule 8 forbids that for a note on a shrine's outer face whose choice is the hall, and the ticket doesn't mention that rule. So rule 8 is kept: the note stays in the shrine, the report lists the choice as not followed, and the exit code is 1. If the team should have the last word there too, rule 8 needs an exception.
+None.
 
 ## Rules that must always hold
 1. Two annotations of one scan are as far apart in the archive as they were in the scan, to within 0.2 mm.
@@ -11,7 +11,7 @@
 5. Every other scan is placed by its most trustworthy chain, of the links that aren't rejected or discarded.
 6. No link is dropped silently: each is listed once, and is used, checked against the chosen chains, unanchored, or rejected or discarded with a reason.
 7. The archive's folder appears whole or not at all, and nothing that was there is overwritten.
-8. An annotation is never filed in a chamber while it's in, or within the margin of, a chamber that's inside that one.
+8. An annotation is never filed in a chamber while it's in, or within the margin of, a chamber that's inside that one, whatever was chosen.
 9. Where no chamber is inside another, each annotation is filed in its chosen chamber if that's a candidate, and otherwise in its deepest candidate. All the others are named.
 10. The order of rows never matters.
 11. Vetting never leaves a scan unanchored that had a chain.
