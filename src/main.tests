@@ -821,3 +821,87 @@ test "a choice can't control the terminal" with scenarios {
     expect annotation_report(1).last() == "  A1: no chamber is named Hall\u{fffd}or\u{fffd}[2J"
   })
 }
+
+// Runs a survey that has to be refused, and returns the message.
+fn refusal() -> Text {
+  result = run_command("in out")
+  expect result.exit_code == 2 and result.stdout == "" and read_file("out/report.txt") is none
+  result.stderr.trim_prefix("tombframe: ").trim_suffix("\n")
+}
+
+const stray_quote = "a quoted cell seems to hold another row, so look for a stray quote"
+
+test "ditto marks stop the run, whatever else is in their rows" with scenarios {
+  (file, line, rows) = each(
+    (
+      "annotations.csv",
+      3,
+      """
+        annotation,type,scan,x,y,z,text
+        A1,Furniture,s,1,2,1,Stool
+        A2,",s,2,2,1,Bed
+        A3,",s,5,2,1,"Couch, gilded"
+        """,
+    ),
+    (
+      "annotations.csv",
+      2,
+      """
+        annotation,scan,x,y,z,text
+        A2,s,2,2,1,"
+        A3,lost,?,?,?,"
+        """,
+    ),
+    (
+      "links.csv",
+      2,
+      """
+        link,by,scan,reference,x,y,z,rotation,error_mm,discard_reason
+        L1,",s,M,?,?,?,?,?,tripod moved
+        L2,",s,M,0,0,0,0 0 0,1,
+        """,
+    ),
+    (
+      "links.csv",
+      2,
+      """
+        link,by,scan,reference,x,y,z,rotation,error_mm
+        L1,",s,M,0,0,0,0 0 0,1
+        L2,",s,M,0.5,0,0,"1 0 0
+        0 1 0
+        0 0 1",50
+        """,
+    ),
+    (
+      "chambers.csv",
+      2,
+      """
+        chamber,level,floor,ceiling,outline,note
+        Hall,",0,3,0 0;4 0;4 4;0 4,
+        Annexe,",0,3,4 0;7 0;7 4;4 4,"robbed, resealed"
+        """,
+    ),
+  )
+  with_survey(() => {
+    write_rooms(hall_and_annexe, "annotation,scan,x,y,z", ["A1,s,1,1,1"])
+    write_file("in/{file}", "{rows}\n")
+    expect refusal() == "{file} line {line}: {stray_quote}"
+  })
+}
+
+test "a spreadsheet's ditto marks and other cells of several lines are read" with scenarios {
+  with_survey(() => {
+    write_rooms(hall_and_annexe, "annotation,scan,x,y,z,text", [
+      "A1,s,1,1,1,\"Offerings:\nbread, beer, oxen, fowl, alabaster, linen\"",
+      `A2,s,2,1,1,""""`,
+      `A3,s,2,2,1,""""`,
+      `A4,s,3,2,1,", and its lid"`,
+    ])
+    write_file(
+      "in/links.csv",
+      "link,by,scan,reference,x,y,z,rotation,error_mm,reason\n"
+        + "L1,\"\"\"\",s,M,0,0,0,\"1 0 0\n0 1 0\n0 0 1\",1,first setup\n",
+    )
+    expect annotation_report(0) == ["Annotations: 4 filed (0 near a boundary), 0 unplaced"]
+  })
+}
