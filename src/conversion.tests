@@ -112,6 +112,55 @@ test "stray quotes never hide a row, in any table or column" {
   }
 }
 
+// This changes if a row is lost or gets another's numbers, but not with a column of remarks.
+fn Conversion.essentials(self) -> ([Int; 3], List<Text>, List<Filed>) {
+  counts = [@site.survey.frames.size, @rooms.size, @notes.all.size]
+  scans_and_links = archive.tables(self)[..3].map(each => each.text())
+  (counts, scans_and_links, @filing.filed)
+}
+
+fn sample_with_unread_numbers() -> List<Text> {
+  var tables = sample()
+  tables[2] = tables[2].replace("\n", ",\n").replace("error_mm,", "error_mm,discard_reason")
+  tables[2].add(",\n6,A,M,?,?,?,?,?,tripod moved\n7,A,X,?,?,?,?,?,")
+  tables[4].add("\ne,lost,?,?,?\nf,A,,?,?")
+  tables
+}
+
+const awkward_remarks = ["jar", "", `"Couch, gilded"`, "\"bread,\nbeer\"", `""""`, `", and lid"`]
+
+test "with ditto marks anywhere, either every row is read or the run stops" (seed: u32) {
+  var rng = random.new(seed)
+  tables = sample_with_unread_numbers()
+  expected = converted(tables).essentials()
+  line_end = ["\n", "\r\n"][rng.below(2)]
+  for number, text in tables {
+    var rows = cells_of(text), changed = copy tables
+    for heading in ["title", "by", "note"] {
+      at = rng.below(rows[0].size + 1)
+      for edit row in rows {
+        row.insert(at, awkward_remarks[rng.below(awkward_remarks.size)])
+      }
+
+      rows[0][at] = heading
+    }
+
+    changed[number] = rows.map(cells => cells.join(",")).join(line_end)
+    expect converted(changed).essentials() == expected
+    for column in 0..rows[0].size {
+      var marked = copy rows
+      for _ in 0..2 + rng.below(3) {
+        at = if rng.below(4) == 0 { rng.below(rows[0].size) } else { column }
+        marked[rng.below(rows.size)][at] = if rng.below(4) == 0 { `" ` } else { `"` }
+      }
+
+      changed[number] = marked.map(cells => cells.join(",")).join(line_end)
+      done = converted(changed) catch sheets.Invalid(_) { continue }
+      expect done.essentials() == expected
+    }
+  }
+}
+
 test "a remark may run over several lines, with commas and quotes in them" {
   lines = ["", "Isis, Neith", "a, b, c, d, e, f", "PM I, 2, 569, pl. 3, 12\"\", a, b, c, d, e"]
   remark = "\"{each(lines)}\n{each(lines)}\""
