@@ -20,6 +20,7 @@ None.
 14. A choice of chamber never changes a site position, or where any other annotation is filed.
 15. The report names every annotation that's filed anywhere but in its chosen chamber.
 16. A survey with no `chosen_chamber` column is converted as if nobody had chosen.
+17. Ditto marks never lose a row, or give it another's numbers. Either every row is read, or nothing is written.
 
 ## Other rules
 - The survey and the archive are folders of CSV tables, as README.md describes them.
@@ -50,7 +51,8 @@ None.
 - The other candidates are named, except one that has a chamber inside it in which the annotation is more than the margin deep, whether or not it's filed there. It's only between chambers if some other candidate is named.
 - An annotation is unplaced if its scan is unknown or unanchored, a coordinate is blank, or it's outside every chamber by more than the margin. Only the last kind has a site position. If its scan is unknown or a coordinate is blank, its numbers aren't read. An annotation may name a marker in place of a scan.
 - Any other fault in a table stops the run at the first one, with its file and line. That includes a repeated name, a marker named like a scan, and an outline that crosses or touches itself.
-- A cell in quotes, such as a note, may have several lines. But stray quotes, such as two ditto marks, would merge rows into one such cell. So the run stops if two of a row's lines, or one of the headings', could be rows by themselves: with enough commas, and with coordinates, a unit or an outline in their columns, or blanks there. In a link that's discarded by hand, enough commas will do. A real note that looks like that has to be reworded.
+- A quoted cell of several lines stops the run if the next thing after its opening quote, apart from spaces, is a comma or the end of the line. That goes for headings too, but not for an empty row. The message is about a stray quote, and has the line where the row starts, unless it's about another fault in that row.
+- A quote that's left open before a word may go unnoticed. The run may also stop, with that same message, where a row's lines look like rows by themselves, but that's only a guess.
 - The stated rounding is of site positions to 0.1 mm. Coordinates, and the ends of chains, have to be within 10,000 km of their origin along each axis, so that it holds. Angles are from -360 to 360, and a link's error is at least 0.001 mm. It's rounded to 0.001 mm before chains are compared, and a chain's error is written to 0.001 mm.
 - Names are case-sensitive, and have no control characters. Headings, units and axes may be in either case. Spaces around any of these are ignored, even no-break ones, and so are empty rows, of any length and even above the headings.
 - Names aren't normalized, so ḥ as one character doesn't match h with a dot added, and a link or an annotation that mixes them is reported as naming an unknown scan. A direction mark, which Arabic text may have, counts as a control character and stops the run.

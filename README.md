@@ -51,6 +51,11 @@ A folder of five CSV tables in UTF-8, each with a heading row. The site frame is
   - **A chamber that gives way can't be chosen,** so the note on the shrine stays there even if its choice is the hall.
   - If a choice isn't followed, the annotation is filed as if it had none, and the report's last section says why. An unplaced annotation stays unplaced, and isn't listed there.
 
+### Quotes
+A cell in quotes may have several lines, so CSV takes all that's between two `"` ditto marks for one cell. To catch that, **a quoted cell of several lines stops the run if the next thing after its opening quote, apart from spaces, is a comma or the end of the line.** That holds in every table and its headings, but an empty row is ignored. A ditto mark that a spreadsheet saved as `""""` is just a cell with a quote in it.
+- **A real note that begins that way has to be reworded.** So may one whose lines look like rows of its table.
+- **A quote that's left open before a word may still go unnoticed.** The rows up to the next quote are then lost, and the first may get the last one's numbers.
+
 ## Vetting
 `--vet` weighs the links' errors, and looks for the link that's at fault.
 - **Conflicts.** Two routes' combined error is the square root of the sum of all their links' squared errors. They conflict if their gap is more than 3 mm or 0.03 degrees for each millimetre of that, and also more than `--max-shift` or `--max-turn`. An unused link only disagrees if it conflicts with the rest of its loop.
@@ -70,7 +75,7 @@ A folder of five CSV tables in UTF-8, each with a heading row. The site frame is
 | report.txt | The report that was printed. |
 
 ## What's proved, checked and tested
-**The proofs take a table's rows as CSV defines them.** Two stray quotes, such as ditto marks, merge several rows into one. The command looks for that, but misses some. A row is then lost without warning, and another may get its numbers (see REVIEWS.md). So don't use `"` as a ditto mark.
+**The proofs take a table's rows as CSV defines them.** A quote that's left open before a word can merge several rows into one, and may go unnoticed (see Quotes). That ditto marks never lose a row is only tested.
 
 **Proved,** of every run that gets as far as saving:
 - **Units and axes.** Converting a point's unit and axes leaves it as far right, forward and up of its scan as it was written. An annotation is read in its scan's unit and axes, and a link's position in its reference's.

@@ -161,12 +161,19 @@ test "with ditto marks anywhere, either every row is read or the run stops" (see
   }
 }
 
-test "a remark may run over several lines, with commas and quotes in them" {
+test "a remark may have several lines with commas and quotes, unless the first is empty" {
   lines = ["", "Isis, Neith", "a, b, c, d, e, f", "PM I, 2, 569, pl. 3, 12\"\", a, b, c, d, e"]
-  remark = "\"{each(lines)}\n{each(lines)}\""
+  first = each(lines)
+  remark = "\"{first}\n{each(lines)}\""
   for number, text in sample() {
     for at in 0..=cells_of(text)[0].size {
-      output = output_with(number, with_remarks(text, at, remark))
+      rows = with_remarks(text, at, remark)
+      if first == "" {
+        expect output_with(number, rows) fails sheets.Invalid { .. }
+        continue
+      }
+
+      output = output_with(number, rows)
       expect output.replace(",{remark}", "").replace(",remark", "") == output_of(sample())
     }
   }

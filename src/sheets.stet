@@ -64,7 +64,7 @@ pub fn Sheet.open(file: Str, text: Str, required: [Str], take clue: Clue) -> She
 
   // csv.named_reader would refuse an empty row that's shorter or longer than the heading row.
   var reader = csv.reader(text, ',')
-  has_headings = next_filled_row(edit reader) catch e { fail malformed(file, e) }
+  has_headings = next_filled_row(file, edit reader)
   if not has_headings { fail missing_column(file, required[0]) }
   columns = reader.row.map(heading => unicode.lower(unicode.trim(heading)))
   named = columns.filter(column => not column.is_empty())
@@ -82,12 +82,12 @@ pub fn Sheet.open(file: Str, text: Str, required: [Str], take clue: Clue) -> She
   prove every at in 0..columns.size { columns[at] == unicode.lower(trimmed(rows[0][at])) }
   prove rows[0].find_where(heading => unicode.lower(trimmed(heading)) == required[0]) == name_at
   sheet = Sheet { file, columns, name_at, clue, reader }
-  if sheet.lines_like_rows() > 0 { fail sheet.stray_quote() }
+  if sheet.lines_like_rows() > 0 { fail stray_quote(file, sheet.reader.line) }
   sheet
 }
 
 // Skips rows of empty cells, which spreadsheets leave behind.
-fn next_filled_row(edit reader: csv.Reader) -> Bool {
+fn next_filled_row(file: Str, edit reader: csv.Reader) -> Bool {
   proved require reader.separator_byte() == ',' and not reader.is_exact()
 
   spec rows = filled_rows((old reader).remaining())
@@ -99,13 +99,30 @@ fn next_filled_row(edit reader: csv.Reader) -> Bool {
       and every at, cell in reader.row { cell == rows[0][at] }
   }
 
-  while reader.next() {
+  while (reader.next() catch e { fail malformed(file, e) }) {
     invariant filled_rows(reader.remaining()) == rows
 
-    if not reader.row.all(cell => cell.is_blank()) { return true }
+    if reader.row.all(cell => cell.is_blank()) { continue }
+    if reader.row.any(cell => is_opened_by_ditto(cell)) { fail stray_quote(file, reader.line) }
+    return true
   }
 
   false
+}
+
+// A ditto mark is a quote that's alone in its cell, so a comma or the end of the line comes next.
+// CSV takes it to open a cell, which swallows the lines up to the next quote.
+fn is_opened_by_ditto(cell: Str) -> Bool {
+  (first_line, some(_)) = cell.cut('\n') else return false
+  unicode.trim(first_line.cut(',').0).is_empty()
+}
+
+fn problem_at(file: Str, line: Int, message: Str) -> Invalid {
+  Invalid { message: "{file} line {line}: {message}" }
+}
+
+fn stray_quote(file: Str, line: Int) -> Invalid {
+  problem_at(file, line, "a quoted cell seems to hold another row, so look for a stray quote")
 }
 
 fn missing_column(file: Str, column: Str) -> Invalid {
@@ -113,7 +130,7 @@ fn missing_column(file: Str, column: Str) -> Invalid {
 }
 
 fn malformed(file: Str, error: csv.ParseError) -> Invalid {
-  Invalid { message: "{file} line {error.line}: {error.kind.message()}" }
+  problem_at(file, error.line, "{error.kind.message()}")
 }
 
 // Moves to the next row that isn't empty.
@@ -131,13 +148,13 @@ pub fn Sheet.next(edit self) -> Bool {
     }
   }
 
-  has_row = next_filled_row(edit @reader) catch e { fail malformed(@file, e) }
+  has_row = next_filled_row(@file, edit @reader)
   if not has_row { return false }
   if @reader.row.size != @columns.size {
     fail malformed(@file, csv.ParseError { line: @reader.line, kind: :wrong_cell_count })
   }
 
-  if @lines_like_rows() > 1 { fail @stray_quote() }
+  if @lines_like_rows() > 1 { fail stray_quote(@file, @reader.line) }
   column = @columns[@name_at]
   name = @name()
   if name.is_empty() { fail @invalid(column, "a name") }
@@ -150,7 +167,7 @@ pub fn Sheet.next(edit self) -> Bool {
   true
 }
 
-// Stray quotes on two lines, such as ditto marks, are valid CSV for one row with a long cell. So
+// A quote that's left open before a word merges rows too, but starts like a real note. As a guess,
 // this counts the current row's lines that could be rows by themselves, if it has several.
 fn Sheet.lines_like_rows(self) -> Int {
   if not @reader.row.any(cell => cell.has('\n')) { return 0 }
@@ -176,12 +193,8 @@ fn Sheet.could_be_row(self, line: Str) -> Bool {
 pub fn Sheet.refuse_merged_rows(self) {
   unquoted = @reader.row.join(",")
   if unquoted.lines().count(line => line.count(",") >= @columns.size - 1) > 1 {
-    fail @stray_quote()
+    fail stray_quote(@file, @reader.line)
   }
-}
-
-fn Sheet.stray_quote(self) -> Invalid {
-  @problem("a quoted cell seems to hold another row, so look for a stray quote")
 }
 
 pub fn Sheet.name(self) -> Text { unicode.trim(@reader.row[@name_at]) }
@@ -220,6 +233,4 @@ pub fn Sheet.invalid(self, column: Str, expected: Str) -> Invalid {
   @problem("{column} should be {expected}, not \"{@cell(column)}\"")
 }
 
-pub fn Sheet.problem(self, message: Str) -> Invalid {
-  Invalid { message: "{@file} line {@reader.line}: {message}" }
-}
+pub fn Sheet.problem(self, message: Str) -> Invalid { problem_at(@file, @reader.line, message) }

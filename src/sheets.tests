@@ -50,3 +50,21 @@ test "a heading is put in lower case, whatever its letters" {
   sheet = Sheet.open("t.csv", "ITEM,\u{c9}TAT", ["item"], Clue { columns: ["item"] })
   expect sheet.other_columns() == ["\u{e9}tat"]
 }
+
+const stray = "a quoted cell seems to hold another row, so look for a stray quote"
+
+test "a cell of several lines can't start with a comma or the end of its line" {
+  cell = "\"{each("", "  ", "\t", "\u{a0}")}{each(", lid\n", "\n", "\r\n")}jar\""
+  expect problem_in("\nitem,{cell}") == "t.csv line 2: {stray}"
+  expect problem_in("item,size,title,note\n\na,1,\"two\nlines\",{cell}") == "t.csv line 3: {stray}"
+}
+
+test "any other quoted cell is read" {
+  cell = each(", lid", " ", "lid,\njar", " lid\n,jar", "lid\n\n", "\"\",\njar", "\"\"\njar")
+  expect sizes_in("item,size,note\na,1,\"{cell}\"") == [("a", 1.0)]
+}
+
+test "an empty row is ignored even if it has several lines" {
+  empty = each("\"\n\"", ",\" \r\n \",")
+  expect sizes_in("{empty}\nitem,size\n{empty}\na,1") == [("a", 1.0)]
+}
