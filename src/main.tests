@@ -905,3 +905,14 @@ test "a spreadsheet's ditto marks and other cells of several lines are read" wit
     expect annotation_report(0) == ["Annotations: 4 filed (0 near a boundary), 0 unplaced"]
   })
 }
+
+test "a nearly right heading stops the run, and is told its spelling" with scenarios {
+  with_survey(() => {
+    write_rooms(hall_and_annexe, "annotation,scan,x,y,z,chosen-chamber", ["A1,s,3.98,2,1,Annexe"])
+    expect refusal()
+      == `annotations.csv line 1: the heading "chosen-chamber" should be "chosen_chamber"`
+    columns = link_columns.replace("\n", ",Discard reason\n")
+    write_corridor(["s"], ["L1,s,M,0.5,0,0,0 0 0,1,tripod moved"], "A1,s,1,1,1", columns)
+    expect refusal() == `links.csv line 1: the heading "discard reason" should be "discard_reason"`
+  })
+}
