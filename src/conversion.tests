@@ -1,4 +1,5 @@
 import random
+import unicode
 import ./archive
 import ./report
 import ./samples { chamber_table, link_columns, markers, scans }
@@ -177,6 +178,66 @@ test "a remark may have several lines with commas and quotes, unless the first i
       expect output.replace(",{remark}", "").replace(",remark", "") == output_of(sample())
     }
   }
+}
+
+// Each optional column, with its table's number and file.
+const optional_columns = [
+  (2, "links.csv", "discard_reason"),
+  (4, "annotations.csv", "chosen_chamber"),
+]
+
+// Adds columns to one of the sample's tables. "hall" serves as a reason or as a choice.
+fn with_columns(number: Int, headings: [Text]) -> List<List<Text>> {
+  var rows = cells_of(sample()[number])
+  for heading in headings {
+    for row in 0..rows.size {
+      rows[row].push(if row == 0 { heading } else { "hall" })
+    }
+  }
+
+  rows
+}
+
+fn respelt(column: Str, edit rng: random.Rng) -> Text {
+  gaps = [" ", "-", "_", "\t", "\u{a0}", "\u{2010}", "\u{2011}"]
+  var heading = ""
+  for letter in column.replace("_", "").chars {
+    while rng.below(8) == 0 { heading.add(gaps[rng.below(gaps.size)]) }
+    heading.add(if rng.below(4) == 0 { "{letter}".upper_ascii() } else { "{letter}" })
+  }
+
+  heading + gaps[rng.below(gaps.size)]
+}
+
+test "however an optional heading is spaced, it's obeyed or the run stops" (seed: u32) {
+  var rng = random.new(seed)
+  for (number, file, column) in optional_columns {
+    heading = respelt(column, edit rng)
+    if unicode.trim(heading).lower_ascii() == column {
+      expect output_with(number, with_columns(number, [heading]))
+        == output_with(number, with_columns(number, [column]))
+      continue
+    }
+
+    alone = with_columns(number, [heading])
+    for rows in [alone, copy alone[..1], with_columns(number, [column, heading])] {
+      message = output_with(number, cells_of(",,") + rows) catch invalid { invalid.message }
+      expect message.starts_with("{file} line 2: ") and message.ends_with("should be \"{column}\"")
+    }
+  }
+}
+
+test "any other spelling is an ordinary column, and so is the other table's" {
+  (number, heading) = each(
+    (2, "discard reasons"),
+    (2, "discard.reason"),
+    (2, "chosen chamber"),
+    (4, "chosen"),
+    (4, "chamber chosen"),
+    (4, "discard reason"),
+  )
+  expect output_with(number, with_columns(number, [heading])).replace(",{heading}\n", ",remark\n")
+    == output_with(number, with_columns(number, ["remark"]))
 }
 
 test "the team's columns have the same headings in both tables, and none is the archive's" {
