@@ -19,7 +19,7 @@ None.
 13. Scans and annotations are placed as if the discarded links' rows weren't there.
 14. A choice of chamber never changes a site position, or where any other annotation is filed.
 15. The report names every annotation that's filed anywhere but in its chosen chamber.
-16. A survey with no `chosen_chamber` column is converted as if nobody had chosen.
+16. A survey with no `chosen_chamber` column is converted as if nobody had chosen, unless a fault stops the run, as a nearly right heading does.
 17. Ditto marks never lose a row, or give it another's numbers. Either every row is read, or nothing is written.
 
 ## Other rules
@@ -53,6 +53,7 @@ None.
 - Any other fault in a table stops the run at the first one, with its file and line. That includes a repeated name, a marker named like a scan, and an outline that crosses or touches itself.
 - A quoted cell of several lines stops the run if the next thing after its opening quote, apart from spaces, is a comma or the end of the line. That goes for headings too, but not for an empty row. The message is about a stray quote, and has the line where the row starts, unless it's about another fault in that row.
 - A quote that's left open before a word may go unnoticed. The run may also stop, with that same message, where a row's lines look like rows by themselves, but that's only a guess.
+- In a nearly right heading, spaces are of any kind, including tabs and line breaks, and hyphens include U+2010 and U+2011, but not dashes. It stops the run even if its table has no rows.
 - The stated rounding is of site positions to 0.1 mm. Coordinates, and the ends of chains, have to be within 10,000 km of their origin along each axis, so that it holds. Angles are from -360 to 360, and a link's error is at least 0.001 mm. It's rounded to 0.001 mm before chains are compared, and a chain's error is written to 0.001 mm.
 - Names are case-sensitive, and have no control characters. Headings, units and axes may be in either case. Spaces around any of these are ignored, even no-break ones, and so are empty rows, of any length and even above the headings.
 - Names aren't normalized, so ḥ as one character doesn't match h with a dot added, and a link or an annotation that mixes them is reported as naming an unknown scan. A direction mark, which Arabic text may have, counts as a control character and stops the run.

@@ -51,6 +51,9 @@ A folder of five CSV tables in UTF-8, each with a heading row. The site frame is
   - **A chamber that gives way can't be chosen,** so the note on the shrine stays there even if its choice is the hall.
   - If a choice isn't followed, the annotation is filed as if it had none, and the report's last section says why. An unplaced annotation stays unplaced, and isn't listed there.
 
+### Headings
+Case, and spaces around a heading, are ignored. **A nearly right heading stops the run,** even if the right one is there too. That's one in links.csv that differs from `discard_reason` only by spaces, hyphens and underscores, as `Discard reason` does, or one in annotations.csv that so differs from `chosen_chamber`. **Any other spelling is an ordinary column,** so `discard_reasons` discards nothing, and gets no warning.
+
 ### Quotes
 A cell in quotes may have several lines, so CSV takes all that's between two `"` ditto marks for one cell. To catch that, **a quoted cell of several lines stops the run if the next thing after its opening quote, apart from spaces, is a comma or the end of the line.** That holds in every table and its headings, but an empty row is ignored. A ditto mark that a spreadsheet saved as `""""` is just a cell with a quote in it.
 - **A real note that begins that way has to be reworded.** So may one whose lines look like rows of its table.

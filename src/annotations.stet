@@ -33,6 +33,7 @@ pub fn Annotations.read(text: Str, scans: Survey) -> Annotations {
 
   clue = Clue { columns: ["x", "y", "z"] }
   var sheet = Sheet.open("annotations.csv", text, ["annotation", "scan", "x", "y", "z"], clue)
+  choice_column = sheet.optional_column("chosen_chamber")
   var all = List<Annotation>()
   while sheet.next() {
     invariant every name: Text {
@@ -42,7 +43,7 @@ pub fn Annotations.read(text: Str, scans: Survey) -> Annotations {
     }
 
     source = read_source(sheet, scans)
-    chosen = sheet.optional_cell("chosen_chamber")
+    chosen = sheet.optional_cell(choice_column)
     all.push(Annotation { name: sheet.name(), source, chosen, cells: sheet.other_cells() })
   }
 

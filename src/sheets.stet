@@ -13,6 +13,7 @@ fn is_number(cell: Str) -> Bool { cell.to_float() is not none }
 pub type Sheet {
   file: Str,
   columns: List<Text>,
+  headings_line: Size,
   name_at: Size,
   clue: Clue,
   reader: csv.Reader,
@@ -81,7 +82,7 @@ pub fn Sheet.open(file: Str, text: Str, required: [Str], take clue: Clue) -> She
   prove rows.size > 0 and rows[1..] == filled_rows(reader.remaining())
   prove every at in 0..columns.size { columns[at] == unicode.lower(trimmed(rows[0][at])) }
   prove rows[0].find_where(heading => unicode.lower(trimmed(heading)) == required[0]) == name_at
-  sheet = Sheet { file, columns, name_at, clue, reader }
+  sheet = Sheet { file, columns, headings_line: reader.line, name_at, clue, reader }
   if sheet.lines_like_rows() > 0 { fail stray_quote(file, sheet.reader.line) }
   sheet
 }
@@ -201,9 +202,30 @@ pub fn Sheet.name(self) -> Text { unicode.trim(@reader.row[@name_at]) }
 
 pub fn Sheet.cell(self, column: Str) -> Str { unicode.trim(@reader.row[@position_of(column)]) }
 
+// Only `Sheet.optional_column` makes one, so none is read without its check of the headings.
+pub type OptionalColumn { at: Size? }
+
+// Refuses a heading that's nearly right, since its column would be ignored without warning.
+pub fn Sheet.optional_column(self, column: Str) -> OptionalColumn {
+  for heading in @columns {
+    if heading != column and without_spacing(heading) == without_spacing(column) {
+      fail problem_at(@file, @headings_line, "the heading \"{heading}\" should be \"{column}\"")
+    }
+  }
+
+  OptionalColumn { at: @columns.find_where(name => name == column) }
+}
+
+// U+2010 and U+2011 are the hyphens that a word processor may write.
+fn without_spacing(heading: Str) -> Text {
+  unicode
+    .split_where(heading, char => char.is_space() or char is '_' | '-' | '\u{2010}' | '\u{2011}')
+    .join("")
+}
+
 // A column that the table doesn't have is blank in every row.
-pub fn Sheet.optional_cell(self, column: Str) -> Str {
-  if @columns.any(name => name == column) { @cell(column) } else { "" }
+pub fn Sheet.optional_cell(self, column: OptionalColumn) -> Str {
+  if column.at is some(at) { unicode.trim(@reader.row[at]) } else { "" }
 }
 
 fn Sheet.position_of(self, column: Str) -> Size {

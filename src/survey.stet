@@ -212,6 +212,7 @@ fn Survey.add_links(edit self, text: Str) {
 
   columns = ["link", "scan", "reference", "x", "y", "z", "rotation", "error_mm"]
   var sheet = Sheet.open("links.csv", text, columns, Clue { columns: ["x", "y", "z"] })
+  reason_column = sheet.optional_column("discard_reason")
   while sheet.next() {
     invariant every name: Text {
       @links_named(name) + sheet.rows_left(name)
@@ -219,7 +220,7 @@ fn Survey.add_links(edit self, text: Str) {
     }
 
     (scan, reference) = (sheet.cell("scan"), sheet.cell("reference"))
-    reason = sheet.optional_cell("discard_reason")
+    reason = sheet.optional_cell(reason_column)
     if not reason.is_empty() {
       sheet.refuse_merged_rows()
       @discarded.push(DiscardedLink {
