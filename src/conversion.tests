@@ -201,8 +201,9 @@ fn with_columns(number: Int, headings: [Text]) -> List<List<Text>> {
 fn respelt(column: Str, edit rng: random.Rng) -> Text {
   gaps = [" ", "-", "_", "\t", "\u{a0}", "\u{2010}", "\u{2011}"]
   var heading = ""
-  for letter in column.replace("_", "").chars {
+  for letter in column.chars {
     while rng.below(8) == 0 { heading.add(gaps[rng.below(gaps.size)]) }
+    if letter == '_' and rng.below(2) == 0 { continue }
     heading.add(if rng.below(4) == 0 { "{letter}".upper_ascii() } else { "{letter}" })
   }
 
