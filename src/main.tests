@@ -916,3 +916,30 @@ test "a nearly right heading stops the run, and is told its spelling" with scena
     expect refusal() == `links.csv line 1: the heading "discard reason" should be "discard_reason"`
   })
 }
+
+test "a note between a shrine and its hall's wall isn't filed next door" with scenarios {
+  with_survey(() => {
+    rooms = hall_and_annexe[..] + ["Shrine,0,2,3 1;3.92 1;3.92 2;3 2"]
+    write_rooms(rooms, columns_with_choice, [
+      "A1,s,3.965,1.5,1,",
+      "A2,s,3.965,1.5,1,Hall",
+      "A3,s,3.965,1.5,1,Annexe",
+      "A4,s,3.975,1.5,1,",
+      "A5,s,4.02,1.5,1,",
+    ])
+    expect annotation_report(1) == [
+      "Annotations: 5 filed (5 near a boundary), 0 unplaced",
+      "",
+      "Annotations within 50.0 mm of a second chamber:",
+      "  A5: filed in Annexe, but also near Hall",
+      "  A4: filed in Hall, but also near Annexe",
+      "  A1: filed in Shrine, but also near Annexe, Hall",
+      "  A2: filed in Shrine, but also near Annexe, Hall",
+      "",
+      "Chamber choices that weren't followed:",
+      "  A2: it's in or near Shrine, which is inside Hall",
+    ]
+    expect rows_of("boundaries.csv").has(`A1,Shrine,between chambers,-45.0,"Annexe, Hall"`)
+    expect rows_of("boundaries.csv").has(`A3,Annexe,between chambers,-35.0,"Hall, Shrine"`)
+  })
+}
