@@ -329,7 +329,13 @@ fn Block.is_inside(self, outer: Block) -> Bool {
 fn model_filing(blocks: [Block], point: [Int], choice: Str = "") -> (Text, Text)? {
   candidates = blocks.filter(block => block.squared_depth(point) >= -4)
   staying = candidates.filter(block => not candidates.any(inner => inner.is_inside(block)))
-  home = try staying.max_by(block => (block.name == choice, block.squared_depth(point)))
+  var home = try candidates.max_by(block => block.squared_depth(point))
+  while not staying.has(home) {
+    inner = candidates.filter(block => block.is_inside(home))
+    home = inner.max_by(block => block.squared_depth(point)) else panic("it gives way")
+  }
+
+  if staying.first_where(block => block.name == choice) is some(chosen) { home = chosen }
   others = candidates.filter(
     block => block != home
       and not blocks.any(inner => inner.is_inside(block) and inner.squared_depth(point) > 4)
@@ -458,5 +464,23 @@ test "a choice moves nothing, and only refiles its own annotation or else is rep
     if home == choice { continue }
     expect done.chambers_of(at) == plain.chambers_of(at)
     expect listed.count(line => line.starts_with("{note_name(at)}: ")) == Int(choice != "")
+  }
+}
+
+// Whether this is `outer`, or is inside it, or inside that in turn.
+fn Block.is_within(self, outer: Block, blocks: [Block]) -> Bool {
+  self == outer or blocks.any(next => @is_inside(next) and next.is_within(outer, blocks))
+}
+
+test "only a choice takes an annotation anywhere but into its deepest candidate" (seed: u32) {
+  var rng = random.new(seed)
+  scene = Scene.random(edit rng)
+  choices = random_choices(edit rng, scene.points.size)
+  done = scene.converted(edit rng, choices)
+  for at, point in scene.points {
+    filed = done.filed_note(at) else continue
+    home = scene.blocks[filed.home.chamber]
+    deepest = scene.blocks.max_by(block => block.squared_depth(point)) else panic("there are six")
+    expect home.name == choices[at] or home.is_within(deepest, scene.blocks)
   }
 }
