@@ -21,6 +21,7 @@ None.
 15. The report names every annotation that's filed anywhere but in its chosen chamber.
 16. A survey with no `chosen_chamber` column is converted as if nobody had chosen, unless a fault stops the run, as a nearly right heading does.
 17. Ditto marks never lose a row, or give it another's numbers. Either every row is read, or nothing is written.
+18. Unless its choice is followed, an annotation leaves its deepest candidate only for a chamber inside that one, or inside that in turn.
 
 ## Other rules
 - The survey and the archive are folders of CSV tables, as README.md describes them.
@@ -44,7 +45,7 @@ None.
 - A chamber that only touches another may be inside it, as a false door is that's 40 mm deep and drawn against its hall's wall.
 - Volumes are compared exactly, from the corners and the height rounded to 0.001 mm. Of two chambers with the same volume, neither is inside the other.
 - Each pair of chambers is judged by itself. A chest that sticks out of its niche, which sticks out of its hall, can be inside the niche and not inside the hall.
-- An annotation's candidates are the chambers that it's in or within the margin of. A candidate gives way if another is inside it, even one that gives way itself. Of those that don't give way, the chosen chamber wins, or else the deepest, and a tie goes to the first by name.
+- An annotation's candidates are the chambers that it's in or within the margin of. A candidate gives way if another is inside it, even one that gives way itself. The chosen chamber wins if it's a candidate that doesn't give way. Otherwise filing starts from the deepest of all the candidates, and moves to the deepest inside that, until one doesn't give way. At each step a tie goes to the first by name.
 - `chosen_chamber` is matched like any other name, and a blank is no choice. It's carried along as it was written.
 - A choice isn't followed if no chamber has that name, if that chamber isn't a candidate, or if it gives way. The annotation is then filed and reported as if it had no choice, and the exit code is 1. The report's last section lists these by the annotation's name, with the reason. For a chamber that gives way, that's like `it's in or near Shrine, which is inside Hall`, and names the first such candidate by name.
 - An unplaced annotation stays unplaced whatever its choice, and is only listed as unplaced.

@@ -46,7 +46,7 @@ A folder of five CSV tables in UTF-8, each with a heading row. The site frame is
 - **A chamber** is an `outline` of east and north corners, as in `0 0; 4 0; 4 3; 0 3`, between two heights.
   - It's **inside** another if its volume is smaller, and each of its corners and the middle of each of its walls, at both floor and ceiling, is in the other or within the margin of it. There may be any number of levels.
   - **Only those points are looked at.** So a chamber counts as inside even if a wall sticks out between them, as it may across a gap in a U-shaped hall.
-- **An annotation's** `x`, `y` and `z` are in its scan's unit and axes. Its candidates are the chambers that it's in or within the margin of, since a note on a wall may fall just outside. A candidate gives way if another is inside it, and the annotation is filed in the deepest of the rest. So a note on a shrine's outer face goes to the shrine, and not to its hall.
+- **An annotation's** `x`, `y` and `z` are in its scan's unit and axes. Its candidates are the chambers that it's in or within the margin of, since a note on a wall may fall just outside. A candidate gives way if another is inside it. The annotation starts in the deepest of all its candidates. If that gives way, it moves to the deepest of those inside it, and so on, and is filed in the first that doesn't give way. A tie goes to the first by name. So a note on a shrine's outer face goes to the shrine, and not to its hall or the room next door.
   - A name in `chosen_chamber` **files it in that chamber,** if that's a candidate, even if it's deeper in another. The report then doesn't list it as near a second chamber. A blank is no choice.
   - **A chamber that gives way can't be chosen,** so the note on the shrine stays there even if its choice is the hall.
   - If a choice isn't followed, the annotation is filed as if it had none, and the report's last section says why. An unplaced annotation stays unplaced, and isn't listed there.

@@ -177,9 +177,9 @@ spec fn is_true_refusal(
   }
 }
 
-// Its candidates are the chambers that it's in or near. Of those that don't give way, its home is
-// the chosen one, or else the deepest, or the first of those that tie. Its others are the rest of
-// the candidates that aren't left out.
+// Its candidates are the chambers that it's in or near. Its home is the chosen one, if that doesn't
+// give way, or else where it ends up from the deepest. Its others are the rest of the candidates
+// that aren't left out.
 pub spec fn is_in_right_chamber(
   rooms: [Chamber],
   margin: Millimetres,
@@ -190,6 +190,8 @@ pub spec fn is_in_right_chamber(
 
   is_measured(rooms, margin, one.position, one.home)
     and not gives_way(rooms, margin, one.position, one.home.chamber)
+    and (is_chosen(rooms, chosen, one.home.chamber)
+      or home_without_choice(rooms, margin, one.position) == one.home)
     and (every other in one.others {
       is_measured(rooms, margin, one.position, other)
         and other.chamber != one.home.chamber
@@ -197,12 +199,67 @@ pub spec fn is_in_right_chamber(
     })
     and every chamber, room in rooms {
       if chamber != one.home.chamber and depth_if_near(room, one.position, margin) is some(depth) {
-        (beats(rooms, chosen, one.home, chamber, depth)
+        (is_chosen(rooms, chosen, one.home.chamber)
+            or not is_chosen(rooms, chosen, chamber)
             or gives_way(rooms, margin, one.position, chamber))
           and (one.others.has(Nearby { chamber, depth })
             or is_left_out(rooms, margin, one.position, chamber))
       }
     }
+}
+
+spec fn home_without_choice(rooms: [Chamber], margin: Millimetres, position: Point) -> Nearby? {
+  start = try deepest_candidate(rooms, margin, position, none, rooms.size)
+  ends_up_in(rooms, margin, position, start)
+}
+
+// Where an annotation stops, if it keeps moving to the deepest candidate inside the one it's at.
+spec fn ends_up_in(rooms: [Chamber], margin: Millimetres, position: Point, from: Nearby) -> Nearby {
+  decreases count_smaller(rooms, from.chamber)
+
+  next = deepest_candidate(rooms, margin, position, from.chamber, rooms.size) else return from
+  ends_up_in(rooms, margin, position, next)
+}
+
+spec fn count_smaller(rooms: [Chamber], chamber: Int) -> Int {
+  outer = rooms.get(chamber) else return 0
+  rooms.count(room => room.volume.value() < outer.volume.value())
+}
+
+// The deepest candidate among the first `count` chambers, or the first of those that tie. With an
+// `outer`, only the chambers inside that one are looked at.
+spec fn deepest_candidate(
+  rooms: [Chamber],
+  margin: Millimetres,
+  position: Point,
+  outer: Size?,
+  count: Size,
+) -> Nearby? {
+  require count <= rooms.size
+  claim if result is some(best) {
+    best.chamber < count
+      and is_measured(rooms, margin, position, best)
+      and is_eligible(rooms, margin, outer, best.chamber)
+  }
+
+  claim every chamber in 0..count {
+    if is_eligible(rooms, margin, outer, chamber)
+        and depth_if_near(rooms[chamber], position, margin) is some(depth) {
+      result is some(best)
+        and (depth < best.depth or (depth == best.depth and chamber >= best.chamber))
+    }
+  }
+
+  if count == 0 { return none }
+  chamber = count - 1
+  earlier = deepest_candidate(rooms, margin, position, outer, chamber)
+  depth = depth_if_near(rooms[chamber], position, margin) else return earlier
+  if not is_eligible(rooms, margin, outer, chamber) { return earlier }
+  if earlier is some(best) and best.depth >= depth { earlier } else { Nearby { chamber, depth } }
+}
+
+spec fn is_eligible(rooms: [Chamber], margin: Millimetres, outer: Size?, chamber: Int) -> Bool {
+  if outer is some(holder) { holds(rooms, margin, holder, chamber) } else { true }
 }
 
 spec fn beats(rooms: [Chamber], chosen: Str, home: Nearby, rival: Int, depth: Millimetres) -> Bool {
@@ -326,20 +383,7 @@ fn file_one(annotation: Size, position: Point, chosen: Str, edit nested: Nesting
   }
 
   for near in nearby { nested.look_into(near.chamber) }
-  remaining = without_holders(nearby, nearby, nested)
-
-  prove every near in nearby {
-    remaining.has(near) == not gives_way(nested.rooms, nested.margin, position, near.chamber)
-  }
-
-  // The smallest candidate never gives way, so nesting can't leave an annotation unplaced.
-  prove remaining.has(nearby[smallest(nearby, nested.rooms)])
-  home = chosen_among(remaining, chosen, nested.rooms) else try deepest(remaining)
-  prove remaining.has(home)
-  prove every near in remaining {
-    if near.chamber != home.chamber { beats(nested.rooms, chosen, home, near.chamber, near.depth) }
-  }
-
+  home = followed_choice(nearby, chosen, nested) else move_inward(first, nearby, nested)
   well_inside = nearby.filter(near => near.depth > nested.margin)
   others =
     without_holders(nearby, well_inside, nested).filter(other => other.chamber != home.chamber)
@@ -373,22 +417,34 @@ fn chosen_among(nearby: [Nearby], chosen: Str, rooms: [Chamber]) -> Nearby? {
   nearby.first_where(near => rooms[near.chamber].name == chosen)
 }
 
-// The place in `nearby` of a chamber with the least volume.
-spec fn smallest(nearby: [Nearby], rooms: [Chamber]) -> Int {
-  require not nearby.is_empty(), every near in nearby { near.chamber < rooms.size }
-  claim 0 <= result < nearby.size
-  claim every near in nearby {
-    rooms[nearby[result].chamber].volume.value() <= rooms[near.chamber].volume.value()
+// The chosen candidate, unless it gives way.
+fn followed_choice(nearby: [Nearby], chosen: Str, nested: Nesting) -> Nearby? {
+  home = try chosen_among(nearby, chosen, nested.rooms)
+  inner = nested.inner[home.chamber]
+  if nearby.any(near => inner.has(near.chamber)) { none } else { home }
+}
+
+// Moves to the deepest candidate inside `start`, and so on, until one doesn't give way.
+fn move_inward(start: Nearby, nearby: [Nearby], nested: Nesting) -> Nearby {
+  var home = start, deepest_last = nearby.sorted_by(near => (near.depth, -near.chamber))
+  loop {
+    home = last_inside(home.chamber, edit deepest_last, nested) else return home
+  }
+}
+
+// Finds the last candidate that's inside `outer`. On the way it drops those that are no smaller,
+// since no later move can go to them, and with many levels each move would pass them all again.
+fn last_inside(outer: Size, edit candidates: List<Nearby>, nested: Nesting) -> Nearby? {
+  inner = nested.inner[outer]
+  for at in reverse 0..candidates.size {
+    near = candidates[at]
+    if inner.has(near.chamber) { return near }
+    if nested.rooms[near.chamber].volume.compare(nested.rooms[outer].volume) >= 0 {
+      candidates.remove(at)
+    }
   }
 
-  last = nearby.size - 1
-  if last == 0 { return 0 }
-  best = smallest(nearby[..last], rooms)
-  if rooms[nearby[last].chamber].volume.value() < rooms[nearby[best].chamber].volume.value() {
-    last
-  } else {
-    best
-  }
+  none
 }
 
 // Returns the chambers of `nearby` that have none of `held` inside them.

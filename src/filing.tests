@@ -80,16 +80,30 @@ test "a chamber gives way even to one that gives way itself" {
   expect filed_among([hall, chest], vec3(9.2, 2.5, 1.5)).0 == "hall"
 }
 
-test "a chamber that only overlaps competes with the inner one, and not with the one that gave way" {
+test "a chamber that only overlaps competes with the hall, and not with the hall's shrine" {
   pit = "pit,-1,1,2 2; 4 2; 4 4; 2 4"
-  expect filed_among([hall, shrine, pit], vec3(3.1, 3.0, 0.5)).0 == "pit"
-  expect filed_among([hall, shrine, pit], vec3(3.9, 3.0, 0.5)).0 == "shrine"
+  expect filed_among([hall, shrine, pit], vec3(3.1, 3.0, 0.4999)).0 == "pit"
+  expect filed_among([hall, shrine, pit], vec3(each(3.1, 3.9), 3.0, each(0.5, 0.6))).0 == "shrine"
+}
+
+test "an annotation moves inward a step at a time, and a tie at any step goes to the first by name" {
+  rooms = [
+    hall,
+    "east,0,2,5 2; 7 2; 7 4; 5 4",
+    "west,0,2,3 2; 5 2; 5 4; 3 4",
+    "vase,0,2,5.04 2.5; 6 2.5; 6 3.5; 5.04 3.5",
+    "jar,0,2,4 2.5; 4.99 2.5; 4.99 3.5; 4 3.5",
+  ]
+  expect filed_among(rooms, vec3(each(5.0, 5.01), 3.0, 1.0)) == ("vase", "east hall jar west")
+  expect filed_among(rooms, vec3(4.9999, 3.0, 1.0)) == ("jar", "east hall vase west")
 }
 
 test "a chamber is left out by any that's inside it, wherever the annotation is filed" {
   pit = "pit,-1,1,2 2; 4 2; 4 4; 2 4"
-  expect filed_among([hall, shrine, pit], vec3(3.1, 3.0, 0.5)) == ("pit", "shrine")
-  expect filed_among([hall, shrine, pit], vec3(3.05, 3.0, 0.5)) == ("pit", "hall shrine")
+  expect filed_among([hall, shrine, pit], vec3(3.1, 3.0, 0.4)) == ("pit", "shrine")
+  expect filed_among([hall, shrine, pit], vec3(3.05, 3.0, 0.4)) == ("pit", "hall shrine")
+  expect filed_among([hall, shrine, pit], vec3(3.1, 3.0, 0.5)) == ("shrine", "pit")
+  expect filed_among([hall, shrine, pit], vec3(3.05, 3.0, 0.5)) == ("shrine", "hall pit")
 }
 
 test "a chamber isn't left out by one that's only inside a third" {
@@ -114,5 +128,6 @@ test "a choice never takes an annotation from a chamber that's inside the chosen
 test "a chosen chamber may overlap an inner one, and the same others are left out" {
   pit = "pit,-1,1,2 2; 4 2; 4 4; 2 4"
   expect filed_among([hall, shrine, pit], vec3(3.9, 3.0, 0.5), "pit") == ("pit", "shrine")
-  expect filed_among([hall, shrine, pit], vec3(3.05, 3.0, 0.5), "shrine") == ("shrine", "hall pit")
+  expect filed_among([hall, shrine, pit], vec3(3.05, 3.0, each(0.4, 0.5)), "shrine")
+    == ("shrine", "hall pit")
 }
