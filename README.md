@@ -93,10 +93,11 @@ A cell in quotes may have several lines, so CSV takes all that's between two `"`
 - **Vetting.** It only discards a link that conflicts with two routes that don't conflict with each other.
   - Only tested: finding and measuring those routes, that they're the most trustworthy ones left, and that they're the ones named. So is that every outvoted link is found, and that vetting runs just with `--vet`, by the options' limits.
 - **Annotations.** Each one has exactly one row, in annotations.csv or in unplaced.csv. The row's position is the one that its own scan gives it, and is blank if that scan has no chain. It's only unplaced for a true reason: its scan is unknown or unanchored, a coordinate is blank, or no chamber was found within the margin.
-- **Filing.** Of an annotation's candidates that don't give way, it's filed in the chosen one, or else the deepest.
+- **Filing.** An annotation is filed in its chosen chamber, if that's a candidate that doesn't give way. Otherwise it's filed where moving inward from its deepest candidate ends, with the deepest taken at each step.
+  - Unless its choice is followed, it leaves its deepest candidate only for a chamber that was found to be inside that one, or inside that in turn.
   - Whatever was chosen, it's never filed in a hall while it's in or near a chamber that was found to be inside that hall.
   - It has a row in boundaries.csv, unless it's more than the margin inside its chamber and there's no other candidate to name.
-  - Only tested: finding which chambers a point is in or near, and how deep, and which chambers are inside others. So is all that a row of boundaries.csv says after the annotation's name.
+  - Only tested: finding which chambers a point is in or near, and how deep, and which chambers are inside others. So is putting the chambers in order of name, which settles ties, and all that a row of boundaries.csv says after the annotation's name.
 - **Choices.** No choice changes a position, or where any other annotation is filed. If an annotation is filed anywhere but in its chosen chamber, it's where it would be with no choice, and a line that names it is made for the report.
   - Only tested: reading the choice from its cell, the reason that the line prints, and putting those lines in order and into the report.
 - **Saving.** A table's CSV text reads back as exactly its rows. The command changes files only by saving the archive's folder, once, and never asks to replace what's there.

@@ -177,9 +177,8 @@ spec fn is_true_refusal(
   }
 }
 
-// Its candidates are the chambers that it's in or near. Its home is the chosen one, if that doesn't
-// give way, or else where it ends up from the deepest. Its others are the rest of the candidates
-// that aren't left out.
+// Its candidates are the chambers that it's in or near. One is its home, and its others are the
+// rest of them that aren't left out.
 pub spec fn is_in_right_chamber(
   rooms: [Chamber],
   margin: Millimetres,
@@ -188,10 +187,7 @@ pub spec fn is_in_right_chamber(
 ) -> Bool {
   opaque
 
-  is_measured(rooms, margin, one.position, one.home)
-    and not gives_way(rooms, margin, one.position, one.home.chamber)
-    and (is_chosen(rooms, chosen, one.home.chamber)
-      or home_without_choice(rooms, margin, one.position) == one.home)
+  is_right_home(rooms, margin, chosen, one.position, one.home)
     and (every other in one.others {
       is_measured(rooms, margin, one.position, other)
         and other.chamber != one.home.chamber
@@ -199,67 +195,73 @@ pub spec fn is_in_right_chamber(
     })
     and every chamber, room in rooms {
       if chamber != one.home.chamber and depth_if_near(room, one.position, margin) is some(depth) {
-        (is_chosen(rooms, chosen, one.home.chamber)
-            or not is_chosen(rooms, chosen, chamber)
-            or gives_way(rooms, margin, one.position, chamber))
-          and (one.others.has(Nearby { chamber, depth })
-            or is_left_out(rooms, margin, one.position, chamber))
+        one.others.has(Nearby { chamber, depth })
+          or is_left_out(rooms, margin, one.position, chamber)
       }
     }
 }
 
-spec fn home_without_choice(rooms: [Chamber], margin: Millimetres, position: Point) -> Nearby? {
-  start = try deepest_candidate(rooms, margin, position, none, rooms.size)
-  ends_up_in(rooms, margin, position, start)
+// It's the chosen candidate, unless that gives way, or else where moving inward ends.
+spec fn is_right_home(
+  rooms: [Chamber],
+  margin: Millimetres,
+  chosen: Str,
+  position: Point,
+  home: Nearby,
+) -> Bool {
+  is_measured(rooms, margin, position, home)
+    and not gives_way(rooms, margin, position, home.chamber)
+    and if not is_chosen(rooms, chosen, home.chamber) {
+      ends_up_in(rooms, margin, position, home) and every chamber, room in rooms {
+        if is_chosen(rooms, chosen, chamber) and depth_if_near(room, position, margin) is not none {
+          gives_way(rooms, margin, position, chamber)
+        }
+      }
+    }
 }
 
-// Where an annotation stops, if it keeps moving to the deepest candidate inside the one it's at.
-spec fn ends_up_in(rooms: [Chamber], margin: Millimetres, position: Point, from: Nearby) -> Nearby {
-  decreases count_smaller(rooms, from.chamber)
+// The chambers that an annotation passes through as it's filed.
+spec data Way { steps: List<Nearby> }
 
-  next = deepest_candidate(rooms, margin, position, from.chamber, rooms.size) else return from
-  ends_up_in(rooms, margin, position, next)
+spec fn ends_up_in(rooms: [Chamber], margin: Millimetres, position: Point, home: Nearby) -> Bool {
+  opaque
+
+  any way: Way {
+    is_way_inward(rooms, margin, position, way) and way.steps.last() == home
+  }
 }
 
-spec fn count_smaller(rooms: [Chamber], chamber: Int) -> Int {
-  outer = rooms.get(chamber) else return 0
-  rooms.count(room => room.volume.value() < outer.volume.value())
+// It starts at the deepest candidate, and each step is to the deepest of those inside the last.
+spec fn is_way_inward(rooms: [Chamber], margin: Millimetres, position: Point, way: Way) -> Bool {
+  every step, near in way.steps {
+    depth_at_step(rooms, margin, position, way, step, near.chamber) == near.depth
+      and every chamber in 0..rooms.size {
+        if depth_at_step(rooms, margin, position, way, step, chamber) is some(depth) {
+          not is_ahead(Nearby { chamber, depth }, near)
+        }
+      }
+  }
 }
 
-// The deepest candidate among the first `count` chambers, or the first of those that tie. With an
-// `outer`, only the chambers inside that one are looked at.
-spec fn deepest_candidate(
+// A chamber's depth, if it's a candidate that this step of the way may go to. It asks whether each
+// call returns, since `ends_up_in` needs a value for every way, even one that the code never takes.
+spec fn depth_at_step(
   rooms: [Chamber],
   margin: Millimetres,
   position: Point,
-  outer: Size?,
-  count: Size,
-) -> Nearby? {
-  require count <= rooms.size
-  claim if result is some(best) {
-    best.chamber < count
-      and is_measured(rooms, margin, position, best)
-      and is_eligible(rooms, margin, outer, best.chamber)
+  way: Way,
+  step: Int,
+  chamber: Int,
+) -> Millimetres? {
+  room = try rooms.get(chamber)
+  if way.steps.get(step - 1) is some(from) {
+    outer = try rooms.get(from.chamber)
+    if not (chambers.is_inside(room, outer, margin) returns _) { return none }
+    if not chambers.is_inside(room, outer, margin) { return none }
   }
 
-  claim every chamber in 0..count {
-    if is_eligible(rooms, margin, outer, chamber)
-        and depth_if_near(rooms[chamber], position, margin) is some(depth) {
-      result is some(best)
-        and (depth < best.depth or (depth == best.depth and chamber >= best.chamber))
-    }
-  }
-
-  if count == 0 { return none }
-  chamber = count - 1
-  earlier = deepest_candidate(rooms, margin, position, outer, chamber)
-  depth = depth_if_near(rooms[chamber], position, margin) else return earlier
-  if not is_eligible(rooms, margin, outer, chamber) { return earlier }
-  if earlier is some(best) and best.depth >= depth { earlier } else { Nearby { chamber, depth } }
-}
-
-spec fn is_eligible(rooms: [Chamber], margin: Millimetres, outer: Size?, chamber: Int) -> Bool {
-  if outer is some(holder) { holds(rooms, margin, holder, chamber) } else { true }
+  if depth_if_near(room, position, margin) returns depth { return depth }
+  none
 }
 
 spec fn beats(rooms: [Chamber], chosen: Str, home: Nearby, rival: Int, depth: Millimetres) -> Bool {
@@ -284,6 +286,31 @@ pub proof fn inner_chambers_lose_nothing(
     if chambers.is_inside(room, rooms[one.home.chamber], margin) {
       depth_if_near(room, one.position, margin) is none
     }
+  }
+}
+
+// Only a choice can take an annotation from its deepest candidate to the room next door.
+pub proof fn nothing_moves_next_door(
+  rooms: [Chamber],
+  margin: Millimetres,
+  chosen: Str,
+  one: Filed,
+  start: Nearby,
+) {
+  require is_in_right_chamber(rooms, margin, chosen, one)
+  require is_measured(rooms, margin, one.position, start)
+  require every chamber, room in rooms {
+    if depth_if_near(room, one.position, margin) is some(depth) {
+      not is_ahead(Nearby { chamber, depth }, start)
+    }
+  }
+
+  claim is_chosen(rooms, chosen, one.home.chamber) or any way: Way {
+    way.steps.first() == start
+      and way.steps.last() == one.home
+      and every step in 1..way.steps.size {
+        holds(rooms, margin, way.steps[step - 1].chamber, way.steps[step].chamber)
+      }
   }
 }
 
@@ -319,6 +346,44 @@ pub proof fn own_choice_decides(
   require is_in_right_chamber(rooms, margin, chosen, again)
   require identical(one.position, again.position)
   claim rooms[one.home.chamber].name == rooms[again.home.chamber].name
+
+  prove every way: Way {
+    every other: Way {
+      if is_way_inward(rooms, margin, one.position, way)
+          and is_way_inward(rooms, margin, one.position, other)
+          and 0 < way.steps.size <= other.steps.size {
+        way.steps.last() == other.steps.last()
+          or gives_way(rooms, margin, one.position, way.steps[way.steps.size - 1].chamber)
+      }
+    }
+  } by {
+    ways_inward_agree(rooms, margin, one.position, way, other, way.steps.size - 1)
+    prove if way.steps.size < other.steps.size {
+      holds(
+        rooms,
+        margin,
+        way.steps[way.steps.size - 1].chamber,
+        other.steps[way.steps.size].chamber,
+      ) and is_measured(rooms, margin, one.position, other.steps[way.steps.size])
+    }
+  }
+}
+
+proof fn ways_inward_agree(
+  rooms: [Chamber],
+  margin: Millimetres,
+  position: Point,
+  way: Way,
+  other: Way,
+  step: Int,
+) {
+  require is_way_inward(rooms, margin, position, way), is_way_inward(rooms, margin, position, other)
+  require 0 <= step < min(way.steps.size, other.steps.size)
+  claim way.steps[step] == other.steps[step]
+
+  if step > 0 {
+    ways_inward_agree(rooms, margin, position, way, other, step - 1)
+  }
 }
 
 // An annotation that isn't in its chosen chamber is where it would be with no choice.
@@ -376,14 +441,16 @@ fn file_one(annotation: Size, position: Point, chosen: Str, edit nested: Nesting
   }
 
   nearby = chambers_near(position, nested.rooms, nested.margin)
-  first = try deepest(nearby)
-  if nearby.size == 1 {
-    choice = outcome_of(chosen, position, first, nested)
-    return Filed { annotation, position, home: first, others: [], choice }
+  if nearby.is_empty() { return none }
+  if nearby is [only] {
+    prove is_way_inward(nested.rooms, nested.margin, position, Way { steps: [only] })
+    choice = outcome_of(chosen, position, only, nested)
+    return Filed { annotation, position, home: only, others: [], choice }
   }
 
   for near in nearby { nested.look_into(near.chamber) }
-  home = followed_choice(nearby, chosen, nested) else move_inward(first, nearby, nested)
+  prove are_candidates(nested.rooms, nested.margin, position, nearby)
+  home = home_among(nearby, proof_only(position), chosen, nested)
   well_inside = nearby.filter(near => near.depth > nested.margin)
   others =
     without_holders(nearby, well_inside, nested).filter(other => other.chamber != home.chamber)
@@ -417,26 +484,75 @@ fn chosen_among(nearby: [Nearby], chosen: Str, rooms: [Chamber]) -> Nearby? {
   nearby.first_where(near => rooms[near.chamber].name == chosen)
 }
 
-// The chosen candidate, unless it gives way.
-fn followed_choice(nearby: [Nearby], chosen: Str, nested: Nesting) -> Nearby? {
-  home = try chosen_among(nearby, chosen, nested.rooms)
-  inner = nested.inner[home.chamber]
-  if nearby.any(near => inner.has(near.chamber)) { none } else { home }
+fn home_among(
+  nearby: [Nearby],
+  position: ProofOnly<Point>,
+  chosen: Str,
+  nested: Nesting,
+) -> Nearby {
+  proved require are_candidates(nested.rooms, nested.margin, position, nearby)
+  proved require not nearby.is_empty()
+  claim is_right_home(nested.rooms, nested.margin, chosen, position, result)
+
+  for at, near in nearby {
+    invariant every earlier in nearby[..at] {
+      if is_chosen(nested.rooms, chosen, earlier.chamber) {
+        gives_way(nested.rooms, nested.margin, position, earlier.chamber)
+      }
+    }
+
+    if chosen.is_empty() or nested.rooms[near.chamber].name != chosen { continue }
+    inner = nested.inner[near.chamber]
+    if not nearby.any(other => inner.has(other.chamber)) { return near }
+  }
+
+  move_inward(nearby, position, nested)
 }
 
-// Moves to the deepest candidate inside `start`, and so on, until one doesn't give way.
-fn move_inward(start: Nearby, nearby: [Nearby], nested: Nesting) -> Nearby {
-  var home = start, deepest_last = nearby.sorted_by(near => (near.depth, -near.chamber))
+// Moves from the deepest candidate to the deepest inside it, and so on, until one doesn't give way.
+fn move_inward(nearby: [Nearby], position: ProofOnly<Point>, nested: Nesting) -> Nearby {
+  proved require are_candidates(nested.rooms, nested.margin, position, nearby)
+  proved require not nearby.is_empty()
+  claim is_measured(nested.rooms, nested.margin, position, result)
+  claim ends_up_in(nested.rooms, nested.margin, position, result)
+  claim not gives_way(nested.rooms, nested.margin, position, result.chamber)
+
+  var deepest_last = nearby.sorted_by(near => (near.depth, -near.chamber))
+  var home = deepest_last[deepest_last.size - 1]
+  spec var way = Way { steps: [home] }
   loop {
+    invariant are_deepest_last(deepest_last)
+    invariant keeps_smaller(nested.rooms, home.chamber, nearby, deepest_last)
+    invariant is_way_inward(nested.rooms, nested.margin, position, way) and way.steps.last() == home
+
     home = last_inside(home.chamber, edit deepest_last, nested) else return home
+    spec way = Way { steps: way.steps + [home] }
   }
 }
 
 // Finds the last candidate that's inside `outer`. On the way it drops those that are no smaller,
 // since no later move can go to them, and with many levels each move would pass them all again.
 fn last_inside(outer: Size, edit candidates: List<Nearby>, nested: Nesting) -> Nearby? {
+  proved require are_deepest_last(candidates)
+  claim are_deepest_last(candidates)
+  claim keeps_smaller(nested.rooms, outer, old candidates, candidates)
+  claim if result is some(best) {
+    (old candidates).has(best) and holds(nested.rooms, nested.margin, outer, best.chamber)
+  }
+
+  claim every near in old candidates {
+    if holds(nested.rooms, nested.margin, outer, near.chamber) {
+      result is some(best) and not is_ahead(near, best)
+    }
+  }
+
   inner = nested.inner[outer]
   for at in reverse 0..candidates.size {
+    invariant at <= candidates.size and candidates[..at] == (old candidates)[..at]
+    invariant are_deepest_last(candidates)
+    invariant keeps_smaller(nested.rooms, outer, old candidates, candidates)
+    invariant every near in (old candidates)[at..] { not inner.has(near.chamber) }
+
     near = candidates[at]
     if inner.has(near.chamber) { return near }
     if nested.rooms[near.chamber].volume.compare(nested.rooms[outer].volume) >= 0 {
@@ -447,6 +563,43 @@ fn last_inside(outer: Size, edit candidates: List<Nearby>, nested: Nesting) -> N
   none
 }
 
+spec fn is_ahead(one: Nearby, other: Nearby) -> Bool {
+  one.depth > other.depth or (one.depth == other.depth and one.chamber < other.chamber)
+}
+
+spec fn are_deepest_last(nearby: [Nearby]) -> Bool {
+  every later in 0..nearby.size {
+    every at in 0..later { not is_ahead(nearby[at], nearby[later]) }
+  }
+}
+
+spec fn is_smaller(rooms: [Chamber], one: Int, other: Int) -> Bool {
+  0 <= one < rooms.size
+    and 0 <= other < rooms.size
+    and rooms[one].volume.value() < rooms[other].volume.value()
+}
+
+// `kept` is part of `all`, and has each of its chambers that's smaller than `outer`.
+spec fn keeps_smaller(rooms: [Chamber], outer: Int, all: [Nearby], kept: [Nearby]) -> Bool {
+  (every near in kept { all.has(near) }) and every near in all {
+    if is_smaller(rooms, near.chamber, outer) { kept.has(near) }
+  }
+}
+
+spec fn are_candidates(
+  rooms: [Chamber],
+  margin: Millimetres,
+  position: Point,
+  nearby: [Nearby],
+) -> Bool {
+  (every near in nearby { is_measured(rooms, margin, position, near) })
+    and every chamber, room in rooms {
+      if depth_if_near(room, position, margin) is some(depth) {
+        nearby.has(Nearby { chamber, depth })
+      }
+    }
+}
+
 // Returns the chambers of `nearby` that have none of `held` inside them.
 fn without_holders(nearby: [Nearby], held: [Nearby], nested: Nesting) -> List<Nearby> {
   claim every near: Nearby {
@@ -455,8 +608,6 @@ fn without_holders(nearby: [Nearby], held: [Nearby], nested: Nesting) -> List<Ne
         not holds(nested.rooms, nested.margin, near.chamber, each.chamber)
       })
   }
-
-  claim if are_in_order(nearby) { are_in_order(result) }
 
   // With many levels, this order lets each search end at once.
   innermost_first = held.sorted_by(each => nested.inner[each.chamber].size)
@@ -474,37 +625,13 @@ fn chambers_near(position: Point, rooms: [Chamber], margin: Millimetres) -> List
     }
   }
 
-  claim are_in_order(result)
-
   var nearby = List<Nearby>()
   for chamber, room in rooms {
-    invariant every near in nearby { near.chamber < chamber }
-
     depth = depth_if_near(room, position, margin) else continue
     nearby.push(Nearby { chamber, depth })
   }
 
   nearby
-}
-
-spec fn are_in_order(nearby: [Nearby]) -> Bool {
-  every later in 0..nearby.size {
-    every at in 0..later { nearby[at].chamber < nearby[later].chamber }
-  }
-}
-
-// A tie goes to the first.
-fn deepest(nearby: [Nearby]) -> Nearby? {
-  claim (result is none) == nearby.is_empty()
-  claim if result is some(home) {
-    nearby.has(home) and every other in nearby { other.depth <= home.depth }
-  }
-
-  claim if result is some(home) and are_in_order(nearby) {
-    every other in nearby { other.depth < home.depth or other.chamber >= home.chamber }
-  }
-
-  nearby.min_by(each => -each.depth)
 }
 
 // Why an annotation's chamber may be in doubt.
