@@ -943,3 +943,11 @@ test "a note between a shrine and its hall's wall isn't filed next door" with sc
     expect rows_of("boundaries.csv").has(`A3,Annexe,between chambers,-35.0,"Hall, Shrine"`)
   })
 }
+
+test "a letter that isn't UTF-8 is reported with its line" with scenarios {
+  with_survey(() => {
+    start = "annotation,scan,x,y,z,text\nA1,A,1,1,1,Stool\nA2,A,2,1,1,St"
+    write_file("in/annotations.csv", concat([start.bytes, [0xe8], "le\n"]))
+    expect refusal() == "annotations.csv line 3: it isn't UTF-8 text"
+  })
+}
