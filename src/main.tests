@@ -1,4 +1,5 @@
 // These tests run the real main on a simulated machine.
+import random
 import server/scenarios {
   CommandResult, check_all_or_nothing, check_concurrent, read_file, run_command, write_file,
 }
@@ -949,5 +950,23 @@ test "a letter that isn't UTF-8 is reported with its line" with scenarios {
     start = "annotation,scan,x,y,z,text\nA1,A,1,1,1,Stool\nA2,A,2,1,1,St"
     write_file("in/annotations.csv", concat([start.bytes, [0xe8], "le\n"]))
     expect refusal() == "annotations.csv line 3: it isn't UTF-8 text"
+  })
+}
+
+test "any table's first byte that isn't UTF-8 is reported with its line" (seed: u32)
+    with scenarios {
+  var rng = random.new(seed)
+  file = ["scans", "markers", "links", "chambers", "annotations"][rng.below(5)]
+  lines = ["\n", "a,b\r\n", "\u{feff}St\u{e8}le\n", "\"\u{13080}\n"]
+  earlier = List.filled_by(rng.below(6), _ => lines[rng.below(lines.size)])
+
+  // These are Windows-1252, UTF-16, a character that's cut short, and half of a surrogate pair.
+  faults: List<List<u8>> = [[0xe8], [0xff, 0xfe], [0xf0, 0x93], [0xed, 0xa0, 0x80]]
+  fault = faults[rng.below(faults.size)]
+  var bytes = concat([earlier.join("").bytes, "x".repeat(rng.below(2)).bytes, fault])
+  if rng.below(2) == 0 { bytes.extend(concat(["\n", fault])) }
+  with_survey(() => {
+    write_file("in/{file}.csv", bytes)
+    expect refusal() == "{file}.csv line {earlier.size + 1}: it isn't UTF-8 text"
   })
 }
