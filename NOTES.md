@@ -51,7 +51,7 @@ None.
 - An unplaced annotation stays unplaced whatever its choice, and is only listed as unplaced.
 - The other candidates are named, except one that has a chamber inside it in which the annotation is more than the margin deep, whether or not it's filed there. It's only between chambers if some other candidate is named.
 - An annotation is unplaced if its scan is unknown or unanchored, a coordinate is blank, or it's outside every chamber by more than the margin. Only the last kind has a site position. If its scan is unknown or a coordinate is blank, its numbers aren't read. An annotation may name a marker in place of a scan.
-- Any other fault in a table stops the run at the first one, with its file and line. That includes a repeated name, a marker named like a scan, and an outline that crosses or touches itself.
+- Any other fault in a table stops the run at the first one, with its file and line. That includes a repeated name, a marker named like a scan, and an outline that crosses or touches itself. For a table that isn't UTF-8, the line is that of the first such byte, even in a cell of several lines.
 - A quoted cell of several lines stops the run if the next thing after its opening quote, apart from spaces, is a comma or the end of the line. That goes for headings too, but not for an empty row. The message is about a stray quote, and has the line where the row starts, unless it's about another fault in that row.
 - A quote that's left open before a word may go unnoticed. The run may also stop, with that same message, where a row's lines look like rows by themselves, but that's only a guess.
 - In a nearly right heading, spaces are of any kind, including tabs and line breaks, and hyphens include U+2010 and U+2011, but not dashes. It stops the run even if its table has no rows.

@@ -108,7 +108,7 @@ A cell in quotes may have several lines, so CSV takes all that's between two `"`
 - With `--vet`, the same scans are anchored afterward as before. Each witness joins its link's ends, and shares no link with it or with the other witness.
 
 **Only tested,** besides what's named above:
-- Reading: that a valid survey is accepted, what a cell's unit, axes, angles, matrix or error means, a marker's position, the chambers and their outlines, and that what's read from a row stays with that row's name.
+- Reading: that a valid survey is accepted, that ditto marks and nearly right headings stop the run, the line that a message gives, what a cell's unit, axes, angles, matrix or error means, a marker's position, the chambers and their outlines, and that what's read from a row stays with that row's name.
 - Chains: which one wins a tie, and the loop that a disagreeing link names.
 - Vetting: the order of its trials, that one wrong link never gets another outvoted, and that the archive is placed as if the discarded rows weren't there. It's compared with a plain model that lists every route.
 - Writing: turning a position or any other number into digits, a reason's words, the headings, the cells that aren't named above, the report and the exit code.

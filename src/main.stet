@@ -32,7 +32,8 @@ type OutputFailed { message: Text }
 claim never uses files except [files.read, save]
 
 fn read_table(folder: Path, name: Str) -> Text {
-  io.read_text("{folder}/{name}") catch e { fail Invalid { message: "{e}" } }
+  bytes = io.read("{folder}/{name}") catch e { fail Invalid { message: "{e}" } }
+  sheets.decode(name, bytes)
 }
 
 // The folder appears whole or not at all, and never replaces one that has anything in it.

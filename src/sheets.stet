@@ -4,6 +4,14 @@ import unicode
 
 pub data Invalid { message: Text }
 
+pub fn decode(file: Str, take bytes: List<u8>) -> Text {
+  if bytes.find_invalid_utf8() is some(at) {
+    fail problem_at(file, bytes[..at].count(byte => byte == '\n') + 1, "it isn't UTF-8 text")
+  }
+
+  bytes.into_text() else panic("the bytes are all UTF-8")
+}
+
 // Tells a row from a line of a note: in a row, these columns are blank or hold something that fits.
 pub data Clue { columns: List<Text>, fits: fn(Str) -> Bool = is_number }
 
