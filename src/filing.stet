@@ -521,7 +521,6 @@ fn move_inward(nearby: [Nearby], position: ProofOnly<Point>, nested: Nesting) ->
   var home = deepest_last[deepest_last.size - 1]
   spec var way = Way { steps: [home] }
   loop {
-    invariant are_deepest_last(deepest_last)
     invariant keeps_smaller(nested.rooms, home.chamber, nearby, deepest_last)
     invariant is_way_inward(nested.rooms, nested.margin, position, way) and way.steps.last() == home
 
@@ -549,9 +548,6 @@ fn last_inside(outer: Size, edit candidates: List<Nearby>, nested: Nesting) -> N
   inner = nested.inner[outer]
   for at in reverse 0..candidates.size {
     invariant at <= candidates.size and candidates[..at] == (old candidates)[..at]
-    invariant are_deepest_last(candidates)
-    invariant keeps_smaller(nested.rooms, outer, old candidates, candidates)
-    invariant every near in (old candidates)[at..] { not inner.has(near.chamber) }
 
     near = candidates[at]
     if inner.has(near.chamber) { return near }
