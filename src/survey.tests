@@ -165,3 +165,10 @@ test "ditto marks for a reason don't merge their rows, whatever their numbers ar
     message: "links.csv line 3: a quoted cell seems to hold another row, so look for a stray quote",
   }
 }
+
+test "a reason whose quote is left open doesn't hide the next link" {
+  links = "A,S1,M,?,?,?,?,?,\"Lost\nB,S2,M,?,?,?,?,?,Out by 2\"\n"
+  expect with_reasons(links) fails sheets.Invalid {
+    message: "links.csv line 2: a quoted cell seems to hold another row, so look for a stray quote",
+  }
+}
