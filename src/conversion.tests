@@ -130,7 +130,7 @@ fn sample_with_unread_numbers() -> List<Text> {
 
 const awkward_remarks = ["jar", "", `"Couch, gilded"`, "\"bread,\nbeer\"", `""""`, `", and lid"`]
 
-test "with ditto marks anywhere, either every row is read or the run stops" (seed: u32) {
+test "every row of an awkward table is read, and ditto marks anywhere stop the run" (seed: u32) {
   var rng = random.new(seed)
   tables = sample_with_unread_numbers()
   expected = converted(tables).essentials()
@@ -156,8 +156,7 @@ test "with ditto marks anywhere, either every row is read or the run stops" (see
       }
 
       changed[number] = marked.map(cells => cells.join(",")).join(line_end)
-      done = converted(changed) catch sheets.Invalid(_) { continue }
-      expect done.essentials() == expected
+      expect converted(changed) fails sheets.Invalid { .. }
     }
   }
 }
