@@ -298,7 +298,7 @@ test "tables with no rows give an empty archive" {
 }
 
 // The model below has chambers that are boxes on a grid of 25 mm, so that the margin is two steps.
-// It works in whole numbers, from the rules in NOTES.md.
+// It works in whole numbers, from the rules in README.md and NOTES.md.
 data Block { name: Text, low: List<Int>, high: List<Int> }
 
 fn Block.volume(self) -> Int {

@@ -1,5 +1,6 @@
-// Compares vetting with a plain model of the rules in NOTES.md, on small surveys. The model's
-// frames stand on a grid of millimetres and turn by right angles, so it only needs whole numbers.
+// Compares vetting with a plain model of the rules in README.md and NOTES.md, on small surveys. The
+// model's frames stand on a grid of millimetres and turn by right angles, so it only needs whole
+// numbers.
 import random
 import ./archive
 import ./conversion { Conversion, Inputs, Tolerances }
