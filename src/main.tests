@@ -970,3 +970,186 @@ test "any table's first byte that isn't UTF-8 is reported with its line" (seed: 
     expect refusal() == "{file}.csv line {earlier.size + 1}: it isn't UTF-8 text"
   })
 }
+
+test "a chain through mixed units and axes places an annotation, and checks other links"
+    with scenarios {
+  with_survey(() => {
+    write_file("in/scans.csv", "scan,unit,axes\na,ft,RFU\nb,cm,RUF\nc,mm,RUB\n")
+    write_file("in/markers.csv", "marker,east,north,up,heading\nM,100,200,10,90\n")
+    rows = [
+      "L1,a,M,0,2,0,0 0 0,1",
+      "L2,b,a,10,0,0,0 0 1 -1 0 0 0 1 0,1",
+      "L3,c,b,0,-100,300,0 -90 0,1",
+      "L4,c,M,6.048,2,-1,90 -90 0,5",
+      "L5,c,M,6.048,2,-1.02,90 -90 0,5",
+    ]
+    write_file("in/links.csv", link_columns + rows.join("\n"))
+    rooms = [
+      "Pit,6,9.5,100 193.3; 101.02 193.3; 101.02 193.6; 100 193.6",
+      "Niche,6.9,7.1,101.02 193.3; 103 193.3; 103 193.6; 101.02 193.6",
+    ]
+    write_file("in/chambers.csv", "chamber,floor,ceiling,outline\n" + rooms.join("\n"))
+    write_file("in/annotations.csv", "annotation,scan,x,y,z\nn,c,1000,500,-2000\n")
+    stdout = """
+      Scans: 3 placed, 0 unanchored
+      Links: 3 used, 1 agreeing, 1 disagreeing, 0 unanchored, 0 rejected
+      Annotations: 1 filed (1 near a boundary), 0 unplaced
+      Annotation positions are in metres, rounded to 0.1 mm.
+
+      Links that disagree by more than 10.0 mm or 0.100 degrees:
+        L5: 20.0 mm and 0.000 degrees, against link L3, link L2, link L1
+
+      Annotations within 50.0 mm of a second chamber:
+        n: filed in Pit, but also near Niche
+
+      """
+    expect run_command("in out") == CommandResult { exit_code: 1, stdout }
+  })
+}
+
+test "a tie between chains goes to fewer links, and then by name, under any limits" with scenarios {
+  with_survey(() => {
+    write_corridor(
+      ["a", "b", "c"],
+      [
+        "L1,a,M,0,1,0,0 0 0,3",
+        "L2,b,a,0,1,0,0 0 0,4",
+        "L3,b,M,0.0201,2,0,0 0 0,5",
+        "L6,c,M,0,3,0,0.501 0 0,2",
+        "L5,c,M,0.02,3,0,0.5 0 0,2",
+        "L4,c,M,0,3,0,0 0 0,2",
+      ],
+    )
+    stdout = """
+      Scans: 3 placed, 0 unanchored
+      Links: 3 used, 1 agreeing, 2 disagreeing, 0 unanchored, 0 rejected
+      Annotations: 0 filed (0 near a boundary), 0 unplaced
+      Annotation positions are in metres, rounded to 0.1 mm.
+
+      Links that disagree by more than 20.0 mm or 0.500 degrees:
+        L2: 20.1 mm and 0.000 degrees, against link L3, link L1
+        L6: 0.0 mm and 0.501 degrees, against link L4
+
+      """
+    expect run_command("in out --max-shift 20 --max-turn 0.5")
+      == CommandResult { exit_code: 1, stdout }
+  })
+}
+
+test "the report says why each link was rejected, without reading an unknown scan's numbers"
+    with scenarios {
+  with_survey(() => {
+    rows = [
+      "L4,s,M,0,0,0,1.01 0 0 0 1 0 0 0 1,0.5",
+      "L3,s,s,?,?,?,?,?",
+      "L2,s,m,?,?,?,?,?",
+      "L1,s,M,0,0,0,0 0 0,1",
+    ]
+    write_rooms([hall], "annotation,scan,x,y,z", ["A1,M,1,1,1", "A2,lost,?,?,?"])
+    write_file("in/links.csv", link_columns + rows.join("\n"))
+    stdout = """
+      Scans: 1 placed, 0 unanchored
+      Links: 1 used, 0 agreeing, 0 disagreeing, 0 unanchored, 3 rejected
+      Annotations: 1 filed (0 near a boundary), 1 unplaced
+      Annotation positions are in metres, rounded to 0.1 mm.
+
+      Rejected links:
+        L2: no scan or marker is named "m"
+        L3: both of its ends are the same
+        L4: its matrix would stretch or shear the scan
+
+      Unplaced annotations:
+        A2: unknown scan
+
+      """
+    expect run_command("in out") == CommandResult { exit_code: 1, stdout }
+  })
+}
+
+test "the report names 50 links of a long loop, and says where the rest are" with scenarios {
+  names = List.filled_by(52, n => "S{n + 1}")
+  chain = List.filled_by(51, n => "L{n + 2},S{n + 2},S{n + 1},0,1,0,0 0 0,1")
+  with_survey(() => {
+    write_corridor([], [])
+    write_file("in/scans.csv", "scan,unit,axes\n" + names.map(name => "{name},m,RFU\n").join(""))
+    rows = chain + ["L1,S1,M,0,1,0,0 0 0,1", "X,S52,M,0.09,52,0,0 0 0,20"]
+    write_file("in/links.csv", link_columns + rows.join("\n"))
+    fifty_links = List.filled_by(50, n => "link L{52 - n}").join(", ")
+    stdout = """
+      Scans: 52 placed, 0 unanchored
+      Links: 52 used, 0 agreeing, 1 disagreeing, 0 unanchored, 0 rejected
+      Annotations: 0 filed (0 near a boundary), 0 unplaced
+      Annotation positions are in metres, rounded to 0.1 mm.
+
+      Links that disagree by more than 10.0 mm or 0.100 degrees:
+        X: 90.0 mm and 0.000 degrees, against {fifty_links}, the used links between S2 and M
+
+      """
+    expect run_command("in out") == CommandResult { exit_code: 1, stdout }
+  })
+}
+
+test "among several levels, a refused choice names the first chamber that's inside it"
+    with scenarios {
+  with_survey(() => {
+    rooms = [
+      hall,
+      shrine,
+      "Sarcophagus,0.5,1.5,4 2.5; 7 2.5; 7 3.5; 4 3.5",
+      "Pit,-1,1,2 2; 4 2; 4 4; 2 4",
+    ]
+    points = [
+      "a,s,5,3,1,Hall", "b,s,5,3,1,Shrine", "c,s,3.1,3,0.4,", "d,s,3.1,3,0.6,", "e,s,3.1,3,0.6,Pit",
+    ]
+    write_rooms(rooms, columns_with_choice, points)
+    expect annotation_report(1) == [
+      "Annotations: 5 filed (3 near a boundary), 0 unplaced",
+      "",
+      "Annotations within 50.0 mm of a second chamber:",
+      "  c: filed in Pit, but also near Shrine",
+      "  d: filed in Shrine, but also near Pit",
+      "",
+      "Chamber choices that weren't followed:",
+      "  a: it's in or near Sarcophagus, which is inside Hall",
+      "  b: it's in or near Sarcophagus, which is inside Shrine",
+    ]
+  })
+}
+
+test "a quote that's left open before a word stops the run, if it hides what looks like a row"
+    with scenarios {
+  (file, line, rows) = each(
+    (
+      "annotations.csv",
+      2,
+      """
+        annotation,scan,x,y,z,text
+        A1,s,1,1,1,"Couch, gilded
+        A2,s,2,1,1,A crack of 12"
+        """,
+    ),
+    (
+      "annotations.csv",
+      1,
+      """
+        annotation,scan,x,y,z,"text, in English
+        A1,s,2,1,1,A crack of 12"
+        """,
+    ),
+    (
+      "links.csv",
+      3,
+      """
+        link,scan,reference,x,y,z,rotation,error_mm,discard_reason
+        L1,s,M,0,0,0,0 0 0,1,
+        L2,s,M,?,?,?,?,?,"Tripod moved
+        L3,s,M,?,?,?,?,?,Out by 2"
+        """,
+    ),
+  )
+  with_survey(() => {
+    write_rooms([hall], "annotation,scan,x,y,z", [])
+    write_file("in/{file}", "{rows}\n")
+    expect refusal() == "{file} line {line}: {stray_quote}"
+  })
+}

@@ -172,3 +172,15 @@ test "a reason whose quote is left open doesn't hide the next link" {
     message: "links.csv line 2: a quoted cell seems to hold another row, so look for a stray quote",
   }
 }
+
+test "a discarded link's bad name is reported before its open quote, unless its numbers fit" {
+  expect with_reasons(
+    ",S1,M,?,?,?,?,?,\"Lost\nB,S2,M,?,?,?,?,?,Out by 2\"\n"
+  ) fails sheets.Invalid { message: `links.csv line 2: link should be a name, not ""` }
+
+  expect with_reasons(
+    ",S1,M,0,0,0,?,?,\"Lost\nB,S2,M,0,0,0,?,?,Out by 2\"\n"
+  ) fails sheets.Invalid {
+    message: "links.csv line 2: a quoted cell seems to hold another row, so look for a stray quote",
+  }
+}
