@@ -1,4 +1,6 @@
 // Gives each annotation a site position and a chamber, or a reason why it has none.
+part proofs/filing_rules, proofs/filing
+
 import ./annotations { Annotation, Source }
 import ./chambers { Chamber, depth_if_near }
 import ./checks { Millimetres }
@@ -90,332 +92,6 @@ pub fn file_all(all: [Annotation], site: Site, rooms: [Chamber], margin: Millime
   Filing { filed, unplaced }
 }
 
-pub spec fn times_listed(filed: [Filed], unplaced: [Unplaced], number: Int) -> Int {
-  filed.count(one => one.annotation == number) + unplaced.count(one => one.annotation == number)
-}
-
-pub spec fn times_named(all: [Annotation], filed: [Filed], unplaced: [Unplaced], name: Str) -> Int {
-  filed.count(one => all.get(one.annotation)?.name == name)
-    + unplaced.count(one => all.get(one.annotation)?.name == name)
-}
-
-pub spec fn is_position_of(all: [Annotation], site: Site, number: Int, position: Point) -> Bool {
-  all.get(number) is some(annotation)
-    and annotation.source is :point(frame, point)
-    and site.anchors.get(frame) is some(some(anchor))
-    and identical(position, anchor.placement.locate(point))
-}
-
-pub spec fn is_true_reason(
-  all: [Annotation],
-  site: Site,
-  rooms: [Chamber],
-  margin: Millimetres,
-  one: Unplaced,
-) -> Bool {
-  source = all.get(one.annotation)?.source else return false
-  match one.reason {
-    :unknown_scan => source is :unknown_scan
-    :no_coordinates => source is :no_coordinates
-    :unanchored_scan => source is :point(frame, _) and site.anchors.get(frame) is some(none)
-    :outside_chambers(at) => {
-      is_position_of(all, site, one.annotation, at)
-        and every room in rooms { depth_if_near(room, at, margin) is none }
-    }
-  }
-}
-
-// Of all the annotations' choices, only its own counts.
-pub spec fn is_rightly_filed(
-  all: [Annotation],
-  rooms: [Chamber],
-  margin: Millimetres,
-  one: Filed,
-) -> Bool {
-  all.get(one.annotation) is some(note)
-    and is_in_right_chamber(rooms, margin, note.chosen, one)
-    and is_true_outcome(rooms, margin, note.chosen, one.position, one.home, one.choice)
-}
-
-spec fn is_true_outcome(
-  rooms: [Chamber],
-  margin: Millimetres,
-  chosen: Str,
-  position: Point,
-  home: Nearby,
-  choice: Choice,
-) -> Bool {
-  opaque
-
-  (choice is :not_made) == (chosen == "")
-    and (choice is :followed) == is_chosen(rooms, chosen, home.chamber)
-    and if choice is :refused(refusal) { is_true_refusal(rooms, margin, chosen, position, refusal) }
-}
-
-spec fn is_true_refusal(
-  rooms: [Chamber],
-  margin: Millimetres,
-  chosen: Str,
-  position: Point,
-  refusal: Refusal,
-) -> Bool {
-  opaque
-
-  match refusal {
-    :unknown_chamber => every room in rooms { room.name != chosen }
-    :too_far => {
-      (any room in rooms { room.name == chosen }) and every room in rooms {
-        if room.name == chosen { depth_if_near(room, position, margin) is none }
-      }
-    }
-    :gives_way(outer, inner) => {
-      rooms.get(inner) is some(room)
-        and depth_if_near(room, position, margin) is not none
-        and is_chosen(rooms, chosen, outer)
-        and holds(rooms, margin, outer, inner)
-    }
-  }
-}
-
-// Its candidates are the chambers that it's in or near. One is its home, and its others are the
-// rest of them that aren't left out.
-pub spec fn is_in_right_chamber(
-  rooms: [Chamber],
-  margin: Millimetres,
-  chosen: Str,
-  one: Filed,
-) -> Bool {
-  opaque
-
-  is_right_home(rooms, margin, chosen, one.position, one.home)
-    and (every other in one.others {
-      is_measured(rooms, margin, one.position, other)
-        and other.chamber != one.home.chamber
-        and not is_left_out(rooms, margin, one.position, other.chamber)
-    })
-    and every chamber, room in rooms {
-      if chamber != one.home.chamber and depth_if_near(room, one.position, margin) is some(depth) {
-        one.others.has(Nearby { chamber, depth })
-          or is_left_out(rooms, margin, one.position, chamber)
-      }
-    }
-}
-
-// It's the chosen candidate, unless that gives way, or else where moving inward ends.
-spec fn is_right_home(
-  rooms: [Chamber],
-  margin: Millimetres,
-  chosen: Str,
-  position: Point,
-  home: Nearby,
-) -> Bool {
-  is_measured(rooms, margin, position, home)
-    and not gives_way(rooms, margin, position, home.chamber)
-    and if not is_chosen(rooms, chosen, home.chamber) {
-      ends_up_in(rooms, margin, position, home) and every chamber, room in rooms {
-        if is_chosen(rooms, chosen, chamber) and depth_if_near(room, position, margin) is not none {
-          gives_way(rooms, margin, position, chamber)
-        }
-      }
-    }
-}
-
-// The chambers that an annotation passes through as it's filed.
-spec data Way { steps: List<Nearby> }
-
-spec fn ends_up_in(rooms: [Chamber], margin: Millimetres, position: Point, home: Nearby) -> Bool {
-  opaque
-
-  any way: Way {
-    is_way_inward(rooms, margin, position, way) and way.steps.last() == home
-  }
-}
-
-// It starts at the deepest candidate, and each step is to the deepest of those inside the last.
-spec fn is_way_inward(rooms: [Chamber], margin: Millimetres, position: Point, way: Way) -> Bool {
-  every step, near in way.steps {
-    depth_at_step(rooms, margin, position, way, step, near.chamber) == near.depth
-      and every chamber in 0..rooms.size {
-        if depth_at_step(rooms, margin, position, way, step, chamber) is some(depth) {
-          not is_ahead(Nearby { chamber, depth }, near)
-        }
-      }
-  }
-}
-
-// A chamber's depth, if it's a candidate that this step of the way may go to. It asks whether each
-// call returns, since `ends_up_in` needs a value for every way, even one that the code never takes.
-spec fn depth_at_step(
-  rooms: [Chamber],
-  margin: Millimetres,
-  position: Point,
-  way: Way,
-  step: Int,
-  chamber: Int,
-) -> Millimetres? {
-  room = try rooms.get(chamber)
-  if way.steps.get(step - 1) is some(from) {
-    outer = try rooms.get(from.chamber)
-    if not (chambers.is_inside(room, outer, margin) returns _) { return none }
-    if not chambers.is_inside(room, outer, margin) { return none }
-  }
-
-  if depth_if_near(room, position, margin) returns depth { return depth }
-  none
-}
-
-spec fn beats(rooms: [Chamber], chosen: Str, home: Nearby, rival: Int, depth: Millimetres) -> Bool {
-  is_chosen(rooms, chosen, home.chamber)
-    or (not is_chosen(rooms, chosen, rival)
-      and (depth < home.depth or (depth == home.depth and rival > home.chamber)))
-}
-
-spec fn is_chosen(rooms: [Chamber], chosen: Str, chamber: Int) -> Bool {
-  chosen != "" and rooms.get(chamber)?.name == chosen
-}
-
-// No chamber takes an annotation from one that's inside it, whatever was chosen.
-pub proof fn inner_chambers_lose_nothing(
-  rooms: [Chamber],
-  margin: Millimetres,
-  chosen: Str,
-  one: Filed,
-) {
-  require is_in_right_chamber(rooms, margin, chosen, one)
-  claim every room in rooms {
-    if chambers.is_inside(room, rooms[one.home.chamber], margin) {
-      depth_if_near(room, one.position, margin) is none
-    }
-  }
-}
-
-// Only a choice can take an annotation from its deepest candidate to the room next door.
-pub proof fn nothing_moves_next_door(
-  rooms: [Chamber],
-  margin: Millimetres,
-  chosen: Str,
-  one: Filed,
-  start: Nearby,
-) {
-  require is_in_right_chamber(rooms, margin, chosen, one)
-  require is_measured(rooms, margin, one.position, start)
-  require every chamber, room in rooms {
-    if depth_if_near(room, one.position, margin) is some(depth) {
-      not is_ahead(Nearby { chamber, depth }, start)
-    }
-  }
-
-  claim is_chosen(rooms, chosen, one.home.chamber) or any way: Way {
-    way.steps.first() == start
-      and way.steps.last() == one.home
-      and every step in 1..way.steps.size {
-        holds(rooms, margin, way.steps[step - 1].chamber, way.steps[step].chamber)
-      }
-  }
-}
-
-// Where no chamber is inside another, the deepest candidate wins unless another was chosen, and all
-// the others are named.
-pub proof fn otherwise_depth_decides(
-  rooms: [Chamber],
-  margin: Millimetres,
-  chosen: Str,
-  one: Filed,
-) {
-  require is_in_right_chamber(rooms, margin, chosen, one)
-  require every outer in rooms {
-    every room in rooms { not chambers.is_inside(room, outer, margin) }
-  }
-
-  claim every chamber, room in rooms {
-    if chamber != one.home.chamber and depth_if_near(room, one.position, margin) is some(depth) {
-      beats(rooms, chosen, one.home, chamber, depth) and one.others.has(Nearby { chamber, depth })
-    }
-  }
-}
-
-// An annotation's position and its own choice settle its chamber, so no other's choice can move it.
-pub proof fn own_choice_decides(
-  rooms: [Chamber],
-  margin: Millimetres,
-  chosen: Str,
-  one: Filed,
-  again: Filed,
-) {
-  require is_in_right_chamber(rooms, margin, chosen, one)
-  require is_in_right_chamber(rooms, margin, chosen, again)
-  require identical(one.position, again.position)
-  claim rooms[one.home.chamber].name == rooms[again.home.chamber].name
-
-  prove every way: Way {
-    every other: Way {
-      if is_way_inward(rooms, margin, one.position, way)
-          and is_way_inward(rooms, margin, one.position, other)
-          and 0 < way.steps.size <= other.steps.size {
-        way.steps.last() == other.steps.last()
-          or gives_way(rooms, margin, one.position, way.steps[way.steps.size - 1].chamber)
-      }
-    }
-  } by {
-    ways_inward_agree(rooms, margin, one.position, way, other, way.steps.size - 1)
-    prove if way.steps.size < other.steps.size {
-      holds(
-        rooms,
-        margin,
-        way.steps[way.steps.size - 1].chamber,
-        other.steps[way.steps.size].chamber,
-      ) and is_measured(rooms, margin, one.position, other.steps[way.steps.size])
-    }
-  }
-}
-
-proof fn ways_inward_agree(
-  rooms: [Chamber],
-  margin: Millimetres,
-  position: Point,
-  way: Way,
-  other: Way,
-  step: Int,
-) {
-  require is_way_inward(rooms, margin, position, way), is_way_inward(rooms, margin, position, other)
-  require 0 <= step < min(way.steps.size, other.steps.size)
-  claim way.steps[step] == other.steps[step]
-
-  if step > 0 {
-    ways_inward_agree(rooms, margin, position, way, other, step - 1)
-  }
-}
-
-// An annotation that isn't in its chosen chamber is where it would be with no choice.
-pub proof fn refused_choices_change_nothing(
-  rooms: [Chamber],
-  margin: Millimetres,
-  chosen: Str,
-  one: Filed,
-) {
-  require is_in_right_chamber(rooms, margin, chosen, one)
-  require rooms[one.home.chamber].name != chosen
-  claim is_in_right_chamber(rooms, margin, "", one)
-}
-
-spec fn gives_way(rooms: [Chamber], margin: Millimetres, position: Point, outer: Int) -> Bool {
-  any inner, room in rooms {
-    holds(rooms, margin, outer, inner) and depth_if_near(room, position, margin) is not none
-  }
-}
-
-spec fn is_left_out(rooms: [Chamber], margin: Millimetres, position: Point, outer: Int) -> Bool {
-  any inner, room in rooms {
-    holds(rooms, margin, outer, inner)
-      and depth_if_near(room, position, margin) is some(depth)
-      and depth > margin
-  }
-}
-
-spec fn is_measured(rooms: [Chamber], margin: Millimetres, position: Point, near: Nearby) -> Bool {
-  rooms.get(near.chamber) is some(room) and depth_if_near(room, position, margin) == near.depth
-}
-
 type Location = at(Point) | nowhere(Reason)
 
 fn locate(source: Source, site: Site) -> Location {
@@ -461,6 +137,23 @@ fn file_one(annotation: Size, position: Point, chosen: Str, edit nested: Nesting
   }
 
   Filed { annotation, position, home, others, choice: outcome_of(chosen, position, home, nested) }
+}
+
+fn chambers_near(position: Point, rooms: [Chamber], margin: Millimetres) -> List<Nearby> {
+  claim every near in result { is_measured(rooms, margin, position, near) }
+  claim every chamber, room in rooms {
+    if depth_if_near(room, position, margin) is some(depth) {
+      result.has(Nearby { chamber, depth })
+    }
+  }
+
+  var nearby = List<Nearby>()
+  for chamber, room in rooms {
+    depth = depth_if_near(room, position, margin) else continue
+    nearby.push(Nearby { chamber, depth })
+  }
+
+  nearby
 }
 
 fn outcome_of(chosen: Str, position: Point, home: Nearby, nested: Nesting) -> Choice {
@@ -559,43 +252,6 @@ fn last_inside(outer: Size, edit candidates: List<Nearby>, nested: Nesting) -> N
   none
 }
 
-spec fn is_ahead(one: Nearby, other: Nearby) -> Bool {
-  one.depth > other.depth or (one.depth == other.depth and one.chamber < other.chamber)
-}
-
-spec fn are_deepest_last(nearby: [Nearby]) -> Bool {
-  every later in 0..nearby.size {
-    every at in 0..later { not is_ahead(nearby[at], nearby[later]) }
-  }
-}
-
-spec fn is_smaller(rooms: [Chamber], one: Int, other: Int) -> Bool {
-  0 <= one < rooms.size
-    and 0 <= other < rooms.size
-    and rooms[one].volume.value() < rooms[other].volume.value()
-}
-
-// `kept` is part of `all`, and has each of its chambers that's smaller than `outer`.
-spec fn keeps_smaller(rooms: [Chamber], outer: Int, all: [Nearby], kept: [Nearby]) -> Bool {
-  (every near in kept { all.has(near) }) and every near in all {
-    if is_smaller(rooms, near.chamber, outer) { kept.has(near) }
-  }
-}
-
-spec fn are_candidates(
-  rooms: [Chamber],
-  margin: Millimetres,
-  position: Point,
-  nearby: [Nearby],
-) -> Bool {
-  (every near in nearby { is_measured(rooms, margin, position, near) })
-    and every chamber, room in rooms {
-      if depth_if_near(room, position, margin) is some(depth) {
-        nearby.has(Nearby { chamber, depth })
-      }
-    }
-}
-
 // Returns the chambers of `nearby` that have none of `held` inside them.
 fn without_holders(nearby: [Nearby], held: [Nearby], nested: Nesting) -> List<Nearby> {
   claim every near: Nearby {
@@ -611,23 +267,6 @@ fn without_holders(nearby: [Nearby], held: [Nearby], nested: Nesting) -> List<Ne
     inner = nested.inner[near.chamber]
     inner.is_empty() or not innermost_first.any(each => inner.has(each.chamber))
   })
-}
-
-fn chambers_near(position: Point, rooms: [Chamber], margin: Millimetres) -> List<Nearby> {
-  claim every near in result { is_measured(rooms, margin, position, near) }
-  claim every chamber, room in rooms {
-    if depth_if_near(room, position, margin) is some(depth) {
-      result.has(Nearby { chamber, depth })
-    }
-  }
-
-  var nearby = List<Nearby>()
-  for chamber, room in rooms {
-    depth = depth_if_near(room, position, margin) else continue
-    nearby.push(Nearby { chamber, depth })
-  }
-
-  nearby
 }
 
 // Why an annotation's chamber may be in doubt.
