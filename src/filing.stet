@@ -21,7 +21,7 @@ pub data Filed {
 }
 
 // What became of the team's choice of chamber.
-pub type Choice = not_made | followed | refused(Refusal)
+pub type Choice = not_made | followed(Nearby) | refused(Refusal)
 
 // `outer` is the chosen chamber, and `inner` is one inside it that the annotation is in or near.
 pub type Refusal = unknown_chamber | too_far | gives_way(outer: Size, inner: Size)
@@ -118,15 +118,23 @@ fn file_one(annotation: Size, position: Point, chosen: Str, edit nested: Nesting
 
   nearby = chambers_near(position, nested.rooms, nested.margin)
   if nearby.is_empty() { return none }
+  prove are_candidates(nested.rooms, nested.margin, position, nearby)
+
+  // This path is only for speed. Most annotations have one candidate, which can't give way, and
+  // `look_into` would compare it with every chamber of the survey for nothing.
   if nearby is [only] {
     prove is_way_inward(nested.rooms, nested.margin, position, Way { steps: [only] })
-    choice = outcome_of(chosen, position, only, nested)
+    choice = judge_choice(chosen, nearby, proof_only(position), nested)
     return Filed { annotation, position, home: only, others: [], choice }
   }
 
   for near in nearby { nested.look_into(near.chamber) }
-  prove are_candidates(nested.rooms, nested.margin, position, nearby)
-  home = home_among(nearby, proof_only(position), chosen, nested)
+  choice = judge_choice(chosen, nearby, proof_only(position), nested)
+  home = match choice {
+    :followed(near) => near
+    :not_made | :refused(_) => move_inward(nearby, proof_only(position), nested)
+  }
+
   well_inside = nearby.filter(near => near.depth > nested.margin)
   others =
     without_holders(nearby, well_inside, nested).filter(other => other.chamber != home.chamber)
@@ -136,7 +144,7 @@ fn file_one(annotation: Size, position: Point, chosen: Str, edit nested: Nesting
         and not is_left_out(nested.rooms, nested.margin, position, near.chamber))
   }
 
-  Filed { annotation, position, home, others, choice: outcome_of(chosen, position, home, nested) }
+  Filed { annotation, position, home, others, choice }
 }
 
 fn chambers_near(position: Point, rooms: [Chamber], margin: Millimetres) -> List<Nearby> {
@@ -156,50 +164,40 @@ fn chambers_near(position: Point, rooms: [Chamber], margin: Millimetres) -> List
   nearby
 }
 
-fn outcome_of(chosen: Str, position: Point, home: Nearby, nested: Nesting) -> Choice {
-  claim is_true_outcome(nested.rooms, nested.margin, chosen, position, home, result)
-
-  if chosen.is_empty() { return :not_made }
-  if nested.rooms[home.chamber].name == chosen { return :followed }
-  nearby = chambers_near(position, nested.rooms, nested.margin)
-  outer = chosen_among(nearby, chosen, nested.rooms) else {
-    is_known = nested.rooms.any(room => room.name == chosen)
-    return :refused(if is_known { :too_far } else { :unknown_chamber })
-  }
-
-  inner = nearby.first_where(near => nested.inner[outer.chamber].has(near.chamber))
-    else panic("a chosen candidate only loses by giving way")
-  :refused(:gives_way(outer.chamber, inner.chamber))
-}
-
-fn chosen_among(nearby: [Nearby], chosen: Str, rooms: [Chamber]) -> Nearby? {
-  if chosen.is_empty() { return none }
-  nearby.first_where(near => rooms[near.chamber].name == chosen)
-}
-
-fn home_among(
+// A choice is followed if it names a candidate that doesn't give way.
+fn judge_choice(
+  chosen: Str,
   nearby: [Nearby],
   position: ProofOnly<Point>,
-  chosen: Str,
   nested: Nesting,
-) -> Nearby {
+) -> Choice {
   proved require are_candidates(nested.rooms, nested.margin, position, nearby)
-  proved require not nearby.is_empty()
-  claim is_right_home(nested.rooms, nested.margin, chosen, position, result)
+  claim is_right_judgement(nested.rooms, nested.margin, chosen, position, nearby, result)
 
+  if chosen.is_empty() { return :not_made }
+  var refusal: Refusal? = none
   for at, near in nearby {
-    invariant every earlier in nearby[..at] {
-      if is_chosen(nested.rooms, chosen, earlier.chamber) {
-        gives_way(nested.rooms, nested.margin, position, earlier.chamber)
-      }
+    invariant are_all_refused(nested.rooms, nested.margin, chosen, position, nearby[..at])
+    invariant if refusal is some(found) {
+      is_true_refusal(nested.rooms, nested.margin, chosen, position, found)
+    } else {
+      every earlier in nearby[..at] { not is_chosen(nested.rooms, chosen, earlier.chamber) }
     }
 
-    if chosen.is_empty() or nested.rooms[near.chamber].name != chosen { continue }
-    inner = nested.inner[near.chamber]
-    if not nearby.any(other => inner.has(other.chamber)) { return near }
+    if nested.rooms[near.chamber].name != chosen { continue }
+    inner = first_inside(near.chamber, nearby, nested) else return :followed(near)
+    refusal = :gives_way(near.chamber, inner.chamber)
   }
 
-  move_inward(nearby, position, nested)
+  if refusal is some(found) { return :refused(found) }
+  is_known = nested.rooms.any(room => room.name == chosen)
+  :refused(if is_known { :too_far } else { :unknown_chamber })
+}
+
+// Finds the first of the other candidates that's inside `outer`. If there are no others, `outer`
+// needn't have been looked into.
+fn first_inside(outer: Size, nearby: [Nearby], nested: Nesting) -> Nearby? {
+  nearby.first_where(near => near.chamber != outer and nested.inner[outer].has(near.chamber))
 }
 
 // Moves from the deepest candidate to the deepest inside it, and so on, until one doesn't give way.

@@ -70,8 +70,9 @@ fn unplaced(done: Conversion) -> List<Text> {
 
 // The rest of those near a boundary are left to boundaries.csv, as that's most of a painted tomb.
 fn contested(done: Conversion) -> List<Text> {
-  between =
-    done.filing.filed.filter(filed => not filed.others.is_empty() and filed.choice is not :followed)
+  between = done.filing.filed.filter(
+    filed => not filed.others.is_empty() and filed.choice is not :followed(_)
+  )
   between.map(filed => {
     (name, home) = (done.notes.all[filed.annotation].name, done.rooms[filed.home.chamber].name)
     "{name}: filed in {home}, but also near {done.other_chambers(filed)}"

@@ -146,6 +146,42 @@ spec fn are_candidates(
     }
 }
 
+spec fn is_right_judgement(
+  rooms: [Chamber],
+  margin: Millimetres,
+  chosen: Str,
+  position: Point,
+  nearby: [Nearby],
+  choice: Choice,
+) -> Bool {
+  match choice {
+    :not_made => chosen == ""
+    :followed(home) => {
+      nearby.has(home)
+        and is_chosen(rooms, chosen, home.chamber)
+        and not gives_way(rooms, margin, position, home.chamber)
+    }
+    :refused(refusal) => {
+      chosen != ""
+        and is_true_refusal(rooms, margin, chosen, position, refusal)
+        and are_all_refused(rooms, margin, chosen, position, nearby)
+    }
+  }
+}
+
+// Each of these candidates that has the chosen name gives way.
+spec fn are_all_refused(
+  rooms: [Chamber],
+  margin: Millimetres,
+  chosen: Str,
+  position: Point,
+  nearby: [Nearby],
+) -> Bool {
+  every near in nearby {
+    if is_chosen(rooms, chosen, near.chamber) { gives_way(rooms, margin, position, near.chamber) }
+  }
+}
+
 spec fn are_deepest_last(nearby: [Nearby]) -> Bool {
   every later in 0..nearby.size {
     every at in 0..later { not is_ahead(nearby[at], nearby[later]) }

@@ -60,7 +60,7 @@ spec fn is_true_outcome(
   opaque
 
   (choice is :not_made) == (chosen == "")
-    and (choice is :followed) == is_chosen(rooms, chosen, home.chamber)
+    and (choice is :followed(_)) == is_chosen(rooms, chosen, home.chamber)
     and if choice is :refused(refusal) { is_true_refusal(rooms, margin, chosen, position, refusal) }
 }
 
