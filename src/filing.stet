@@ -135,15 +135,7 @@ fn file_one(annotation: Size, position: Point, chosen: Str, edit nested: Nesting
     :not_made | :refused(_) => move_inward(nearby, proof_only(position), nested)
   }
 
-  well_inside = nearby.filter(near => near.depth > nested.margin)
-  others =
-    without_holders(nearby, well_inside, nested).filter(other => other.chamber != home.chamber)
-  prove every near in nearby {
-    others.has(near)
-      == (near.chamber != home.chamber
-        and not is_left_out(nested.rooms, nested.margin, position, near.chamber))
-  }
-
+  others = others_to_name(home, nearby, proof_only(position), nested)
   Filed { annotation, position, home, others, choice }
 }
 
@@ -185,6 +177,7 @@ fn judge_choice(
     }
 
     if nested.rooms[near.chamber].name != chosen { continue }
+    if nearby.size == 1 { return :followed(near) }  // A lone candidate hasn't been looked into.
     inner = first_inside(near.chamber, nearby, nested) else return :followed(near)
     refusal = :gives_way(near.chamber, inner.chamber)
   }
@@ -194,10 +187,16 @@ fn judge_choice(
   :refused(if is_known { :too_far } else { :unknown_chamber })
 }
 
-// Finds the first of the other candidates that's inside `outer`. If there are no others, `outer`
-// needn't have been looked into.
-fn first_inside(outer: Size, nearby: [Nearby], nested: Nesting) -> Nearby? {
-  nearby.first_where(near => near.chamber != outer and nested.inner[outer].has(near.chamber))
+fn first_inside(outer: Size, candidates: [Nearby], nested: Nesting) -> Nearby? {
+  claim if result is some(near) {
+    candidates.has(near) and holds(nested.rooms, nested.margin, outer, near.chamber)
+  } else {
+    every near in candidates { not holds(nested.rooms, nested.margin, outer, near.chamber) }
+  }
+
+  inner = nested.inner[outer]
+  if inner.is_empty() { return none }
+  candidates.first_where(near => inner.has(near.chamber))
 }
 
 // Moves from the deepest candidate to the deepest inside it, and so on, until one doesn't give way.
@@ -250,21 +249,30 @@ fn last_inside(outer: Size, edit candidates: List<Nearby>, nested: Nesting) -> N
   none
 }
 
-// Returns the chambers of `nearby` that have none of `held` inside them.
-fn without_holders(nearby: [Nearby], held: [Nearby], nested: Nesting) -> List<Nearby> {
+// Picks the other candidates to report. A hall is left out if the annotation is well inside one of
+// its inner chambers, since there's then no doubt between the two.
+fn others_to_name(
+  home: Nearby,
+  nearby: [Nearby],
+  position: ProofOnly<Point>,
+  nested: Nesting,
+) -> List<Nearby> {
+  proved require are_candidates(nested.rooms, nested.margin, position, nearby)
   claim every near: Nearby {
     result.has(near)
-      == (nearby.has(near) and every each in held {
-        not holds(nested.rooms, nested.margin, near.chamber, each.chamber)
-      })
+      == (nearby.has(near)
+        and near.chamber != home.chamber
+        and not is_left_out(nested.rooms, nested.margin, position, near.chamber))
   }
 
+  well_inside = nearby.filter(near => near.depth > nested.margin)
+
   // With many levels, this order lets each search end at once.
-  innermost_first = held.sorted_by(each => nested.inner[each.chamber].size)
-  nearby.filter(near => {
-    inner = nested.inner[near.chamber]
-    inner.is_empty() or not innermost_first.any(each => inner.has(each.chamber))
-  })
+  innermost_first = well_inside.sorted_by(each => nested.inner[each.chamber].size)
+  nearby.filter(
+    near => near.chamber != home.chamber
+      and first_inside(near.chamber, innermost_first, nested) is none
+  )
 }
 
 // Why an annotation's chamber may be in doubt.
