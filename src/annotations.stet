@@ -1,7 +1,8 @@
 // The team's annotations, each at a point in one scan.
 import ./conventions { Point }
 import ./placements
-import ./sheets { Clue, Sheet }
+import ./quotes { Clue }
+import ./sheets { Sheet }
 import ./survey { Survey }
 
 // A point is in its frame's standard convention.

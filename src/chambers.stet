@@ -4,7 +4,8 @@ import vectors { Vec2, vec2 }
 import ./checks { Millimetres }
 import ./conventions { Point }
 import ./placements
-import ./sheets { Clue, Sheet }
+import ./quotes { Clue }
+import ./sheets { Sheet }
 
 type Corner = Vec2<F64>
 

@@ -1,6 +1,7 @@
 // Reads one of the survey's CSV tables a row at a time, with messages that give the file and line.
 import csv
 import unicode
+import ./quotes { Clue }
 
 pub data Invalid { message: Text }
 
@@ -11,11 +12,6 @@ pub fn decode(file: Str, take bytes: List<u8>) -> Text {
 
   bytes.into_text() else panic("the bytes are all UTF-8")
 }
-
-// Tells a row from a line of a note: in a row, these columns are blank or hold something that fits.
-pub data Clue { columns: List<Text>, fits: fn(Str) -> Bool = is_number }
-
-fn is_number(cell: Str) -> Bool { cell.to_float() is not none }
 
 // The first required column holds the row's name, which no other row may have.
 pub type Sheet {
@@ -90,9 +86,8 @@ pub fn Sheet.open(file: Str, text: Str, required: [Str], take clue: Clue) -> She
   prove rows.size > 0 and rows[1..] == filled_rows(reader.remaining())
   prove every at in 0..columns.size { columns[at] == unicode.lower(trimmed(rows[0][at])) }
   prove rows[0].find_where(heading => unicode.lower(trimmed(heading)) == required[0]) == name_at
-  sheet = Sheet { file, columns, headings_line: reader.line, name_at, clue, reader }
-  if sheet.lines_like_rows() > 0 { fail stray_quote(file, sheet.reader.line) }
-  sheet
+  if quotes.headings_hide_a_row(reader.row, columns, clue) { fail stray_quote(file, reader.line) }
+  Sheet { file, columns, headings_line: reader.line, name_at, clue, reader }
 }
 
 // Skips rows of empty cells, which spreadsheets leave behind.
@@ -112,18 +107,11 @@ fn next_filled_row(file: Str, edit reader: csv.Reader) -> Bool {
     invariant filled_rows(reader.remaining()) == rows
 
     if reader.row.all(cell => cell.is_blank()) { continue }
-    if reader.row.any(cell => is_opened_by_ditto(cell)) { fail stray_quote(file, reader.line) }
+    if quotes.has_ditto_mark(reader.row) { fail stray_quote(file, reader.line) }
     return true
   }
 
   false
-}
-
-// A ditto mark is a quote that's alone in its cell, so a comma or the end of the line comes next.
-// CSV takes it to open a cell, which swallows the lines up to the next quote.
-fn is_opened_by_ditto(cell: Str) -> Bool {
-  (first_line, some(_)) = cell.cut('\n') else return false
-  unicode.trim(first_line.cut(',').0).is_empty()
 }
 
 fn problem_at(file: Str, line: Int, message: Str) -> Invalid {
@@ -163,7 +151,7 @@ pub fn Sheet.next(edit self) -> Bool {
     fail malformed(@file, csv.ParseError { line: @reader.line, kind: :wrong_cell_count })
   }
 
-  if @lines_like_rows() > 1 { fail stray_quote(@file, @reader.line) }
+  if quotes.hides_a_row(@reader.row, @columns, @clue) { fail stray_quote(@file, @reader.line) }
   column = @columns[@name_at]
   name = @name()
   if name.is_empty() { fail @invalid(column, "a name") }
@@ -172,38 +160,14 @@ pub fn Sheet.next(edit self) -> Bool {
   }
 
   if @seen.has(name) { fail @problem("{column} \"{name}\" is listed twice") }
-  @seen.add(name)
-  true
-}
 
-// A quote that's left open before a word merges rows too, but starts like a real note. As a guess,
-// this counts the current row's lines that could be rows by themselves, if it has several.
-fn Sheet.lines_like_rows(self) -> Int {
-  if not @reader.row.any(cell => cell.has('\n')) { return 0 }
-  unquoted = @reader.row.join(",")
-  unquoted.lines().count(line => @could_be_row(line))
-}
-
-fn Sheet.could_be_row(self, line: Str) -> Bool {
-  cells = line.split(',').list()
-  extra = cells.size - @columns.size
-  if extra < 0 { return false }
-
-  // Any extra commas are a note's own, and shift the cells that follow it.
-  note_at = @reader.row.find_where(cell => cell.has(',')) else return false
-  @clue.columns.all(column => {
-    at = @position_of(column)
-    cell = unicode.trim(cells[if at > note_at { at + extra } else { at }])
-    cell.is_empty() or @clue.fits(cell)
-  })
-}
-
-// For a row whose clue may not fit, since it isn't read. Any line with enough commas could be one.
-pub fn Sheet.refuse_merged_rows(self) {
-  unquoted = @reader.row.join(",")
-  if unquoted.lines().count(line => line.count(",") >= @columns.size - 1) > 1 {
+  // This is the weakest of the guesses, so a fault in the name is reported first.
+  if quotes.unread_row_hides_another(@reader.row, @columns, @clue) {
     fail stray_quote(@file, @reader.line)
   }
+
+  @seen.add(name)
+  true
 }
 
 pub fn Sheet.name(self) -> Text { unicode.trim(@reader.row[@name_at]) }

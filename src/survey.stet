@@ -7,7 +7,8 @@ import ./checks { Gap }
 import ./conventions { Axes, Convention, Point, Unit }
 import ./placements { max_coordinate }
 import ./poses { Pose, Rotation }
-import ./sheets { Clue, Sheet, rows_named }
+import ./quotes { Clue }
+import ./sheets { Sheet, rows_named }
 
 // A scan or a marker. Only a marker has a fixed pose in the site.
 pub data Frame { name: Text, convention: Convention, fixed: Pose? }
@@ -211,7 +212,8 @@ fn Survey.add_links(edit self, text: Str) {
   }
 
   columns = ["link", "scan", "reference", "x", "y", "z", "rotation", "error_mm"]
-  var sheet = Sheet.open("links.csv", text, columns, Clue { columns: ["x", "y", "z"] })
+  clue = Clue { columns: ["x", "y", "z"], unread_if: "discard_reason" }
+  var sheet = Sheet.open("links.csv", text, columns, clue)
   reason_column = sheet.optional_column("discard_reason")
   while sheet.next() {
     invariant every name: Text {
@@ -222,7 +224,6 @@ fn Survey.add_links(edit self, text: Str) {
     (scan, reference) = (sheet.cell("scan"), sheet.cell("reference"))
     reason = sheet.optional_cell(reason_column)
     if not reason.is_empty() {
-      sheet.refuse_merged_rows()
       @discarded.push(DiscardedLink {
         name: sheet.name(),
         scan,
