@@ -3,27 +3,35 @@ import random
 import server/scenarios {
   CommandResult, check_all_or_nothing, check_concurrent, read_file, run_command, write_file,
 }
-import ./samples { columns_with_reason, link_columns, markers }
+import ./samples {
+  Sketch, columns_with_choice, columns_with_reason, in_metres, link_columns, stray_quote_message,
+}
 
-const scans = "scan,unit,axes\nA,m,RFU\nB,cm,RUF\n"
-const links = link_columns + "L1,A,M,0,2,0,0 0 0,3\nL2,B,A,1,0,0,90 0 0,4\n"
-const chambers = """
-  chamber,floor,ceiling,outline
-  west,9,13,100 195; 102 195; 102 205; 100 205
-  east,9,13,102 195; 106 195; 106 205; 102 205
-  """
-const notes = "annotation,scan,x,y,z,text\nN1,A,0,-1,1,stair\nN2,B,-100,50,0,door\n"
+// The chambers share a wall, and each has one annotation.
+const two_scans = Sketch {
+  scans: ["A,m,RFU", "B,cm,RUF"],
+  markers: ["M,100,200,10,90", "N,110,200,10,0"],
+  links: ["L1,A,M,0,2,0,0 0 0,3", "L2,B,A,1,0,0,90 0 0,4"],
+  chambers: [
+    "west,9,13,100 195; 102 195; 102 205; 100 205",
+    "east,9,13,102 195; 106 195; 106 205; 102 205",
+  ],
+  annotation_headings: "annotation,scan,x,y,z,text\n",
+  annotations: ["N1,A,0,-1,1,stair", "N2,B,-100,50,0,door"],
+}
 
-fn with_survey(scene: fn()) {
+// Plays a scene on a machine that has the survey in the folder "in".
+fn with_survey(survey: Sketch, scene: fn()) {
+  inputs = survey.inputs()
   scenarios.run(
     main,
     autostart: false,
     files: [
-      ("in/scans.csv", scans),
-      ("in/markers.csv", markers),
-      ("in/links.csv", links),
-      ("in/chambers.csv", chambers),
-      ("in/annotations.csv", notes),
+      ("in/scans.csv", inputs.scans),
+      ("in/markers.csv", inputs.markers),
+      ("in/links.csv", inputs.links),
+      ("in/chambers.csv", inputs.chambers),
+      ("in/annotations.csv", inputs.annotations),
     ],
     scene,
   )
@@ -38,7 +46,7 @@ fn lines_of(name: Str) -> List<Text> {
 fn rows_of(name: Str) -> List<Text> { lines_of(name)[1..] }
 
 test "each table has its heading" with scenarios {
-  with_survey(() => {
+  with_survey(two_scans, () => {
     expect run_command("in out").exit_code == 0
     for (name, heading) in [
       ("unanchored", "scan"),
@@ -57,7 +65,7 @@ test "each table has its heading" with scenarios {
 }
 
 test "writes each scan's transform and chain" with scenarios {
-  with_survey(() => {
+  with_survey(two_scans, () => {
     expect run_command("in out").exit_code == 0
     expect rows_of("scans.csv").map(row => row.replace(".00000000000000", "")) == [
       "A,102.000000,200.000000,10.000000,1,0,1,0,-1,0,0,0,0,1,M,M,L1,1,3.000",
@@ -68,8 +76,8 @@ test "writes each scan's transform and chain" with scenarios {
 }
 
 test "a precise chain isn't said to have no error" with scenarios {
-  with_survey(() => {
-    write_file("in/links.csv", link_columns + "L1,A,M,0,2,0,0 0 0,0.03\nL2,B,A,1,0,0,90 0 0,0.04\n")
+  survey = Sketch { ..two_scans, links: ["L1,A,M,0,2,0,0 0 0,0.03", "L2,B,A,1,0,0,90 0 0,0.04"] }
+  with_survey(survey, () => {
     expect run_command("in out").exit_code == 0
     expect rows_of("scans.csv")[0].ends_with(",L1,1,0.030")
     expect rows_of("scans.csv")[1].ends_with(",L2,2,0.050")
@@ -77,16 +85,20 @@ test "a precise chain isn't said to have no error" with scenarios {
 }
 
 test "an unanchored scan is listed, and gets no position" with scenarios {
-  with_survey(() => {
-    write_file("in/scans.csv", scans + "C,m,RFU\n")
+  survey = Sketch { ..two_scans, scans: two_scans.scans + ["C,m,RFU"] }
+  with_survey(survey, () => {
     expect run_command("in out").exit_code == 1
     expect rows_of("unanchored.csv") == ["C"] and rows_of("scans.csv").size == 2
   })
 }
 
 test "every link is listed with what became of it" with scenarios {
-  with_survey(() => {
-    write_file("in/links.csv", links + "L3,B,M,1,2.02,0,90 0 0,9\nL0,B,X,0,0,0,0 0 0,1\n")
+  survey = Sketch {
+    ..two_scans,
+    links: two_scans.links + ["L3,B,M,1,2.02,0,90 0 0,9", "L0,B,X,0,0,0,0 0 0,1"],
+  }
+
+  with_survey(survey, () => {
     expect run_command("in out").exit_code == 1
     expect rows_of("links.csv") == [
       "L1,A,M,used,,,",
@@ -98,17 +110,20 @@ test "every link is listed with what became of it" with scenarios {
 }
 
 test "a rejected link is enough to need attention" with scenarios {
-  with_survey(() => {
-    write_file("in/links.csv", links + "L3,A,M,0,2,0,2 0 0 0 2 0 0 0 2,1\n")
+  survey = Sketch { ..two_scans, links: two_scans.links + ["L3,A,M,0,2,0,2 0 0 0 2 0 0 0 2,1"] }
+  with_survey(survey, () => {
     expect run_command("in out").exit_code == 1
     expect rows_of("links.csv")[2] == "L3,A,M,rejected,,,its matrix would stretch or shear the scan"
   })
 }
 
 test "a mirrored link anchors nothing, and nor do the links beyond it" with scenarios {
-  with_survey(() => {
-    mirrored = "L1,A,M,0,2,0,-1 0 0 0 1 0 0 0 1,3\nL2,B,A,1,0,0,90 0 0,4\n"
-    write_file("in/links.csv", link_columns + mirrored)
+  survey = Sketch {
+    ..two_scans,
+    links: ["L1,A,M,0,2,0,-1 0 0 0 1 0 0 0 1,3", "L2,B,A,1,0,0,90 0 0,4"],
+  }
+
+  with_survey(survey, () => {
     result = run_command("in out")
     expect result.exit_code == 1
       and result.stdout.lines()[..3] == [
@@ -125,8 +140,8 @@ test "a mirrored link anchors nothing, and nor do the links beyond it" with scen
 }
 
 test "the options set how far a link may disagree" with scenarios {
-  with_survey(() => {
-    write_file("in/links.csv", links + "L3,B,M,1,2.02,0,90.5 0 0,9\n")
+  survey = Sketch { ..two_scans, links: two_scans.links + ["L3,B,M,1,2.02,0,90.5 0 0,9"] }
+  with_survey(survey, () => {
     expect run_command("in a --max-shift 20").exit_code == 1
     expect run_command("in b --max-turn 0.5").exit_code == 1
     expect run_command("in c --max-shift 20 --max-turn 0.5").exit_code == 0
@@ -135,8 +150,12 @@ test "the options set how far a link may disagree" with scenarios {
 }
 
 test "annotations are written by chamber, with their own cells as they were" with scenarios {
-  with_survey(() => {
-    write_file("in/annotations.csv", notes + "N3,A,0,-0.01,1.0,\"=f, \"\"\u{1e25}tp\"\"\n \"\n")
+  survey = Sketch {
+    ..two_scans,
+    annotations: two_scans.annotations + ["N3,A,0,-0.01,1.0,\"=f, \"\"\u{1e25}tp\"\"\n \""],
+  }
+
+  with_survey(survey, () => {
     expect run_command("in out").exit_code == 0
     expect read_file("out/annotations.csv")
       == "annotation,chamber,east,north,up,scan,x,y,z,text\n"
@@ -151,10 +170,13 @@ test "annotations are written by chamber, with their own cells as they were" wit
 }
 
 test "boundaries.csv says which side an annotation is on, within 50 mm" with scenarios {
-  with_survey(() => {
-    // These name the marker, which is on the west wall and faces east.
-    near = "N3,M,0,0.05,1,\nN4,M,0,-0.05,1,\nN5,M,0,0.0501,1,\n"
-    write_file("in/annotations.csv", notes + near)
+  // These name the marker, which is on the west wall and faces east.
+  survey = Sketch {
+    ..two_scans,
+    annotations: two_scans.annotations + ["N3,M,0,0.05,1,", "N4,M,0,-0.05,1,", "N5,M,0,0.0501,1,"],
+  }
+
+  with_survey(survey, () => {
     result = run_command("in out")
     expect result.exit_code == 0 and result.stdout.contains("5 filed (2 near a boundary)")
     expect rows_of("boundaries.csv") == ["N3,west,just inside,50.0,", "N4,west,just outside,-50.0,"]
@@ -162,8 +184,12 @@ test "boundaries.csv says which side an annotation is on, within 50 mm" with sce
 }
 
 test "an unplaced annotation keeps its cells" with scenarios {
-  with_survey(() => {
-    write_file("in/annotations.csv", notes + "N3,Z,1,2,3,lost\nN4,A,0,0,9,high\n")
+  survey = Sketch {
+    ..two_scans,
+    annotations: two_scans.annotations + ["N3,Z,1,2,3,lost", "N4,A,0,0,9,high"],
+  }
+
+  with_survey(survey, () => {
     expect run_command("in out").exit_code == 1
     expect rows_of("unplaced.csv") == [
       "N3,unknown scan,,,,Z,1,2,3,lost",
@@ -173,8 +199,13 @@ test "an unplaced annotation keeps its cells" with scenarios {
 }
 
 test "a column of the team's can't be mistaken for one of the archive's" with scenarios {
-  with_survey(() => {
-    write_file("in/annotations.csv", "Chamber,scan,x,y,z,annotation,source_chamber\n")
+  survey = Sketch {
+    ..two_scans,
+    annotation_headings: "Chamber,scan,x,y,z,annotation,source_chamber\n",
+    annotations: [],
+  }
+
+  with_survey(survey, () => {
     expect run_command("in out").exit_code == 0
     expect read_file("out/annotations.csv")
       == "annotation,chamber,east,north,up,source_source_chamber,scan,x,y,z,source_chamber\n"
@@ -182,8 +213,13 @@ test "a column of the team's can't be mistaken for one of the archive's" with sc
 }
 
 test "an unplaced annotation doesn't seem to have a chamber" with scenarios {
-  with_survey(() => {
-    write_file("in/annotations.csv", "annotation,scan,x,y,z,chamber\nN1,Z,0,0,0,west\n")
+  survey = Sketch {
+    ..two_scans,
+    annotation_headings: "annotation,scan,x,y,z,chamber\n",
+    annotations: ["N1,Z,0,0,0,west"],
+  }
+
+  with_survey(survey, () => {
     expect run_command("in out").exit_code == 1
     expect lines_of("unplaced.csv")[0]
       == "annotation,reason,east,north,up,scan,x,y,z,source_chamber"
@@ -191,7 +227,7 @@ test "an unplaced annotation doesn't seem to have a chamber" with scenarios {
 }
 
 test "a clean survey's report is only its summary" with scenarios {
-  with_survey(() => {
+  with_survey(two_scans, () => {
     stdout = """
       Scans: 2 placed, 0 unanchored
       Links: 2 used, 0 agreeing, 0 disagreeing, 0 unanchored, 0 rejected
@@ -205,16 +241,16 @@ test "a clean survey's report is only its summary" with scenarios {
 }
 
 test "a name in a rejected link can't control the terminal" with scenarios {
-  with_survey(() => {
-    write_file("in/links.csv", links + "L3,A,\u{1b}[2J,0,0,0,0 0 0,1\n")
+  survey = Sketch { ..two_scans, links: two_scans.links + ["L3,A,\u{1b}[2J,0,0,0,0 0 0,1"] }
+  with_survey(survey, () => {
     stdout = run_command("in out").stdout
     expect stdout.contains("L3: no scan or marker") and not stdout.contains("\u{1b}")
   })
 }
 
 test "invalid input writes nothing" with scenarios {
-  with_survey(() => {
-    write_file("in/scans.csv", scans + "A,m,RFU\n")
+  survey = Sketch { ..two_scans, scans: two_scans.scans + ["A,m,RFU"] }
+  with_survey(survey, () => {
     expect run_command("in out") == CommandResult {
       exit_code: 2,
       stderr: "tombframe: scans.csv line 4: scan \"A\" is listed twice\n",
@@ -226,55 +262,44 @@ test "invalid input writes nothing" with scenarios {
 }
 
 test "two ditto marks don't merge their rows into one annotation" with scenarios {
-  with_survey(() => {
-    write_file("in/annotations.csv", notes + "N3,A,0,1,1,\"\nN4,A,0,2,1,lid\nN5,A,0,3,1,\"\n")
+  survey = Sketch {
+    ..two_scans,
+    annotations: two_scans.annotations + [`N3,A,0,1,1,"`, "N4,A,0,2,1,lid", `N5,A,0,3,1,"`],
+  }
+
+  with_survey(survey, () => {
     expect run_command("in out") == CommandResult {
       exit_code: 2,
-      stderr: "tombframe: annotations.csv line 4: "
-        + "a quoted cell seems to hold another row, so look for a stray quote\n",
+      stderr: "tombframe: annotations.csv line 4: {stray_quote_message}\n",
     }
   })
 }
 
 test "the survey can't be overwritten" with scenarios {
-  with_survey(() => {
+  with_survey(two_scans, () => {
     expect run_command("in in").exit_code == 3
-    expect read_file("in/scans.csv") == scans
+    expect read_file("in/scans.csv") == two_scans.inputs().scans
   })
 }
 
 test "an earlier archive is never replaced" with scenarios {
-  with_survey(() => {
+  with_survey(two_scans, () => {
     expect run_command("in out").exit_code == 0
-    write_file("in/scans.csv", scans + "C,m,RFU\n")
+    write_file("in/scans.csv", two_scans.inputs().scans + "C,m,RFU\n")
     expect run_command("in out").exit_code == 3
     expect rows_of("unanchored.csv").is_empty()
   })
 }
 
 test "whatever fails, the archive is whole or absent" with scenarios {
-  with_survey(() => check_all_or_nothing("in out"))
+  with_survey(two_scans, () => check_all_or_nothing("in out"))
 }
 
 test "two runs at once don't mix their archives" with scenarios {
-  with_survey(() => check_concurrent("in out", "in out", busy: ["in progress"]))
+  with_survey(two_scans, () => check_concurrent("in out", "in out", busy: ["in progress"]))
 }
 
-// Writes a survey whose one scan stands at the site's origin.
-fn write_rooms(rooms: [Str], columns: Str, points: [Str]) {
-  write_file("in/scans.csv", "scan,unit,axes\ns,m,RFU\n")
-  write_file("in/markers.csv", "marker,east,north,up,heading\nM,0,0,0,0\n")
-  write_file("in/links.csv", link_columns + "L,s,M,0,0,0,0 0 0,1\n")
-  write_file("in/chambers.csv", "chamber,floor,ceiling,outline\n" + rooms.join("\n"))
-  write_file("in/annotations.csv", "{columns}\n" + points.join("\n"))
-}
-
-fn report_on(rooms: [Str], points: [Str], options: Str = "") -> List<Text> {
-  write_rooms(rooms, "annotation,scan,x,y,z", points)
-  annotation_report(0, options)
-}
-
-// Runs a survey that `write_rooms` wrote, and returns what the report says of its annotations.
+// Runs a survey of one placed scan, and returns what the report says of its annotations.
 fn annotation_report(exit_code: Int, options: Str = "") -> List<Text> {
   result = run_command("in out{options}")
   lines = result.stdout.lines().map(line => "{line}")
@@ -289,10 +314,9 @@ const hall = "Hall,0,4,0 0; 10 0; 10 6; 0 6"
 const shrine = "Shrine,0,2.7,3 1.5; 8 1.5; 8 4.8; 3 4.8"
 
 test "a shrine inside its hall keeps its annotations" with scenarios {
-  with_survey(() => {
-    rooms = [hall, shrine]
-    expect report_on(rooms, ["a,s,5,3,1", "b,s,1,1,1"])
-      == ["Annotations: 2 filed (0 near a boundary), 0 unplaced"]
+  survey = Sketch { chambers: [hall, shrine], annotations: ["a,s,5,3,1", "b,s,1,1,1"] }
+  with_survey(survey, () => {
+    expect annotation_report(0) == ["Annotations: 2 filed (0 near a boundary), 0 unplaced"]
     expect rows_of("annotations.csv")
       == ["b,Hall,1.0000,1.0000,1.0000,s,1,1,1", "a,Shrine,5.0000,3.0000,1.0000,s,5,3,1"]
     expect rows_of("boundaries.csv").is_empty()
@@ -300,25 +324,32 @@ test "a shrine inside its hall keeps its annotations" with scenarios {
 }
 
 test "a note on a shrine's wall is the shrine's, and names the hall" with scenarios {
-  with_survey(() => {
-    rooms = [hall, shrine]
-    expect report_on(rooms, ["a,s,2.95,3,1", "b,s,2.9499,3,1", "c,s,3.05,3,1", "d,s,3.0501,3,1"])
-      == [
-        "Annotations: 4 filed (2 near a boundary), 0 unplaced",
-        "",
-        "Annotations within 50.0 mm of a second chamber:",
-        "  a: filed in Shrine, but also near Hall",
-        "  c: filed in Shrine, but also near Hall",
-      ]
+  survey = Sketch {
+    chambers: [hall, shrine],
+    annotations: ["a,s,2.95,3,1", "b,s,2.9499,3,1", "c,s,3.05,3,1", "d,s,3.0501,3,1"],
+  }
+
+  with_survey(survey, () => {
+    expect annotation_report(0) == [
+      "Annotations: 4 filed (2 near a boundary), 0 unplaced",
+      "",
+      "Annotations within 50.0 mm of a second chamber:",
+      "  a: filed in Shrine, but also near Hall",
+      "  c: filed in Shrine, but also near Hall",
+    ]
     expect rows_of("boundaries.csv")
       == ["a,Shrine,between chambers,-50.0,Hall", "c,Shrine,between chambers,50.0,Hall"]
   })
 }
 
 test "chambers may be inside one another to several levels" with scenarios {
-  with_survey(() => {
-    rooms = [shrine, "Sarcophagus,0.5,1.5,4 2.5; 7 2.5; 7 3.5; 4 3.5", hall]
-    expect report_on(rooms, ["a,s,5,3,1", "b,s,3.99,3,1", "c,s,3.5,3,1"]) == [
+  survey = Sketch {
+    chambers: [shrine, "Sarcophagus,0.5,1.5,4 2.5; 7 2.5; 7 3.5; 4 3.5", hall],
+    annotations: ["a,s,5,3,1", "b,s,3.99,3,1", "c,s,3.5,3,1"],
+  }
+
+  with_survey(survey, () => {
+    expect annotation_report(0) == [
       "Annotations: 3 filed (1 near a boundary), 0 unplaced",
       "",
       "Annotations within 50.0 mm of a second chamber:",
@@ -328,14 +359,18 @@ test "chambers may be inside one another to several levels" with scenarios {
 }
 
 test "a chamber that sticks out by more than the margin only overlaps" with scenarios {
-  with_survey(() => {
-    rooms = [
+  survey = Sketch {
+    chambers: [
       hall,
       "Niche,1,2,9 1; 10.05 1; 10.05 1.6; 9 1.6",
       "Recess,1,2,9 4; 10.0501 4; 10.0501 4.6; 9 4.6",
       "Pit,-1,0.5,4 2; 6 2; 6 4; 4 4",
-    ]
-    expect report_on(rooms, ["a,s,9.5,1.3,1.5", "b,s,9.5,4.3,1.5", "c,s,5,3,0.4"]) == [
+    ],
+    annotations: ["a,s,9.5,1.3,1.5", "b,s,9.5,4.3,1.5", "c,s,5,3,0.4"],
+  }
+
+  with_survey(survey, () => {
+    expect annotation_report(0) == [
       "Annotations: 3 filed (2 near a boundary), 0 unplaced",
       "",
       "Annotations within 50.0 mm of a second chamber:",
@@ -346,9 +381,13 @@ test "a chamber that sticks out by more than the margin only overlaps" with scen
 }
 
 test "of two inner chambers the deeper wins, and then the first by name" with scenarios {
-  with_survey(() => {
-    rooms = [hall, "East chest,0,1,5 2; 6 2; 6 3; 5 3", "West chest,0,1,3 2; 5 2; 5 3; 3 3"]
-    expect report_on(rooms, ["a,s,4.98,2.5,0.5", "b,s,5,2.5,0.5"]) == [
+  survey = Sketch {
+    chambers: [hall, "East chest,0,1,5 2; 6 2; 6 3; 5 3", "West chest,0,1,3 2; 5 2; 5 3; 3 3"],
+    annotations: ["a,s,4.98,2.5,0.5", "b,s,5,2.5,0.5"],
+  }
+
+  with_survey(survey, () => {
+    expect annotation_report(0) == [
       "Annotations: 2 filed (2 near a boundary), 0 unplaced",
       "",
       "Annotations within 50.0 mm of a second chamber:",
@@ -359,9 +398,13 @@ test "of two inner chambers the deeper wins, and then the first by name" with sc
 }
 
 test "the report goes by chamber, and then by name" with scenarios {
-  with_survey(() => {
-    rooms = ["East chest,0,1,5 2; 6 2; 6 3; 5 3", "West chest,0,1,3 2; 5 2; 5 3; 3 3"]
-    expect report_on(rooms, ["c,s,5.02,2.5,0.5", "a,s,4.98,2.5,0.5", "b,s,5,2.5,0.5"])[3..] == [
+  survey = Sketch {
+    chambers: ["East chest,0,1,5 2; 6 2; 6 3; 5 3", "West chest,0,1,3 2; 5 2; 5 3; 3 3"],
+    annotations: ["c,s,5.02,2.5,0.5", "a,s,4.98,2.5,0.5", "b,s,5,2.5,0.5"],
+  }
+
+  with_survey(survey, () => {
+    expect annotation_report(0)[3..] == [
       "  b: filed in East chest, but also near West chest",
       "  c: filed in East chest, but also near West chest",
       "  a: filed in West chest, but also near East chest",
@@ -370,9 +413,13 @@ test "the report goes by chamber, and then by name" with scenarios {
 }
 
 test "a store that the hall wraps around isn't inside it" with scenarios {
-  with_survey(() => {
-    rooms = ["Hall,0,4,0 0; 10 0; 10 6; 6 6; 6 3; 4 3; 4 6; 0 6", "Store,0,4,4 3; 6 3; 6 6; 4 6"]
-    expect report_on(rooms, ["a,s,3.98,4,1"]) == [
+  survey = Sketch {
+    chambers: ["Hall,0,4,0 0; 10 0; 10 6; 6 6; 6 3; 4 3; 4 6; 0 6", "Store,0,4,4 3; 6 3; 6 6; 4 6"],
+    annotations: ["a,s,3.98,4,1"],
+  }
+
+  with_survey(survey, () => {
+    expect annotation_report(0) == [
       "Annotations: 1 filed (1 near a boundary), 0 unplaced",
       "",
       "Annotations within 50.0 mm of a second chamber:",
@@ -382,9 +429,13 @@ test "a store that the hall wraps around isn't inside it" with scenarios {
 }
 
 test "an outline that's drawn twice isn't inside itself" with scenarios {
-  with_survey(() => {
-    rooms = [hall, "Hall again,0,4,10 6; 10 0; 0 0; 0 6"]
-    expect report_on(rooms, ["a,s,5,3,1"]) == [
+  survey = Sketch {
+    chambers: [hall, "Hall again,0,4,10 6; 10 0; 0 0; 0 6"],
+    annotations: ["a,s,5,3,1"],
+  }
+
+  with_survey(survey, () => {
+    expect annotation_report(0) == [
       "Annotations: 1 filed (1 near a boundary), 0 unplaced",
       "",
       "Annotations within 50.0 mm of a second chamber:",
@@ -394,9 +445,13 @@ test "an outline that's drawn twice isn't inside itself" with scenarios {
 }
 
 test "with no margin, only a note exactly on a shrine's wall names the hall" with scenarios {
-  with_survey(() => {
-    rooms = [hall, shrine]
-    expect report_on(rooms, ["a,s,3,3,1", "b,s,2.9999,3,1", "c,s,3.0001,3,1"], " --margin 0") == [
+  survey = Sketch {
+    chambers: [hall, shrine],
+    annotations: ["a,s,3,3,1", "b,s,2.9999,3,1", "c,s,3.0001,3,1"],
+  }
+
+  with_survey(survey, () => {
+    expect annotation_report(0, " --margin 0") == [
       "Annotations: 3 filed (1 near a boundary), 0 unplaced",
       "",
       "Annotations within 0.0 mm of a second chamber:",
@@ -405,29 +460,22 @@ test "with no margin, only a note exactly on a shrine's wall names the hall" wit
   })
 }
 
-// Writes a survey of a corridor, whose scans are in metres and whose marker M is at the origin.
-fn write_corridor(names: [Str], rows: [Str], points: Str = "", columns: Str = link_columns) {
-  write_file("in/scans.csv", "scan,unit,axes\n" + names.map(name => "{name},m,RFU\n").join(""))
-  write_file("in/markers.csv", "marker,east,north,up,heading\nM,0,0,0,0\n")
-  write_file("in/links.csv", columns + rows.join("\n"))
-  write_file(
-    "in/chambers.csv",
-    "chamber,floor,ceiling,outline\nCorridor,0,3,-1 0; 1 0; 1 20; -1 20",
-  )
-  write_file("in/annotations.csv", "annotation,scan,x,y,z\n{points}")
-}
-
 test "a link with a reason is discarded, and needs no attention" with scenarios {
-  with_survey(() => {
-    rows = [
+  survey = Sketch {
+    scans: in_metres(["a", "b", "c"]),
+    link_headings: columns_with_reason,
+    links: [
       "L6,gone,a,,,,,,Scan was lost",
       "L1,a,M,0,4,0,0 0 0,2,",
       "L2,b,a,0.09,4,0,0 0 0,2, Tripod was knocked ",
       "L3,c,b,0,4,0,0 0 0,2,  ",
       "L4,b,M,0,8,0,0 0 0,4,",
       "L5,c,a,0,8,0,0 0 0,4,",
-    ]
-    write_corridor(["a", "b", "c"], rows, "n,c,1,0,1", columns_with_reason)
+    ],
+    annotations: ["n,c,1,0,1"],
+  }
+
+  with_survey(survey, () => {
     stdout = """
       Scans: 3 placed, 0 unanchored
       Links: 3 used, 1 agreeing, 0 disagreeing, 0 unanchored, 0 rejected, 2 discarded
@@ -447,9 +495,14 @@ test "a link with a reason is discarded, and needs no attention" with scenarios 
 }
 
 test "a reason is archived as it was written, but can't control the terminal" with scenarios {
-  with_survey(() => {
-    reason = "\"Knocked,\ntwice\u{1b}[2J\""
-    write_corridor(["a"], ["L1,a,M,0,4,0,0 0 0,2,{reason}"], "", columns_with_reason)
+  reason = "\"Knocked,\ntwice\u{1b}[2J\""
+  survey = Sketch {
+    scans: in_metres(["a"]),
+    link_headings: columns_with_reason,
+    links: ["L1,a,M,0,4,0,0 0 0,2,{reason}"],
+  }
+
+  with_survey(survey, () => {
     result = run_command("in out")
     expect result.exit_code == 1 and rows_of("unanchored.csv") == ["a"]
     expect result.stdout.ends_with("\n  L1: Knocked,\u{fffd}twice\u{fffd}[2J\n")
@@ -465,20 +518,21 @@ fn vetted() -> (Int, List<Text>) {
 }
 
 test "vetting widens the limits by the errors of a link's loop" with scenarios {
-  with_survey(() => {
-    write_corridor(
-      ["a", "b", "c", "d"],
-      [
-        "A1,a,M,0,4,0,0 0 0,3",
-        "A2,a,M,0.015,4,0,0.15 0 0,4",
-        "B1,b,a,0,4,0,0 0 0,3",
-        "B2,b,a,0.0151,4,0,0 0 0,4",
-        "C1,c,M,0,2,0,0 0 0,3",
-        "C2,c,M,0,2,0,0.151 0 0,4",
-        "D1,d,M,0,1,0,0 0 0,1",
-        "D2,d,M,0.01,1,0,0.1 0 0,2",
-      ],
-    )
+  survey = Sketch {
+    scans: in_metres(["a", "b", "c", "d"]),
+    links: [
+      "A1,a,M,0,4,0,0 0 0,3",
+      "A2,a,M,0.015,4,0,0.15 0 0,4",
+      "B1,b,a,0,4,0,0 0 0,3",
+      "B2,b,a,0.0151,4,0,0 0 0,4",
+      "C1,c,M,0,2,0,0 0 0,3",
+      "C2,c,M,0,2,0,0.151 0 0,4",
+      "D1,d,M,0,1,0,0 0 0,1",
+      "D2,d,M,0.01,1,0,0.1 0 0,2",
+    ],
+  }
+
+  with_survey(survey, () => {
     expect run_command("in plain").stdout.contains("1 agreeing, 3 disagreeing")
     expect vetted()
       == (
@@ -495,16 +549,16 @@ test "vetting widens the limits by the errors of a link's loop" with scenarios {
 }
 
 test "poor links that are within their errors of a good one agree with it" with scenarios {
-  with_survey(() => {
-    write_corridor(
-      ["s"],
-      ["L1,s,M,0,4,0,0 0 0,1", "L2,s,M,0.04,4,0,1 0 0,50", "L3,s,M,0.04,4,0,1 0 0,50"],
-    )
+  survey = Sketch {
+    links: ["L1,s,M,0,4,0,0 0 0,1", "L2,s,M,0.04,4,0,1 0 0,50", "L3,s,M,0.04,4,0,1 0 0,50"],
+  }
+
+  with_survey(survey, () => {
     expect vetted() == (0, ["Links: 1 used, 2 agreeing, 0 disagreeing, 0 unanchored, 0 rejected"])
   })
 }
 
-const slipped = [
+const slipped: List<Text> = [
   "L1,a,M,0,4,0,0 0 0,2",
   "L2,b,a,0.09,4,0,0 0 0,2",
   "L3,c,b,0,4,0,0 0 0,2",
@@ -513,8 +567,8 @@ const slipped = [
 ]
 
 test "a trusted link with a slip is outvoted, and places nothing" with scenarios {
-  with_survey(() => {
-    write_corridor(["a", "b", "c"], slipped, "n,c,1,0,1")
+  survey = Sketch { scans: in_metres(["a", "b", "c"]), links: slipped, annotations: ["n,c,1,0,1"] }
+  with_survey(survey, () => {
     stdout = """
       Scans: 3 placed, 0 unanchored
       Links: 3 used, 1 agreeing, 0 disagreeing, 0 unanchored, 0 rejected, 1 discarded
@@ -536,8 +590,12 @@ test "a trusted link with a slip is outvoted, and places nothing" with scenarios
 }
 
 test "a link may be outvoted once a faulty witness has gone" with scenarios {
-  with_survey(() => {
-    write_corridor(["a", "b", "c"], slipped + ["L6,b,M,-0.2,8,0,0 0 0,5"])
+  survey = Sketch {
+    scans: in_metres(["a", "b", "c"]),
+    links: slipped + ["L6,b,M,-0.2,8,0,0 0 0,5"],
+  }
+
+  with_survey(survey, () => {
     expect vetted()
       == (
         1,
@@ -553,21 +611,18 @@ test "a link may be outvoted once a faulty witness has gone" with scenarios {
 }
 
 test "a witness may pass between markers, but a link between two is never tried" with scenarios {
-  with_survey(() => {
-    write_corridor(
-      [],
-      [
-        "L1,s,M1,4,3,0,2 0 0,1",
-        "L2,s,M2,-3,-6,0,-90 0 0,2",
-        "L3,M3,s,-400,0,-700,180 0 0,3",
-        "L4,M2,M1,10.5,0,0,90 0 0,5",
-      ],
-    )
-    write_file("in/scans.csv", "scan,unit,axes\ns,cm,RUB\n")
-    write_file(
-      "in/markers.csv",
-      "marker,east,north,up,heading\nM1,0,0,0,0\nM2,10,0,0,90\nM3,0,10,0,180\n",
-    )
+  survey = Sketch {
+    scans: ["s,cm,RUB"],
+    markers: ["M1,0,0,0,0", "M2,10,0,0,90", "M3,0,10,0,180"],
+    links: [
+      "L1,s,M1,4,3,0,2 0 0,1",
+      "L2,s,M2,-3,-6,0,-90 0 0,2",
+      "L3,M3,s,-400,0,-700,180 0 0,3",
+      "L4,M2,M1,10.5,0,0,90 0 0,5",
+    ],
+  }
+
+  with_survey(survey, () => {
     expect vetted()
       == (
         1,
@@ -585,18 +640,19 @@ test "a witness may pass between markers, but a link between two is never tried"
 }
 
 test "a link stays if its witnesses conflict, or if it's unanchored" with scenarios {
-  with_survey(() => {
-    write_corridor(
-      ["s", "u", "v"],
-      [
-        "L1,s,M,0,4,0,0 0 0,1",
-        "L2,s,M,0.1,4,0,0 0 0,2",
-        "L3,s,M,0.2,4,0,0 0 0,2",
-        "U1,u,v,0.5,4,0,0 0 0,1",
-        "U2,u,v,0,4,0,0 0 0,2",
-        "U3,u,v,0,4,0,0 0 0,2",
-      ],
-    )
+  survey = Sketch {
+    scans: in_metres(["s", "u", "v"]),
+    links: [
+      "L1,s,M,0,4,0,0 0 0,1",
+      "L2,s,M,0.1,4,0,0 0 0,2",
+      "L3,s,M,0.2,4,0,0 0 0,2",
+      "U1,u,v,0.5,4,0,0 0 0,1",
+      "U2,u,v,0,4,0,0 0 0,2",
+      "U3,u,v,0,4,0,0 0 0,2",
+    ],
+  }
+
+  with_survey(survey, () => {
     expect vetted()
       == (
         1,
@@ -616,15 +672,20 @@ test "a link stays if its witnesses conflict, or if it's unanchored" with scenar
 }
 
 test "a link that's discarded by hand or rejected is no witness" with scenarios {
-  with_survey(() => {
-    rows = [
+  survey = Sketch {
+    scans: in_metres(["a", "b"]),
+    link_headings: columns_with_reason,
+    links: [
       "L1,a,M,0,4,0,0 0 0,1,",
       "L2,a,M,0.1,4,0,0 0 0,2,",
       "L3,a,M,0.1,4,0,0 0 0,2,Copied from L2",
       "L4,b,a,0,4,0,0 0 0,2,Wrong target",
       "L5,b,a,0,4,0,-1 0 0 0 1 0 0 0 1,2,",
-    ]
-    write_corridor(["a", "b"], rows, "n,b,0,0,1", columns_with_reason)
+    ],
+    annotations: ["n,b,0,0,1"],
+  }
+
+  with_survey(survey, () => {
     expect vetted()
       == (
         1,
@@ -652,9 +713,9 @@ test "a link that's discarded by hand or rejected is no witness" with scenarios 
 }
 
 test "an outvoted link can't put a chain out of range" with scenarios {
-  with_survey(() => {
-    good = ["L1,a,M,0,9e6,0,0 0 0,1", "L3,b,a,0,9,0,0 0 0,2", "L4,b,a,0,9,0,0 0 0,2"]
-    write_corridor(["a", "b"], good + ["L2,b,a,0,9e6,0,0 0 0,1"])
+  good: List<Text> = ["L1,a,M,0,9e6,0,0 0 0,1", "L3,b,a,0,9,0,0 0 0,2", "L4,b,a,0,9,0,0 0 0,2"]
+  survey = Sketch { scans: in_metres(["a", "b"]), links: good + ["L2,b,a,0,9e6,0,0 0 0,1"] }
+  with_survey(survey, () => {
     expect run_command("in plain").exit_code == 2
     expect vetted().1.last()
       == "  L2: 8999991000.0 mm and 0.000 degrees, outvoted by link L3 and by link L4"
@@ -662,18 +723,19 @@ test "an outvoted link can't put a chain out of range" with scenarios {
 }
 
 test "a link whose first witness leaves no second is tried again when that changes" with scenarios {
-  with_survey(() => {
-    write_corridor(
-      ["a", "b", "s"],
-      [
-        "A,s,a,0,0,0,0 0 0,1",
-        "B,a,b,0.09,0,0,0 0 0,1",
-        "C,b,M,0,0,0,0 0 0,1",
-        "D,s,b,0,0,0,0 0 0,3",
-        "E,a,M,0,0,0,0 0 0,3",
-        "X,s,M,0.3,0,0,0 0 0,9",
-      ],
-    )
+  survey = Sketch {
+    scans: in_metres(["a", "b", "s"]),
+    links: [
+      "A,s,a,0,0,0,0 0 0,1",
+      "B,a,b,0.09,0,0,0 0 0,1",
+      "C,b,M,0,0,0,0 0 0,1",
+      "D,s,b,0,0,0,0 0 0,3",
+      "E,a,M,0,0,0,0 0 0,3",
+      "X,s,M,0.3,0,0,0 0 0,9",
+    ],
+  }
+
+  with_survey(survey, () => {
     expect vetted().1[3..] == [
       "  B: 90.0 mm and 0.000 degrees, outvoted by link A, link D and by link E, link C",
       "  X: 300.0 mm and 0.000 degrees, outvoted by link A, link E and by link D, link C",
@@ -681,12 +743,16 @@ test "a link whose first witness leaves no second is tried again when that chang
   })
 }
 
-const hall_and_annexe = ["Hall,0,3,0 0; 4 0; 4 4; 0 4", "Annexe,0,3,4 0; 7 0; 7 4; 4 4"]
-const columns_with_choice = "annotation,scan,x,y,z,chosen_chamber"
+const hall_and_annexe: List<Text> = ["Hall,0,3,0 0; 4 0; 4 4; 0 4", "Annexe,0,3,4 0; 7 0; 7 4; 4 4"]
 
 test "a seal on a doorway is filed in its chosen chamber" with scenarios {
-  with_survey(() => {
-    write_rooms(hall_and_annexe, columns_with_choice, ["A1,s,3.98,2,1,Annexe"])
+  survey = Sketch {
+    chambers: hall_and_annexe,
+    annotation_headings: columns_with_choice,
+    annotations: ["A1,s,3.98,2,1,Annexe"],
+  }
+
+  with_survey(survey, () => {
     expect annotation_report(0) == ["Annotations: 1 filed (1 near a boundary), 0 unplaced"]
     expect lines_of("annotations.csv") == [
       "annotation,chamber,east,north,up,scan,x,y,z,chosen_chamber",
@@ -697,8 +763,13 @@ test "a seal on a doorway is filed in its chosen chamber" with scenarios {
 }
 
 test "spaces around a choice are ignored, and a blank is no choice" with scenarios {
-  with_survey(() => {
-    write_rooms(hall_and_annexe, columns_with_choice, ["A1,s,3.98,2,1, Hall ", "A2,s,3.98,3,1,  "])
+  survey = Sketch {
+    chambers: hall_and_annexe,
+    annotation_headings: columns_with_choice,
+    annotations: ["A1,s,3.98,2,1, Hall ", "A2,s,3.98,3,1,  "],
+  }
+
+  with_survey(survey, () => {
     expect annotation_report(0) == [
       "Annotations: 2 filed (2 near a boundary), 0 unplaced",
       "",
@@ -713,10 +784,13 @@ test "spaces around a choice are ignored, and a blank is no choice" with scenari
 }
 
 test "a wider margin lets a choice reach further" with scenarios {
-  with_survey(() => {
-    write_rooms(hall_and_annexe, columns_with_choice, [
-      "A1,s,3.95,2,1,Annexe", "A2,s,3.9499,2,1,Annexe",
-    ])
+  survey = Sketch {
+    chambers: hall_and_annexe,
+    annotation_headings: columns_with_choice,
+    annotations: ["A1,s,3.95,2,1,Annexe", "A2,s,3.9499,2,1,Annexe"],
+  }
+
+  with_survey(survey, () => {
     expect annotation_report(0, " --margin 100")
       == ["Annotations: 2 filed (2 near a boundary), 0 unplaced"]
     expect rows_of("boundaries.csv")
@@ -726,11 +800,14 @@ test "a wider margin lets a choice reach further" with scenarios {
 
 test "an unplaced annotation stays unplaced whatever its choice, and is listed once"
     with scenarios {
-  with_survey(() => {
-    write_rooms(hall_and_annexe, columns_with_choice, [
-      "A1,s,-0.2,2,1,Hall", "A2,u,2,2,1,Hall", "A3,s,2,,1,Crypt",
-    ])
-    write_file("in/scans.csv", "scan,unit,axes\ns,m,RFU\nu,m,RFU\n")
+  survey = Sketch {
+    scans: in_metres(["s", "u"]),
+    chambers: hall_and_annexe,
+    annotation_headings: columns_with_choice,
+    annotations: ["A1,s,-0.2,2,1,Hall", "A2,u,2,2,1,Hall", "A3,s,2,,1,Crypt"],
+  }
+
+  with_survey(survey, () => {
     stdout = """
       Scans: 1 placed, 1 unanchored
       Links: 1 used, 0 agreeing, 0 disagreeing, 0 unanchored, 0 rejected
@@ -751,8 +828,13 @@ test "an unplaced annotation stays unplaced whatever its choice, and is listed o
 }
 
 test "a choice that names no chamber is reported, and otherwise counts as none" with scenarios {
-  with_survey(() => {
-    write_rooms(hall_and_annexe, columns_with_choice, ["A1,s,3.98,2,1,annexe"])
+  survey = Sketch {
+    chambers: hall_and_annexe,
+    annotation_headings: columns_with_choice,
+    annotations: ["A1,s,3.98,2,1,annexe"],
+  }
+
+  with_survey(survey, () => {
     expect annotation_report(1) == [
       "Annotations: 1 filed (1 near a boundary), 0 unplaced",
       "",
@@ -766,9 +848,13 @@ test "a choice that names no chamber is reported, and otherwise counts as none" 
 }
 
 test "a choice reaches as far as the margin, and no further" with scenarios {
-  with_survey(() => {
-    points = ["A1,s,3.95,2,1,Annexe", "A2,s,3.9499,2,1,Annexe"]
-    write_rooms(hall_and_annexe, columns_with_choice, points)
+  survey = Sketch {
+    chambers: hall_and_annexe,
+    annotation_headings: columns_with_choice,
+    annotations: ["A1,s,3.95,2,1,Annexe", "A2,s,3.9499,2,1,Annexe"],
+  }
+
+  with_survey(survey, () => {
     expect annotation_report(1) == [
       "Annotations: 2 filed (1 near a boundary), 0 unplaced",
       "",
@@ -783,9 +869,13 @@ test "a choice reaches as far as the margin, and no further" with scenarios {
 }
 
 test "choices that weren't followed go by name, and not by chamber" with scenarios {
-  with_survey(() => {
-    points = ["A3,Hall,s,2,2,1,Jar", "A2,Hall,s,6,2,1,Bed", "A1,Crypt,s,1,2,1,Couch"]
-    write_rooms(hall_and_annexe, "annotation,Chosen_Chamber,scan,x,y,z,text", points)
+  survey = Sketch {
+    chambers: hall_and_annexe,
+    annotation_headings: "annotation,Chosen_Chamber,scan,x,y,z,text\n",
+    annotations: ["A3,Hall,s,2,2,1,Jar", "A2,Hall,s,6,2,1,Bed", "A1,Crypt,s,1,2,1,Couch"],
+  }
+
+  with_survey(survey, () => {
     expect annotation_report(1) == [
       "Annotations: 3 filed (0 near a boundary), 0 unplaced",
       "",
@@ -798,9 +888,18 @@ test "choices that weren't followed go by name, and not by chamber" with scenari
 
 test "choosing the hall for a note in or on its shrine is reported, and not followed"
     with scenarios {
-  with_survey(() => {
-    points = ["a,s,5,3,1,Hall", "b,s,2.95,3,1,Hall", "c,s,2.9499,3,1,Hall", "d,s,2.95,3,1,Shrine"]
-    write_rooms([hall, shrine], columns_with_choice, points)
+  survey = Sketch {
+    chambers: [hall, shrine],
+    annotation_headings: columns_with_choice,
+    annotations: [
+      "a,s,5,3,1,Hall",
+      "b,s,2.95,3,1,Hall",
+      "c,s,2.9499,3,1,Hall",
+      "d,s,2.95,3,1,Shrine",
+    ],
+  }
+
+  with_survey(survey, () => {
     expect annotation_report(1) == [
       "Annotations: 4 filed (2 near a boundary), 0 unplaced",
       "",
@@ -817,8 +916,13 @@ test "choosing the hall for a note in or on its shrine is reported, and not foll
 }
 
 test "a choice can't control the terminal" with scenarios {
-  with_survey(() => {
-    write_rooms(hall_and_annexe, columns_with_choice, ["A1,s,2,2,1,\"Hall\nor\u{1b}[2J\""])
+  survey = Sketch {
+    chambers: hall_and_annexe,
+    annotation_headings: columns_with_choice,
+    annotations: ["A1,s,2,2,1,\"Hall\nor\u{1b}[2J\""],
+  }
+
+  with_survey(survey, () => {
     expect annotation_report(1).last() == "  A1: no chamber is named Hall\u{fffd}or\u{fffd}[2J"
   })
 }
@@ -829,8 +933,6 @@ fn refusal() -> Text {
   expect result.exit_code == 2 and result.stdout == "" and read_file("out/report.txt") is none
   result.stderr.trim_prefix("tombframe: ").trim_suffix("\n")
 }
-
-const stray_quote = "a quoted cell seems to hold another row, so look for a stray quote"
 
 test "ditto marks stop the run, whatever else is in their rows" with scenarios {
   (file, line, rows) = each(
@@ -883,51 +985,69 @@ test "ditto marks stop the run, whatever else is in their rows" with scenarios {
         """,
     ),
   )
-  with_survey(() => {
-    write_rooms(hall_and_annexe, "annotation,scan,x,y,z", ["A1,s,1,1,1"])
+  survey = Sketch { chambers: hall_and_annexe, annotations: ["A1,s,1,1,1"] }
+  with_survey(survey, () => {
     write_file("in/{file}", "{rows}\n")
-    expect refusal() == "{file} line {line}: {stray_quote}"
+    expect refusal() == "{file} line {line}: {stray_quote_message}"
   })
 }
 
 test "a spreadsheet's ditto marks and other cells of several lines are read" with scenarios {
-  with_survey(() => {
-    write_rooms(hall_and_annexe, "annotation,scan,x,y,z,text", [
+  survey = Sketch {
+    link_headings: "link,by,scan,reference,x,y,z,rotation,error_mm,reason\n",
+    links: ["L1,\"\"\"\",s,M,0,0,0,\"1 0 0\n0 1 0\n0 0 1\",1,first setup"],
+    chambers: hall_and_annexe,
+    annotation_headings: "annotation,scan,x,y,z,text\n",
+    annotations: [
       "A1,s,1,1,1,\"Offerings:\nbread, beer, oxen, fowl, alabaster, linen\"",
       `A2,s,2,1,1,""""`,
       `A3,s,2,2,1,""""`,
       `A4,s,3,2,1,", and its lid"`,
-    ])
-    write_file(
-      "in/links.csv",
-      "link,by,scan,reference,x,y,z,rotation,error_mm,reason\n"
-        + "L1,\"\"\"\",s,M,0,0,0,\"1 0 0\n0 1 0\n0 0 1\",1,first setup\n",
-    )
+    ],
+  }
+
+  with_survey(survey, () => {
     expect annotation_report(0) == ["Annotations: 4 filed (0 near a boundary), 0 unplaced"]
   })
 }
 
 test "a nearly right heading stops the run, and is told its spelling" with scenarios {
-  with_survey(() => {
-    write_rooms(hall_and_annexe, "annotation,scan,x,y,z,chosen-chamber", ["A1,s,3.98,2,1,Annexe"])
+  chosen = Sketch {
+    chambers: hall_and_annexe,
+    annotation_headings: "annotation,scan,x,y,z,chosen-chamber\n",
+    annotations: ["A1,s,3.98,2,1,Annexe"],
+  }
+
+  with_survey(chosen, () => {
     expect refusal()
       == `annotations.csv line 1: the heading "chosen-chamber" should be "chosen_chamber"`
-    columns = link_columns.replace("\n", ",Discard reason\n")
-    write_corridor(["s"], ["L1,s,M,0.5,0,0,0 0 0,1,tripod moved"], "A1,s,1,1,1", columns)
+  })
+
+  discarded = Sketch {
+    link_headings: link_columns.replace("\n", ",Discard reason\n"),
+    links: ["L1,s,M,0.5,0,0,0 0 0,1,tripod moved"],
+    annotations: ["A1,s,1,1,1"],
+  }
+
+  with_survey(discarded, () => {
     expect refusal() == `links.csv line 1: the heading "discard reason" should be "discard_reason"`
   })
 }
 
 test "a note between a shrine and its hall's wall isn't filed next door" with scenarios {
-  with_survey(() => {
-    rooms = hall_and_annexe[..] + ["Shrine,0,2,3 1;3.92 1;3.92 2;3 2"]
-    write_rooms(rooms, columns_with_choice, [
+  survey = Sketch {
+    chambers: hall_and_annexe + ["Shrine,0,2,3 1;3.92 1;3.92 2;3 2"],
+    annotation_headings: columns_with_choice,
+    annotations: [
       "A1,s,3.965,1.5,1,",
       "A2,s,3.965,1.5,1,Hall",
       "A3,s,3.965,1.5,1,Annexe",
       "A4,s,3.975,1.5,1,",
       "A5,s,4.02,1.5,1,",
-    ])
+    ],
+  }
+
+  with_survey(survey, () => {
     expect annotation_report(1) == [
       "Annotations: 5 filed (5 near a boundary), 0 unplaced",
       "",
@@ -946,7 +1066,7 @@ test "a note between a shrine and its hall's wall isn't filed next door" with sc
 }
 
 test "a letter that isn't UTF-8 is reported with its line" with scenarios {
-  with_survey(() => {
+  with_survey(two_scans, () => {
     start = "annotation,scan,x,y,z,text\nA1,A,1,1,1,Stool\nA2,A,2,1,1,St"
     write_file("in/annotations.csv", concat([start.bytes, [0xe8], "le\n"]))
     expect refusal() == "annotations.csv line 3: it isn't UTF-8 text"
@@ -965,7 +1085,7 @@ test "any table's first byte that isn't UTF-8 is reported with its line" (seed: 
   fault = faults[rng.below(faults.size)]
   var bytes = concat([earlier.join("").bytes, "x".repeat(rng.below(2)).bytes, fault])
   if rng.below(2) == 0 { bytes.extend(concat(["\n", fault])) }
-  with_survey(() => {
+  with_survey(two_scans, () => {
     write_file("in/{file}.csv", bytes)
     expect refusal() == "{file}.csv line {earlier.size + 1}: it isn't UTF-8 text"
   })
@@ -973,23 +1093,24 @@ test "any table's first byte that isn't UTF-8 is reported with its line" (seed: 
 
 test "a chain through mixed units and axes places an annotation, and checks other links"
     with scenarios {
-  with_survey(() => {
-    write_file("in/scans.csv", "scan,unit,axes\na,ft,RFU\nb,cm,RUF\nc,mm,RUB\n")
-    write_file("in/markers.csv", "marker,east,north,up,heading\nM,100,200,10,90\n")
-    rows = [
+  survey = Sketch {
+    scans: ["a,ft,RFU", "b,cm,RUF", "c,mm,RUB"],
+    markers: ["M,100,200,10,90"],
+    links: [
       "L1,a,M,0,2,0,0 0 0,1",
       "L2,b,a,10,0,0,0 0 1 -1 0 0 0 1 0,1",
       "L3,c,b,0,-100,300,0 -90 0,1",
       "L4,c,M,6.048,2,-1,90 -90 0,5",
       "L5,c,M,6.048,2,-1.02,90 -90 0,5",
-    ]
-    write_file("in/links.csv", link_columns + rows.join("\n"))
-    rooms = [
+    ],
+    chambers: [
       "Pit,6,9.5,100 193.3; 101.02 193.3; 101.02 193.6; 100 193.6",
       "Niche,6.9,7.1,101.02 193.3; 103 193.3; 103 193.6; 101.02 193.6",
-    ]
-    write_file("in/chambers.csv", "chamber,floor,ceiling,outline\n" + rooms.join("\n"))
-    write_file("in/annotations.csv", "annotation,scan,x,y,z\nn,c,1000,500,-2000\n")
+    ],
+    annotations: ["n,c,1000,500,-2000"],
+  }
+
+  with_survey(survey, () => {
     stdout = """
       Scans: 3 placed, 0 unanchored
       Links: 3 used, 1 agreeing, 1 disagreeing, 0 unanchored, 0 rejected
@@ -1008,18 +1129,19 @@ test "a chain through mixed units and axes places an annotation, and checks othe
 }
 
 test "a tie between chains goes to fewer links, and then by name, under any limits" with scenarios {
-  with_survey(() => {
-    write_corridor(
-      ["a", "b", "c"],
-      [
-        "L1,a,M,0,1,0,0 0 0,3",
-        "L2,b,a,0,1,0,0 0 0,4",
-        "L3,b,M,0.0201,2,0,0 0 0,5",
-        "L6,c,M,0,3,0,0.501 0 0,2",
-        "L5,c,M,0.02,3,0,0.5 0 0,2",
-        "L4,c,M,0,3,0,0 0 0,2",
-      ],
-    )
+  survey = Sketch {
+    scans: in_metres(["a", "b", "c"]),
+    links: [
+      "L1,a,M,0,1,0,0 0 0,3",
+      "L2,b,a,0,1,0,0 0 0,4",
+      "L3,b,M,0.0201,2,0,0 0 0,5",
+      "L6,c,M,0,3,0,0.501 0 0,2",
+      "L5,c,M,0.02,3,0,0.5 0 0,2",
+      "L4,c,M,0,3,0,0 0 0,2",
+    ],
+  }
+
+  with_survey(survey, () => {
     stdout = """
       Scans: 3 placed, 0 unanchored
       Links: 3 used, 1 agreeing, 2 disagreeing, 0 unanchored, 0 rejected
@@ -1038,15 +1160,18 @@ test "a tie between chains goes to fewer links, and then by name, under any limi
 
 test "the report says why each link was rejected, without reading an unknown scan's numbers"
     with scenarios {
-  with_survey(() => {
-    rows = [
+  survey = Sketch {
+    links: [
       "L4,s,M,0,0,0,1.01 0 0 0 1 0 0 0 1,0.5",
       "L3,s,s,?,?,?,?,?",
       "L2,s,m,?,?,?,?,?",
       "L1,s,M,0,0,0,0 0 0,1",
-    ]
-    write_rooms([hall], "annotation,scan,x,y,z", ["A1,M,1,1,1", "A2,lost,?,?,?"])
-    write_file("in/links.csv", link_columns + rows.join("\n"))
+    ],
+    chambers: [hall],
+    annotations: ["A1,M,1,1,1", "A2,lost,?,?,?"],
+  }
+
+  with_survey(survey, () => {
     stdout = """
       Scans: 1 placed, 0 unanchored
       Links: 1 used, 0 agreeing, 0 disagreeing, 0 unanchored, 3 rejected
@@ -1067,13 +1192,13 @@ test "the report says why each link was rejected, without reading an unknown sca
 }
 
 test "the report names 50 links of a long loop, and says where the rest are" with scenarios {
-  names = List.filled_by(52, n => "S{n + 1}")
   chain = List.filled_by(51, n => "L{n + 2},S{n + 2},S{n + 1},0,1,0,0 0 0,1")
-  with_survey(() => {
-    write_corridor([], [])
-    write_file("in/scans.csv", "scan,unit,axes\n" + names.map(name => "{name},m,RFU\n").join(""))
-    rows = chain + ["L1,S1,M,0,1,0,0 0 0,1", "X,S52,M,0.09,52,0,0 0 0,20"]
-    write_file("in/links.csv", link_columns + rows.join("\n"))
+  survey = Sketch {
+    scans: List.filled_by(52, n => "S{n + 1},m,RFU"),
+    links: chain + ["L1,S1,M,0,1,0,0 0 0,1", "X,S52,M,0.09,52,0,0 0 0,20"],
+  }
+
+  with_survey(survey, () => {
     fifty_links = List.filled_by(50, n => "link L{52 - n}").join(", ")
     stdout = """
       Scans: 52 placed, 0 unanchored
@@ -1091,17 +1216,24 @@ test "the report names 50 links of a long loop, and says where the rest are" wit
 
 test "among several levels, a refused choice names the first chamber that's inside it"
     with scenarios {
-  with_survey(() => {
-    rooms = [
+  survey = Sketch {
+    chambers: [
       hall,
       shrine,
       "Sarcophagus,0.5,1.5,4 2.5; 7 2.5; 7 3.5; 4 3.5",
       "Pit,-1,1,2 2; 4 2; 4 4; 2 4",
-    ]
-    points = [
-      "a,s,5,3,1,Hall", "b,s,5,3,1,Shrine", "c,s,3.1,3,0.4,", "d,s,3.1,3,0.6,", "e,s,3.1,3,0.6,Pit",
-    ]
-    write_rooms(rooms, columns_with_choice, points)
+    ],
+    annotation_headings: columns_with_choice,
+    annotations: [
+      "a,s,5,3,1,Hall",
+      "b,s,5,3,1,Shrine",
+      "c,s,3.1,3,0.4,",
+      "d,s,3.1,3,0.6,",
+      "e,s,3.1,3,0.6,Pit",
+    ],
+  }
+
+  with_survey(survey, () => {
     expect annotation_report(1) == [
       "Annotations: 5 filed (3 near a boundary), 0 unplaced",
       "",
@@ -1147,9 +1279,9 @@ test "a quote that's left open before a word stops the run, if it hides what loo
         """,
     ),
   )
-  with_survey(() => {
-    write_rooms([hall], "annotation,scan,x,y,z", [])
+  survey = Sketch { chambers: [hall] }
+  with_survey(survey, () => {
     write_file("in/{file}", "{rows}\n")
-    expect refusal() == "{file} line {line}: {stray_quote}"
+    expect refusal() == "{file} line {line}: {stray_quote_message}"
   })
 }

@@ -1,4 +1,5 @@
 // Builds small surveys for other modules' tests.
+import ./conversion { Inputs }
 import ./sites { Site }
 import ./survey { Survey }
 
@@ -7,6 +8,7 @@ pub const scans = "scan,unit,axes\nA,m,RFU\nB,cm,RUF\nC,mm,RUB\nD,ft,RFU\n"
 pub const markers = "marker,east,north,up,heading\nM,100,200,10,90\nN,110,200,10,0\n"
 pub const link_columns = "link,scan,reference,x,y,z,rotation,error_mm\n"
 pub const columns_with_reason = "link,scan,reference,x,y,z,rotation,error_mm,discard_reason\n"
+pub const columns_with_choice = "annotation,scan,x,y,z,chosen_chamber\n"
 
 pub fn site_with(links: [Str]) -> Site {
   Site.solve(Survey.read(scans, markers, link_columns + links.join("\n")))
@@ -19,3 +21,31 @@ pub const chamber_table = """
   crypt,10,13,114 200; 118 200; 118 204; 114 204
   pit,5,9,110 200; 114 200; 114 204; 110 204
   """
+
+// A survey's rows, for a test that only gives the tables that it's about. Unless it says otherwise,
+// the one scan stands on a marker at the site's origin, and looks down a corridor.
+pub data Sketch {
+  scans: List<Text> = ["s,m,RFU"],
+  markers: List<Text> = ["M,0,0,0,0"],
+  link_headings: Text = link_columns,
+  links: List<Text> = ["L,s,M,0,0,0,0 0 0,1"],
+  chambers: List<Text> = ["Corridor,0,3,-1 0; 1 0; 1 20; -1 20"],
+  annotation_headings: Text = "annotation,scan,x,y,z\n",
+  annotations: List<Text> = [],
+}
+
+pub fn Sketch.inputs(self) -> Inputs {
+  Inputs {
+    scans: "scan,unit,axes\n" + as_lines(@scans),
+    markers: "marker,east,north,up,heading\n" + as_lines(@markers),
+    links: @link_headings + as_lines(@links),
+    chambers: "chamber,floor,ceiling,outline\n" + as_lines(@chambers),
+    annotations: @annotation_headings + as_lines(@annotations),
+  }
+}
+
+fn as_lines(rows: [Text]) -> Text { rows.map(row => "{row}\n").join("") }
+
+pub fn in_metres(names: [Str]) -> List<Text> { names.map(name => "{name},m,RFU") }
+
+pub const stray_quote_message = "a quoted cell seems to hold another row, so look for a stray quote"

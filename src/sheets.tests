@@ -1,3 +1,5 @@
+import ./samples { stray_quote_message }
+
 fn sizes_in(text: Str) -> List<(Text, F64)> {
   var sheet = Sheet.open("t.csv", text, ["item", "size"], Clue { columns: ["size"] })
   var sizes = List<(Text, F64)>()
@@ -51,12 +53,11 @@ test "a heading is put in lower case, whatever its letters" {
   expect sheet.other_columns() == ["\u{e9}tat"]
 }
 
-const stray = "a quoted cell seems to hold another row, so look for a stray quote"
-
 test "a cell of several lines can't start with a comma or the end of its line" {
   cell = "\"{each("", "  ", "\t", "\u{a0}")}{each(", lid\n", "\n", "\r\n")}jar\""
-  expect problem_in("\nitem,{cell}") == "t.csv line 2: {stray}"
-  expect problem_in("item,size,title,note\n\na,1,\"two\nlines\",{cell}") == "t.csv line 3: {stray}"
+  expect problem_in("\nitem,{cell}") == "t.csv line 2: {stray_quote_message}"
+  expect problem_in("item,size,title,note\n\na,1,\"two\nlines\",{cell}")
+    == "t.csv line 3: {stray_quote_message}"
 }
 
 test "any other quoted cell is read" {

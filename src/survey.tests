@@ -1,6 +1,7 @@
+import ./samples { link_columns, stray_quote_message }
+
 const scans = "scan,unit,axes\nS2,m,RFU\nS1,cm,RUF\n"
 const markers = "marker,east,north,up,heading\nM,10,20,30,90\n"
-const link_columns = "link,scan,reference,x,y,z,rotation,error_mm\n"
 
 fn with_link(link: Str) -> Survey { Survey.read(scans, markers, link_columns + link) }
 
@@ -162,14 +163,14 @@ test "ditto marks for a reason don't merge their rows, whatever their numbers ar
   numbers = [",,,,", "0,0,0,0 0 0,1", "?,?,?,?,?"]
   links = "A,S1,M,,,,,,Lost\nB,S1,M,{each(numbers)},\"\nC,S2,M,{each(numbers)},\"\n"
   expect with_reasons(links) fails sheets.Invalid {
-    message: "links.csv line 3: a quoted cell seems to hold another row, so look for a stray quote",
+    message: "links.csv line 3: {stray_quote_message}",
   }
 }
 
 test "a reason whose quote is left open doesn't hide the next link" {
   links = "A,S1,M,?,?,?,?,?,\"Lost\nB,S2,M,?,?,?,?,?,Out by 2\"\n"
   expect with_reasons(links) fails sheets.Invalid {
-    message: "links.csv line 2: a quoted cell seems to hold another row, so look for a stray quote",
+    message: "links.csv line 2: {stray_quote_message}",
   }
 }
 
@@ -180,7 +181,5 @@ test "a discarded link's bad name is reported before its open quote, unless its 
 
   expect with_reasons(
     ",S1,M,0,0,0,?,?,\"Lost\nB,S2,M,0,0,0,?,?,Out by 2\"\n"
-  ) fails sheets.Invalid {
-    message: "links.csv line 2: a quoted cell seems to hold another row, so look for a stray quote",
-  }
+  ) fails sheets.Invalid { message: "links.csv line 2: {stray_quote_message}" }
 }
