@@ -299,15 +299,31 @@ test "two runs at once don't mix their archives" with scenarios {
   with_survey(two_scans, () => check_concurrent("in out", "in out", busy: ["in progress"]))
 }
 
-// Runs a survey of one placed scan, and returns what the report says of its annotations.
-fn annotation_report(exit_code: Int, options: Str = "") -> List<Text> {
-  result = run_command("in out{options}")
-  lines = result.stdout.lines().map(line => "{line}")
+// The report's three lines of counts, and the lines of the sections that follow its summary.
+data Report { scans: Text, links: Text, annotations: Text, sections: List<Text> }
+
+fn run_for_report(exit_code: Int, options: Str) -> Report {
+  result = run_command("in out {options}")
   expect result.exit_code == exit_code
-  expect lines[0] == "Scans: 1 placed, 0 unanchored"
-  expect lines[1] == "Links: 1 used, 0 agreeing, 0 disagreeing, 0 unanchored, 0 rejected"
-  expect lines[3] == "Annotation positions are in metres, rounded to 0.1 mm."
-  lines[2..3] + lines[4..]
+  (counts, some(rest)) = result.stdout.cut_text(
+    "Annotation positions are in metres, rounded to 0.1 mm.\n"
+  ) else panic("the summary ends with the rounding")
+  [scans, links, annotations] = counts.lines() else panic("the summary has three lines of counts")
+  Report { scans, links, annotations, sections: rest.lines().map(line => "{line}") }
+}
+
+// Runs the survey, and returns the report's count of links, and then its sections.
+fn link_report(exit_code: Int, options: Str) -> List<Text> {
+  printed = run_for_report(exit_code, options)
+  [printed.links] + printed.sections
+}
+
+// The same for annotations, in a survey that has one scan and one link.
+fn annotation_report(exit_code: Int, options: Str = "") -> List<Text> {
+  printed = run_for_report(exit_code, options)
+  expect printed.scans == "Scans: 1 placed, 0 unanchored"
+  expect printed.links == "Links: 1 used, 0 agreeing, 0 disagreeing, 0 unanchored, 0 rejected"
+  [printed.annotations] + printed.sections
 }
 
 const hall = "Hall,0,4,0 0; 10 0; 10 6; 0 6"
@@ -404,7 +420,10 @@ test "the report goes by chamber, and then by name" with scenarios {
   }
 
   with_survey(survey, () => {
-    expect annotation_report(0)[3..] == [
+    expect annotation_report(0) == [
+      "Annotations: 3 filed (3 near a boundary), 0 unplaced",
+      "",
+      "Annotations within 50.0 mm of a second chamber:",
       "  b: filed in East chest, but also near West chest",
       "  c: filed in East chest, but also near West chest",
       "  a: filed in West chest, but also near East chest",
@@ -451,7 +470,7 @@ test "with no margin, only a note exactly on a shrine's wall names the hall" wit
   }
 
   with_survey(survey, () => {
-    expect annotation_report(0, " --margin 0") == [
+    expect annotation_report(0, "--margin 0") == [
       "Annotations: 3 filed (1 near a boundary), 0 unplaced",
       "",
       "Annotations within 0.0 mm of a second chamber:",
@@ -510,13 +529,6 @@ test "a reason is archived as it was written, but can't control the terminal" wi
   })
 }
 
-// Runs a survey with --vet, and returns its exit code and what the report says of its links.
-fn vetted() -> (Int, List<Text>) {
-  result = run_command("in out --vet")
-  lines = result.stdout.lines().map(line => "{line}")
-  (result.exit_code, lines[1..2] + lines[4..])
-}
-
 test "vetting widens the limits by the errors of a link's loop" with scenarios {
   survey = Sketch {
     scans: in_metres(["a", "b", "c", "d"]),
@@ -534,17 +546,13 @@ test "vetting widens the limits by the errors of a link's loop" with scenarios {
 
   with_survey(survey, () => {
     expect run_command("in plain").stdout.contains("1 agreeing, 3 disagreeing")
-    expect vetted()
-      == (
-        1,
-        [
-          "Links: 4 used, 2 agreeing, 2 disagreeing, 0 unanchored, 0 rejected",
-          "",
-          "Links that disagree by more than 10.0 mm or 0.100 degrees:",
-          "  B2: 15.1 mm and 0.000 degrees, against link B1",
-          "  C2: 0.0 mm and 0.151 degrees, against link C1",
-        ],
-      )
+    expect link_report(1, "--vet") == [
+      "Links: 4 used, 2 agreeing, 2 disagreeing, 0 unanchored, 0 rejected",
+      "",
+      "Links that disagree by more than 10.0 mm or 0.100 degrees:",
+      "  B2: 15.1 mm and 0.000 degrees, against link B1",
+      "  C2: 0.0 mm and 0.151 degrees, against link C1",
+    ]
   })
 }
 
@@ -554,7 +562,8 @@ test "poor links that are within their errors of a good one agree with it" with 
   }
 
   with_survey(survey, () => {
-    expect vetted() == (0, ["Links: 1 used, 2 agreeing, 0 disagreeing, 0 unanchored, 0 rejected"])
+    expect link_report(0, "--vet")
+      == ["Links: 1 used, 2 agreeing, 0 disagreeing, 0 unanchored, 0 rejected"]
   })
 }
 
@@ -596,17 +605,13 @@ test "a link may be outvoted once a faulty witness has gone" with scenarios {
   }
 
   with_survey(survey, () => {
-    expect vetted()
-      == (
-        1,
-        [
-          "Links: 3 used, 1 agreeing, 0 disagreeing, 0 unanchored, 0 rejected, 2 discarded",
-          "",
-          "Discarded links:",
-          "  L2: 90.0 mm and 0.000 degrees, outvoted by link L3, link L5 and by link L4, link L1",
-          "  L6: 200.0 mm and 0.000 degrees, outvoted by link L4 and by link L3, link L5, link L1",
-        ],
-      )
+    expect link_report(1, "--vet") == [
+      "Links: 3 used, 1 agreeing, 0 disagreeing, 0 unanchored, 0 rejected, 2 discarded",
+      "",
+      "Discarded links:",
+      "  L2: 90.0 mm and 0.000 degrees, outvoted by link L3, link L5 and by link L4, link L1",
+      "  L6: 200.0 mm and 0.000 degrees, outvoted by link L4 and by link L3, link L5, link L1",
+    ]
   })
 }
 
@@ -623,19 +628,15 @@ test "a witness may pass between markers, but a link between two is never tried"
   }
 
   with_survey(survey, () => {
-    expect vetted()
-      == (
-        1,
-        [
-          "Links: 1 used, 1 agreeing, 1 disagreeing, 0 unanchored, 0 rejected, 1 discarded",
-          "",
-          "Links that disagree by more than 10.0 mm or 0.100 degrees:",
-          "  L4: 500.0 mm and 0.000 degrees, against marker M2, marker M1",
-          "",
-          "Discarded links:",
-          "  L1: 0.0 mm and 2.000 degrees, outvoted by link L2 and by link L3",
-        ],
-      )
+    expect link_report(1, "--vet") == [
+      "Links: 1 used, 1 agreeing, 1 disagreeing, 0 unanchored, 0 rejected, 1 discarded",
+      "",
+      "Links that disagree by more than 10.0 mm or 0.100 degrees:",
+      "  L4: 500.0 mm and 0.000 degrees, against marker M2, marker M1",
+      "",
+      "Discarded links:",
+      "  L1: 0.0 mm and 2.000 degrees, outvoted by link L2 and by link L3",
+    ]
   })
 }
 
@@ -653,21 +654,17 @@ test "a link stays if its witnesses conflict, or if it's unanchored" with scenar
   }
 
   with_survey(survey, () => {
-    expect vetted()
-      == (
-        1,
-        [
-          "Links: 1 used, 0 agreeing, 2 disagreeing, 3 unanchored, 0 rejected",
-          "",
-          "Unanchored scans, which have no site position:",
-          "  u",
-          "  v",
-          "",
-          "Links that disagree by more than 10.0 mm or 0.100 degrees:",
-          "  L2: 100.0 mm and 0.000 degrees, against link L1",
-          "  L3: 200.0 mm and 0.000 degrees, against link L1",
-        ],
-      )
+    expect link_report(1, "--vet") == [
+      "Links: 1 used, 0 agreeing, 2 disagreeing, 3 unanchored, 0 rejected",
+      "",
+      "Unanchored scans, which have no site position:",
+      "  u",
+      "  v",
+      "",
+      "Links that disagree by more than 10.0 mm or 0.100 degrees:",
+      "  L2: 100.0 mm and 0.000 degrees, against link L1",
+      "  L3: 200.0 mm and 0.000 degrees, against link L1",
+    ]
   })
 }
 
@@ -686,29 +683,25 @@ test "a link that's discarded by hand or rejected is no witness" with scenarios 
   }
 
   with_survey(survey, () => {
-    expect vetted()
-      == (
-        1,
-        [
-          "Links: 1 used, 0 agreeing, 1 disagreeing, 0 unanchored, 1 rejected, 2 discarded",
-          "",
-          "Unanchored scans, which have no site position:",
-          "  b",
-          "",
-          "Links that disagree by more than 10.0 mm or 0.100 degrees:",
-          "  L2: 100.0 mm and 0.000 degrees, against link L1",
-          "",
-          "Discarded links:",
-          "  L3: Copied from L2",
-          "  L4: Wrong target",
-          "",
-          "Rejected links:",
-          "  L5: its matrix would mirror the scan, so check the axes of both ends",
-          "",
-          "Unplaced annotations:",
-          "  n: unanchored scan",
-        ],
-      )
+    expect link_report(1, "--vet") == [
+      "Links: 1 used, 0 agreeing, 1 disagreeing, 0 unanchored, 1 rejected, 2 discarded",
+      "",
+      "Unanchored scans, which have no site position:",
+      "  b",
+      "",
+      "Links that disagree by more than 10.0 mm or 0.100 degrees:",
+      "  L2: 100.0 mm and 0.000 degrees, against link L1",
+      "",
+      "Discarded links:",
+      "  L3: Copied from L2",
+      "  L4: Wrong target",
+      "",
+      "Rejected links:",
+      "  L5: its matrix would mirror the scan, so check the axes of both ends",
+      "",
+      "Unplaced annotations:",
+      "  n: unanchored scan",
+    ]
   })
 }
 
@@ -717,7 +710,7 @@ test "an outvoted link can't put a chain out of range" with scenarios {
   survey = Sketch { scans: in_metres(["a", "b"]), links: good + ["L2,b,a,0,9e6,0,0 0 0,1"] }
   with_survey(survey, () => {
     expect run_command("in plain").exit_code == 2
-    expect vetted().1.last()
+    expect link_report(1, "--vet").last()
       == "  L2: 8999991000.0 mm and 0.000 degrees, outvoted by link L3 and by link L4"
   })
 }
@@ -736,7 +729,10 @@ test "a link whose first witness leaves no second is tried again when that chang
   }
 
   with_survey(survey, () => {
-    expect vetted().1[3..] == [
+    expect link_report(1, "--vet") == [
+      "Links: 3 used, 1 agreeing, 0 disagreeing, 0 unanchored, 0 rejected, 2 discarded",
+      "",
+      "Discarded links:",
       "  B: 90.0 mm and 0.000 degrees, outvoted by link A, link D and by link E, link C",
       "  X: 300.0 mm and 0.000 degrees, outvoted by link A, link E and by link D, link C",
     ]
@@ -791,7 +787,7 @@ test "a wider margin lets a choice reach further" with scenarios {
   }
 
   with_survey(survey, () => {
-    expect annotation_report(0, " --margin 100")
+    expect annotation_report(0, "--margin 100")
       == ["Annotations: 2 filed (2 near a boundary), 0 unplaced"]
     expect rows_of("boundaries.csv")
       == ["A1,Annexe,between chambers,-50.0,Hall", "A2,Annexe,between chambers,-50.1,Hall"]
