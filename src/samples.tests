@@ -48,4 +48,25 @@ fn as_lines(rows: [Text]) -> Text { rows.map(row => "{row}\n").join("") }
 
 pub fn in_metres(names: [Str]) -> List<Text> { names.map(name => "{name},m,RFU") }
 
+// The chambers share a wall, and each has one annotation.
+pub const two_scans = Sketch {
+  scans: ["A,m,RFU", "B,cm,RUF"],
+  markers: ["M,100,200,10,90", "N,110,200,10,0"],
+  links: ["L1,A,M,0,2,0,0 0 0,3", "L2,B,A,1,0,0,90 0 0,4"],
+  chambers: [
+    "west,9,13,100 195; 102 195; 102 205; 100 205",
+    "east,9,13,102 195; 106 195; 106 205; 102 205",
+  ],
+  annotation_headings: "annotation,scan,x,y,z,text\n",
+  annotations: ["N1,A,0,-1,1,stair", "N2,B,-100,50,0,door"],
+}
+
+pub const hall = "Hall,0,4,0 0; 10 0; 10 6; 0 6"
+pub const shrine = "Shrine,0,2.7,3 1.5; 8 1.5; 8 4.8; 3 4.8"
+
+pub const hall_and_annexe: List<Text> = [
+  "Hall,0,3,0 0; 4 0; 4 4; 0 4",
+  "Annexe,0,3,4 0; 7 0; 7 4; 4 4",
+]
+
 pub const stray_quote_message = "a quoted cell seems to hold another row, so look for a stray quote"
