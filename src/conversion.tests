@@ -2,29 +2,58 @@ import random
 import unicode
 import ./archive
 import ./report
-import ./samples { chamber_table, link_columns, markers, scans }
+import ./samples {
+  Sketch, chamber_table, columns_with_choice, link_columns, markers, scans, two_scans,
+}
 
 const tolerances = Tolerances { gap: Gap { shift: 10.0, turn: 0.1 }, margin: 50.0 }
 
-fn converted(tables: [Text], vet: Bool = false) -> Conversion {
-  inputs = Inputs {
-    scans: tables[0],
-    markers: tables[1],
-    links: tables[2],
-    chambers: tables[3],
-    annotations: tables[4],
-  }
+// The survey's tables.
+table Input   | file: Str {
+  scans       | "scans.csv"
+  markers     | "markers.csv"
+  links       | "links.csv"
+  chambers    | "chambers.csv"
+  annotations | "annotations.csv"
+}
 
+fn text_of(inputs: Inputs, input: Input) -> Text {
+  match input {
+    :scans => inputs.scans
+    :markers => inputs.markers
+    :links => inputs.links
+    :chambers => inputs.chambers
+    :annotations => inputs.annotations
+  }
+}
+
+// Returns the survey with these rows of cells in place of one of its tables.
+fn with_rows(inputs: Inputs, input: Input, rows: [List<Text>], line_end: Str = "\n") -> Inputs {
+  text = rows.map(cells => cells.join(",")).join(line_end)
+  match input {
+    :scans => Inputs { ..inputs, scans: text }
+    :markers => Inputs { ..inputs, markers: text }
+    :links => Inputs { ..inputs, links: text }
+    :chambers => Inputs { ..inputs, chambers: text }
+    :annotations => Inputs { ..inputs, annotations: text }
+  }
+}
+
+fn converted(inputs: Inputs, vet: Bool = false) -> Conversion {
   convert(inputs, Tolerances { ..tolerances, vet })
 }
 
-fn output_of(tables: [Text], vet: Bool = false) -> Text {
-  done = converted(tables, vet)
+pub fn archived(done: Conversion, file: Str) -> archive.Table {
+  archive.tables(done).first_where(each => each.name == file) else panic("the archive has {file}")
+}
+
+fn output_of(inputs: Inputs, vet: Bool = false) -> Text {
+  done = converted(inputs, vet)
   archive.tables(done).map(each => each.text()).join("") + report.text(done)
 }
 
 // It has ties between links, between markers and between chambers.
-fn sample() -> List<Text> {
+fn sample() -> Inputs {
   links = """
     1,A,N,0,0,0,0 0 0,1
     2,A,N,0.5,0,0,0 0 0,1
@@ -33,15 +62,21 @@ fn sample() -> List<Text> {
     5,C,X,0,0,0,0 0 0,1
     """
   notes = "annotation,scan,x,y,z\na,A,4,2,1\nb,B,10,20,30\nc,C,1,1,1\nd,A,-9,0,0"
-  [scans, markers, link_columns + links, chamber_table, notes]
+  Inputs {
+    scans,
+    markers,
+    links: link_columns + links,
+    chambers: chamber_table,
+    annotations: notes,
+  }
 }
 
 test "the order of the rows makes no difference" (seed: u32) {
-  var rng = random.new(seed), shuffled = List<Text>()
-  for text in sample() {
-    var lines = text.lines()
-    rng.shuffle(edit lines[1..])
-    shuffled.push(lines.join("\n"))
+  var rng = random.new(seed), shuffled = sample()
+  for input in Input.all {
+    var rows = cells_of(text_of(shuffled, input))
+    rng.shuffle(edit rows[1..])
+    shuffled = with_rows(shuffled, input, rows)
   }
 
   vet = each(false, true)
@@ -53,24 +88,22 @@ fn cells_of(text: Str) -> List<List<Text>> {
 }
 
 // Converts the sample, with these rows in place of one of its tables.
-fn output_with(number: Int, rows: [List<Text>], vet: Bool = false) -> Text {
-  var tables = sample()
-  tables[number] = rows.map(cells => cells.join(",")).join("\n")
-  output_of(tables, vet)
+fn output_with(input: Input, rows: [List<Text>], vet: Bool = false) -> Text {
+  output_of(with_rows(sample(), input, rows), vet)
 }
 
 const odd_cells = ["", "0", "-0", "1e7", "-1e7", "1e308", "1e-320", "nan", "A", "M", "\"", "0 0"]
 
 test "an odd cell anywhere is converted or refused, and never crashes" {
   vet = each(false, true)
-  for number, text in sample() {
-    rows = cells_of(text)
+  for input in Input.all {
+    rows = cells_of(text_of(sample(), input))
     for row in 0..rows.size {
       for column in 0..rows[row].size {
         for cell in odd_cells {
           var changed = copy rows
           changed[row][column] = cell
-          _ = output_with(number, changed, vet) catch invalid {
+          _ = output_with(input, changed, vet) catch invalid {
             expect invalid.message.contains(".csv")
           }
         }
@@ -91,7 +124,8 @@ fn with_remarks(text: Str, at: Int, remark: Str) -> List<List<Text>> {
 
 test "stray quotes never hide a row, in any table or column" {
   (opening, closing) = each((`"`, `"`), (`"Couch, gilded`, `a crack of 12"`))
-  for number, text in sample() {
+  for input in Input.all {
+    text = text_of(sample(), input)
     width = cells_of(text)[0].size + 1
     for at in 0..width {
       rows = with_remarks(text, at, "jar")
@@ -105,7 +139,7 @@ test "stray quotes never hide a row, in any table or column" {
               changed[last][column] = closing
             }
 
-            expect output_with(number, changed) fails sheets.Invalid { .. }
+            expect output_with(input, changed) fails sheets.Invalid { .. }
           }
         }
       }
@@ -116,27 +150,28 @@ test "stray quotes never hide a row, in any table or column" {
 // This changes if a row is lost or gets another's numbers, but not with a column of remarks.
 fn Conversion.essentials(self) -> ([Int; 3], List<Text>, List<Filed>) {
   counts = [@site.survey.frames.size, @rooms.size, @notes.all.size]
-  scans_and_links = archive.tables(self)[..3].map(each => each.text())
+  scans_and_links =
+    ["scans.csv", "unanchored.csv", "links.csv"].map(file => archived(self, file).text())
   (counts, scans_and_links, @filing.filed)
 }
 
-fn sample_with_unread_numbers() -> List<Text> {
-  var tables = sample()
-  tables[2] = tables[2].replace("\n", ",\n").replace("error_mm,", "error_mm,discard_reason")
-  tables[2].add(",\n6,A,M,?,?,?,?,?,tripod moved\n7,A,X,?,?,?,?,?,")
-  tables[4].add("\ne,lost,?,?,?\nf,A,,?,?")
-  tables
+fn sample_with_unread_numbers() -> Inputs {
+  var inputs = sample()
+  inputs.links = inputs.links.replace("\n", ",\n").replace("error_mm,", "error_mm,discard_reason")
+  inputs.links.add(",\n6,A,M,?,?,?,?,?,tripod moved\n7,A,X,?,?,?,?,?,")
+  inputs.annotations.add("\ne,lost,?,?,?\nf,A,,?,?")
+  inputs
 }
 
 const awkward_remarks = ["jar", "", `"Couch, gilded"`, "\"bread,\nbeer\"", `""""`, `", and lid"`]
 
 test "every row of an awkward table is read, and ditto marks anywhere stop the run" (seed: u32) {
   var rng = random.new(seed)
-  tables = sample_with_unread_numbers()
-  expected = converted(tables).essentials()
+  inputs = sample_with_unread_numbers()
+  expected = converted(inputs).essentials()
   line_end = ["\n", "\r\n"][rng.below(2)]
-  for number, text in tables {
-    var rows = cells_of(text), changed = copy tables
+  for input in Input.all {
+    var rows = cells_of(text_of(inputs, input))
     for heading in ["title", "by", "note"] {
       at = rng.below(rows[0].size + 1)
       for edit row in rows {
@@ -146,8 +181,7 @@ test "every row of an awkward table is read, and ditto marks anywhere stop the r
       rows[0][at] = heading
     }
 
-    changed[number] = rows.map(cells => cells.join(",")).join(line_end)
-    expect converted(changed).essentials() == expected
+    expect converted(with_rows(inputs, input, rows, line_end)).essentials() == expected
     for column in 0..rows[0].size {
       var marked = copy rows
       for _ in 0..2 + rng.below(3) {
@@ -155,8 +189,7 @@ test "every row of an awkward table is read, and ditto marks anywhere stop the r
         marked[rng.below(rows.size)][at] = if rng.below(4) == 0 { `" ` } else { `"` }
       }
 
-      changed[number] = marked.map(cells => cells.join(",")).join(line_end)
-      expect converted(changed) fails sheets.Invalid { .. }
+      expect converted(with_rows(inputs, input, marked, line_end)) fails sheets.Invalid { .. }
     }
   }
 }
@@ -165,29 +198,26 @@ test "a remark may have several lines with commas and quotes, unless the first i
   lines = ["", "Isis, Neith", "a, b, c, d, e, f", "PM I, 2, 569, pl. 3, 12\"\", a, b, c, d, e"]
   first = each(lines)
   remark = "\"{first}\n{each(lines)}\""
-  for number, text in sample() {
+  for input in Input.all {
+    text = text_of(sample(), input)
     for at in 0..=cells_of(text)[0].size {
       rows = with_remarks(text, at, remark)
       if first == "" {
-        expect output_with(number, rows) fails sheets.Invalid { .. }
+        expect output_with(input, rows) fails sheets.Invalid { .. }
         continue
       }
 
-      output = output_with(number, rows)
+      output = output_with(input, rows)
       expect output.replace(",{remark}", "").replace(",remark", "") == output_of(sample())
     }
   }
 }
 
-// Each optional column, with its table's number and file.
-const optional_columns = [
-  (2, "links.csv", "discard_reason"),
-  (4, "annotations.csv", "chosen_chamber"),
-]
+const optional_columns = [(Input.links, "discard_reason"), (Input.annotations, "chosen_chamber")]
 
 // Adds columns to one of the sample's tables. "hall" serves as a reason or as a choice.
-fn with_columns(number: Int, headings: [Text]) -> List<List<Text>> {
-  var rows = cells_of(sample()[number])
+fn with_columns(input: Input, headings: [Text]) -> List<List<Text>> {
+  var rows = cells_of(text_of(sample(), input))
   for heading in headings {
     for row in 0..rows.size {
       rows[row].push(if row == 0 { heading } else { "hall" })
@@ -211,51 +241,60 @@ fn respelt(column: Str, edit rng: random.Rng) -> Text {
 
 test "however an optional heading is spaced, it's obeyed or the run stops" (seed: u32) {
   var rng = random.new(seed)
-  for (number, file, column) in optional_columns {
+  for (input, column) in optional_columns {
     heading = respelt(column, edit rng)
     if unicode.trim(heading).lower_ascii() == column {
-      expect output_with(number, with_columns(number, [heading]))
-        == output_with(number, with_columns(number, [column]))
+      expect output_with(input, with_columns(input, [heading]))
+        == output_with(input, with_columns(input, [column]))
       continue
     }
 
-    alone = with_columns(number, [heading])
-    for rows in [alone, copy alone[..1], with_columns(number, [column, heading])] {
-      message = output_with(number, cells_of(",,") + rows) catch invalid { invalid.message }
-      expect message.starts_with("{file} line 2: ") and message.ends_with("should be \"{column}\"")
+    alone = with_columns(input, [heading])
+    for rows in [alone, copy alone[..1], with_columns(input, [column, heading])] {
+      message = output_with(input, cells_of(",,") + rows) catch invalid { invalid.message }
+      expect message.starts_with("{input.file} line 2: ")
+        and message.ends_with("should be \"{column}\"")
     }
   }
 }
 
 test "any other spelling is an ordinary column, and so is the other table's" {
-  (number, heading) = each(
-    (2, "discard reasons"),
-    (2, "discard.reason"),
-    (2, "chosen chamber"),
-    (4, "chosen"),
-    (4, "chamber chosen"),
-    (4, "discard reason"),
+  (input, heading) = each(
+    (Input.links, "discard reasons"),
+    (Input.links, "discard.reason"),
+    (Input.links, "chosen chamber"),
+    (Input.annotations, "chosen"),
+    (Input.annotations, "chamber chosen"),
+    (Input.annotations, "discard reason"),
   )
-  expect output_with(number, with_columns(number, [heading])).replace(",{heading}\n", ",remark\n")
-    == output_with(number, with_columns(number, ["remark"]))
+  expect output_with(input, with_columns(input, [heading])).replace(",{heading}\n", ",remark\n")
+    == output_with(input, with_columns(input, ["remark"]))
+}
+
+fn position_of(column: Str, written: archive.Table) -> Size {
+  written.columns.find(column) else panic("{written.name} has {column}")
+}
+
+fn columns_after(column: Str, written: archive.Table) -> List<Text> {
+  written.columns[position_of(column, written) + 1..]
 }
 
 test "the team's columns have the same headings in both tables, and none is the archive's" {
   own = ["annotation", "chamber", "reason", "east", "north", "up"]
   choices = ["chamber", "reason", "east", "north", "up", "source_chamber", "source_reason", "text"]
   for chosen in 0..1 << choices.size {
-    var tables = sample()
-    tables[4] = "annotation,scan,x,y,z"
+    var headings = "annotation,scan,x,y,z"
     for bit, column in choices {
-      if (chosen >> bit) & 1 == 1 { tables[4].add(",{column}") }
+      if (chosen >> bit) & 1 == 1 { headings.add(",{column}") }
     }
 
-    written = archive.tables(converted(tables))
-    carried = written[3].columns[5..]
-    expect written[4].columns[5..] == carried and Set.of(carried).size == carried.size
+    done = converted(Inputs { ..sample(), annotations: headings })
+    carried = columns_after("up", archived(done, "annotations.csv"))
+    expect columns_after("up", archived(done, "unplaced.csv")) == carried
+    expect Set.of(carried).size == carried.size
     expect not carried.any(column => own.has(column))
     expect carried.join(",").replace("source_", "")
-      == tables[4].trim_prefix("annotation,").replace("source_", "")
+      == headings.trim_prefix("annotation,").replace("source_", "")
   }
 }
 
@@ -263,29 +302,28 @@ type Micrometres = Int where 1 <= it <= 10_000_000_000_000
 
 test "a chain of one link has the error that the link states" (error: Micrometres) {
   stated = "{error / 1000}.{(error % 1000).zero_pad(3)}"
-  var tables = sample()
-  tables[2] = link_columns + "1,A,M,0,0,0,0 0 0,{stated}"
-  done = converted(tables)
-  expect archive.tables(done)[0].rows[0][18].to_float() == stated.to_float()
+  done = converted(Inputs { ..sample(), links: link_columns + "1,A,M,0,0,0,0 0 0,{stated}" })
+  placed = archived(done, "scans.csv")
+  [row] = placed.rows else panic("only A has a chain")
+  expect row[position_of("error_mm", placed)].to_float() == stated.to_float()
 }
 
 // Two corridors of scans, in which each scan has a link that disagrees and a stray annotation.
 fn output_size(length: Int, second_marker: Str, checked_against: Str) -> Int {
-  var tables = sample().map(text => "{text.lines()[0]}\n")
-  tables[1] = markers
+  var survey = Sketch { scans: [], markers: two_scans.markers, links: [], chambers: [] }
   for (side, marker) in [("P", "M"), ("Q", second_marker)] {
     var previous = "{marker}"
     for n in 1000..1000 + length {
       scan = "{side}{n}"
-      tables[0].add("{scan},m,RFU\n")
-      tables[2].add("L{scan},{scan},{previous},0,1,0,0 0 0,0.1\n")
-      tables[2].add("X{scan},{scan},{checked_against.replace("#", "{n}")},5,0,0,0 0 0,99\n")
-      tables[4].add("{scan},{scan},0,0,0\n")
+      survey.scans.push("{scan},m,RFU")
+      survey.links.push("L{scan},{scan},{previous},0,1,0,0 0 0,0.1")
+      survey.links.push("X{scan},{scan},{checked_against.replace("#", "{n}")},5,0,0,0 0 0,99")
+      survey.annotations.push("{scan},{scan},0,0,0")
       previous = scan
     }
   }
 
-  output_of(tables).size
+  output_of(survey.inputs()).size
 }
 
 test "twice the survey gives about twice the archive, however much of it disagrees" {
@@ -294,7 +332,12 @@ test "twice the survey gives about twice the archive, however much of it disagre
 }
 
 test "tables with no rows give an empty archive" {
-  expect output_of(sample().map(text => "{text.lines()[0]}")).contains("0 placed, 0 unanchored")
+  var inputs = sample()
+  for input in Input.all {
+    inputs = with_rows(inputs, input, cells_of(text_of(inputs, input)).first_items(1))
+  }
+
+  expect output_of(inputs).contains("0 placed, 0 unanchored")
 }
 
 // The model below has chambers that are boxes on a grid of 25 mm, so that the margin is two steps.
@@ -373,18 +416,15 @@ fn Scene.converted(self, edit rng: random.Rng, choices: [Text] = []) -> Conversi
   var rooms = @blocks.map(block => block.row())
   var notes = List.filled_by(
     @points.size,
-    at => "{note_name(at)},O," + @points[at].map(steps => "{metres(steps)}").join(","),
+    at => "{note_name(at)},M," + @points[at].map(steps => "{metres(steps)}").join(","),
   )
   for at, choice in choices { notes[at].add(",{choice}") }
   rng.shuffle(edit rooms)
   rng.shuffle(edit notes)
 
-  var tables = sample().map(text => "{text.lines()[0]}\n")
-  if not choices.is_empty() { tables[4] = "annotation,scan,x,y,z,chosen_chamber\n" }
-  tables[1].add("O,0,0,0,0")
-  tables[3].add(rooms.join("\n"))
-  tables[4].add(notes.join("\n"))
-  converted(tables)
+  var survey = Sketch { scans: [], links: [], chambers: rooms, annotations: notes }
+  if not choices.is_empty() { survey.annotation_headings = columns_with_choice }
+  converted(survey.inputs())
 }
 
 fn Conversion.filed_note(self, at: Int) -> Filed? {

@@ -205,6 +205,6 @@ test "scans and annotations are placed as if the discarded rows weren't there" (
   expect placed_in(done) == placed_in(tomb.converted(false, by_hand: gone))
   expect done.site.unanchored_scans()
     == tomb.converted(false, by_hand: ["L1"]).site.unanchored_scans()
-  expect archive.tables(done)[2].rows.map(row => row[0]).sorted()
+  expect conversion.archived(done, "links.csv").rows.map(row => row[0]).sorted()
     == tomb.links.map(link => link.name).sorted()
 }
