@@ -1,5 +1,8 @@
-// Builds small surveys for other modules' tests.
-import ./conversion { Inputs }
+// Builds and converts small surveys for other modules' tests.
+import ./archive
+import ./checks { Gap }
+import ./conversion { Conversion, Inputs, Tolerances }
+import ./report
 import ./sites { Site }
 import ./survey { Survey }
 
@@ -70,3 +73,75 @@ pub const hall_and_annexe: List<Text> = [
 ]
 
 pub const stray_quote_message = "a quoted cell seems to hold another row, so look for a stray quote"
+
+// It has ties between links, between markers and between chambers.
+pub fn sample() -> Inputs {
+  links = """
+    1,A,N,0,0,0,0 0 0,1
+    2,A,N,0.5,0,0,0 0 0,1
+    3,A,M,0,10,0,-90 0 0,1
+    4,B,A,1,1,1,1 0 0 0 0 1 0 1 0,2
+    5,C,X,0,0,0,0 0 0,1
+    """
+  notes = "annotation,scan,x,y,z\na,A,4,2,1\nb,B,10,20,30\nc,C,1,1,1\nd,A,-9,0,0"
+  Inputs {
+    scans,
+    markers,
+    links: link_columns + links,
+    chambers: chamber_table,
+    annotations: notes,
+  }
+}
+
+// The survey's tables.
+pub table Input | file: Str {
+  scans         | "scans.csv"
+  markers       | "markers.csv"
+  links         | "links.csv"
+  chambers      | "chambers.csv"
+  annotations   | "annotations.csv"
+}
+
+pub fn text_of(inputs: Inputs, input: Input) -> Text {
+  match input {
+    :scans => inputs.scans
+    :markers => inputs.markers
+    :links => inputs.links
+    :chambers => inputs.chambers
+    :annotations => inputs.annotations
+  }
+}
+
+pub fn cells_of(text: Str) -> List<List<Text>> {
+  text.lines().map(line => line.split(',').map(cell => "{cell}"))
+}
+
+// Returns the survey with these rows of cells in place of one of its tables.
+pub fn with_rows(inputs: Inputs, input: Input, rows: [List<Text>], line_end: Str = "\n") -> Inputs {
+  text = rows.map(cells => cells.join(",")).join(line_end)
+  match input {
+    :scans => Inputs { ..inputs, scans: text }
+    :markers => Inputs { ..inputs, markers: text }
+    :links => Inputs { ..inputs, links: text }
+    :chambers => Inputs { ..inputs, chambers: text }
+    :annotations => Inputs { ..inputs, annotations: text }
+  }
+}
+
+pub fn converted(inputs: Inputs, vet: Bool = false) -> Conversion {
+  conversion.convert(inputs, Tolerances { gap: Gap { shift: 10.0, turn: 0.1 }, margin: 50.0, vet })
+}
+
+pub fn archived(done: Conversion, file: Str) -> archive.Table {
+  archive.tables(done).first_where(each => each.name == file) else panic("the archive has {file}")
+}
+
+pub fn output_of(inputs: Inputs, vet: Bool = false) -> Text {
+  done = converted(inputs, vet)
+  archive.tables(done).map(each => each.text()).join("") + report.text(done)
+}
+
+// Converts the sample, with these rows in place of one of its tables.
+pub fn output_with(input: Input, rows: [List<Text>], vet: Bool = false) -> Text {
+  output_of(with_rows(sample(), input, rows), vet)
+}

@@ -3,9 +3,9 @@
 // numbers.
 import random
 import ./archive
-import ./conversion { Conversion, Inputs, Tolerances }
+import ./conversion { Conversion, Inputs }
 import ./report
-import ./samples { columns_with_reason }
+import ./samples { archived, columns_with_reason, converted }
 
 data Spot { x: Int, y: Int, quarters: Int }  // It's turned to the right.
 
@@ -89,8 +89,7 @@ fn Tomb.converted(self, vet: Bool, by_hand: [Text] = []) -> Conversion {
   }
 
   chambers = "chamber,floor,ceiling,outline\nHall,0,3,0 0; 9 0; 9 9; 0 9"
-  tolerances = Tolerances { gap: Gap { shift: 10.0, turn: 0.1 }, margin: 50.0, vet }
-  conversion.convert(Inputs { scans, markers, links, chambers, annotations }, tolerances)
+  converted(Inputs { scans, markers, links, chambers, annotations }, vet)
 }
 
 // A route from a scan, which says where that stands as seen from the route's end.
@@ -205,6 +204,6 @@ test "scans and annotations are placed as if the discarded rows weren't there" (
   expect placed_in(done) == placed_in(tomb.converted(false, by_hand: gone))
   expect done.site.unanchored_scans()
     == tomb.converted(false, by_hand: ["L1"]).site.unanchored_scans()
-  expect conversion.archived(done, "links.csv").rows.map(row => row[0]).sorted()
+  expect archived(done, "links.csv").rows.map(row => row[0]).sorted()
     == tomb.links.map(link => link.name).sorted()
 }
