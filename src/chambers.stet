@@ -1,8 +1,8 @@
 // The archive's chambers. Each is an outline on the site plan, between a floor and a ceiling.
 import big
 import vectors { Vec2, vec2 }
-import ./checks { Millimetres }
 import ./conventions { Point }
+import ./measures { Millimetres }
 import ./placements
 import ./quotes { Clue }
 import ./sheets { Sheet }
@@ -147,16 +147,16 @@ pub fn Chamber.is_far_from(self, point: Point, metres: F64) -> Bool {
 // chamber also takes those that are outside it by no more than the margin.
 pub fn depth_if_near(room: Chamber, position: Point, margin: Millimetres) -> Millimetres? {
   claim if result is some(depth) {
-    depth == checks.to_millimetres(room.depth(position)) and depth >= -margin
+    depth == measures.to_millimetres(room.depth(position)) and depth >= -margin
   }
 
   // That the quick test never hides a chamber is only tested.
   claim if result is none and not room.is_far_from(position, reach(margin)) {
-    checks.to_millimetres(room.depth(position)) < -margin
+    measures.to_millimetres(room.depth(position)) < -margin
   }
 
   if room.is_far_from(position, reach(margin)) { return none }
-  depth = checks.to_millimetres(room.depth(position))
+  depth = measures.to_millimetres(room.depth(position))
   if depth >= -margin { depth } else { none }
 }
 

@@ -1,5 +1,5 @@
 import vectors { vec3 }
-import ./checks
+import ./measures
 import ./samples
 
 fn chamber_with(outline: Str, heights: Str = "0,3") -> Chamber {
@@ -144,7 +144,7 @@ test "a room with niches matches the model, whichever way round it's drawn" {
 
 test "the quick test hides no chamber, whatever the margin" (units: u16, beyond: i8) {
   hall = read_chambers(samples.chamber_table)[1]
-  wide = checks.to_millimetres(F64(units) / 10_000.0)
+  wide = measures.to_millimetres(F64(units) / 10_000.0)
   gap = F64(units) / 10_000.0 + F64(beyond) / 100_000.0  // This is within 1.3 mm of the margin.
   for point in [
     vec3(110.0 - gap, 202.0, 11.0),
@@ -154,7 +154,7 @@ test "the quick test hides no chamber, whatever the margin" (units: u16, beyond:
     vec3(112.0, 202.0, 10.0 - gap),
     vec3(112.0, 202.0, 13.0 + gap),
   ] {
-    depth = checks.to_millimetres(hall.depth(point))
+    depth = measures.to_millimetres(hall.depth(point))
     expect depth_if_near(hall, point, wide) == if depth >= -wide { some(depth) } else { none }
   }
 }

@@ -1,13 +1,8 @@
 // Checks the links that no chain used against the positions that the chains gave.
 import ./chains { Chain, Step, Variance }
-import ./poses { Pose }
+import ./measures { Gap, gap_between }
+import ./poses
 import ./sites { Site }
-
-pub type Millimetres = Decimal(1)
-pub type Degrees = Decimal(3)
-
-// How far a link would move and turn its scan from where the scan's chain put it.
-pub data Gap { shift: Millimetres, turn: Degrees }
 
 // A link is unanchored if no chain reaches its ends, so that there's nothing to check it against.
 pub type Verdict = used | agrees(Gap) | disagrees(Gap) | unanchored
@@ -101,18 +96,6 @@ fn loop_variance(site: Site, number: Int) -> Variance {
   }
 
   variance
-}
-
-pub fn gap_between(a: Pose, b: Pose) -> Gap {
-  radians = a.turn.inverse().times(b.turn).to_rotation_vector().length()
-  Gap {
-    shift: to_millimetres((a.at - b.at).length()),
-    turn: Degrees.from_float(radians.to_degrees(), :half_even) else panic("it's at most 180"),
-  }
-}
-
-pub fn to_millimetres(metres: F64) -> Millimetres {
-  Millimetres.from_float(metres * 1000.0, :half_even) else panic("coordinates are in range")
 }
 
 // Says what a link disagrees with. The mistake is in the link, or in something that this names.

@@ -1,5 +1,3 @@
-import vectors { vec3 }
-import extra/space { Quat }
 import ./samples { site_with }
 import ./survey { Survey }
 
@@ -42,25 +40,6 @@ test "a link between unanchored scans can't be checked" {
   expect check_links(site_with(["1,A,B,0,0,0,0 0 0,1"]), allowed) == [:unanchored]
 }
 
-type Turn = Int where 0 <= it <= 180_000  // in thousandths of a degree
-
-test "a gap is the distance and the angle between two poses, however they face" (
-  angles: [i16; 3],
-  axis: [i8; 3],
-  turn: Turn,
-  shift: u32,  // in tenths of a millimetre
-) {
-  direction = vec3(F64(axis[0]), F64(axis[1]), F64(axis[2])).normalize() else vec3(0.0, 0.0, 1.0)
-  by_turn = Quat.from_axis_angle(direction, (F64(turn) / 1000.0).to_radians())
-    else panic("the direction has a length")
-  facing = poses.rotation_from_angles(F64(angles[0]), F64(angles[1]), F64(angles[2]))
-  start = Pose { turn: facing, at: vec3(460_000.0, 2_847_000.0, 170.0) }
-  end = Pose { turn: facing.times(by_turn), at: start.at + direction * (F64(shift) / 10_000.0) }
-  for gap in [gap_between(start, end), gap_between(end, start)] {
-    expect gap.shift.units == shift and gap.turn.units == turn
-  }
-}
-
 test "a link's gap is measured at its scan's origin" {
   // Both say that A is 5 m from N, turned 90 degrees. Seen from A, that swings N by 7 m.
   site = site_with(["1,A,N,0,5,0,0 0 0,1", "2,A,N,0,5,0,90 0 0,2", "3,N,A,5,0,0,-90 0 0,2"])
@@ -97,7 +76,7 @@ test "a long loop names 50 links, and says where the rest are" {
   expect rival_after(300) == "{fifty_links_from(300)}, the used links between S250 and M"
 }
 
-fn conflicts(shift: Millimetres, turn: Degrees, squared_mm: Int) -> Bool {
+fn conflicts(shift: measures.Millimetres, turn: measures.Degrees, squared_mm: Int) -> Bool {
   is_conflict(Gap { shift, turn }, allowed, squared_mm * 1_000_000)
 }
 

@@ -1,8 +1,9 @@
 // The whole job, from the text of the survey's tables to all that the archive is told.
 import ./annotations { Annotations }
 import ./chambers { Chamber }
-import ./checks { Gap, Millimetres, Verdict }
+import ./checks { Verdict }
 import ./filing { Filed, Filing }
+import ./measures { Gap, Millimetres }
 import ./sheets { rows_named }
 import ./sites { Site }
 import ./survey { Survey }

@@ -3,8 +3,8 @@ part proofs/filing_rules, proofs/filing
 
 import ./annotations { Annotation, Source }
 import ./chambers { Chamber, depth_if_near }
-import ./checks { Millimetres }
 import ./conventions { Point }
+import ./measures { Millimetres }
 import ./nesting { Nesting, holds }
 import ./sites { Site }
 

@@ -6,8 +6,8 @@ import file_trees
 import io
 import system
 import ./archive
-import ./checks { Degrees, Gap, Millimetres }
 import ./conversion { Inputs, Tolerances }
+import ./measures { Degrees, Gap, Millimetres }
 import ./report
 import ./sheets { Invalid }
 

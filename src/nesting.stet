@@ -1,7 +1,7 @@
 // Which chambers are inside which. A chamber's are only looked for when an annotation needs them,
 // since comparing every pair would slow down a survey with many chambers.
 import ./chambers { Chamber, is_inside }
-import ./checks { Millimetres }
+import ./measures { Millimetres }
 
 // Chambers go by their indexes in `rooms`.
 pub type Nesting {

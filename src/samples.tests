@@ -1,7 +1,7 @@
 // Builds and converts small surveys for other modules' tests.
 import ./archive
-import ./checks { Gap }
 import ./conversion { Conversion, Inputs, Tolerances }
+import ./measures { Gap }
 import ./report
 import ./sites { Site }
 import ./survey { Survey }

@@ -3,8 +3,8 @@
 import vectors { vec3 }
 import extra/space { Mat3, Quat }
 import ./chains { Variance }
-import ./checks { Gap }
 import ./conventions { Axes, Convention, Point, Unit }
+import ./measures { Gap }
 import ./placements { max_coordinate }
 import ./poses { Pose, Rotation }
 import ./quotes { Clue }

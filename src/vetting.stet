@@ -1,6 +1,7 @@
 // Discards each link that two other routes between its ends, its witnesses, outvote.
 import ./chains { Variance }
-import ./checks { Gap, gap_between, is_conflict, is_explained }
+import ./checks { is_conflict, is_explained }
+import ./measures { Gap, gap_between }
 import ./poses { Pose }
 import ./routes { Network }
 import ./sites { edges, marker_flags }
