@@ -5,6 +5,7 @@ import ./checks { Verdict }
 import ./conventions { Point, Unit }
 import ./conversion { Conversion }
 import ./filing { Filed, Unplaced }
+import ./loops { describe_loop }
 import ./sites { Site }
 import ./survey { DiscardedLink, RejectedLink, Survey }
 
@@ -246,7 +247,7 @@ fn link_row(site: Site, number: Int, verdict: Verdict) -> Row {
   outcome: List<Text> = match verdict {
     :used => ["used", "", "", ""]
     :agrees(gap) => ["agrees", "{gap.shift}", "{gap.turn}", ""]
-    :disagrees(gap) => ["disagrees", "{gap.shift}", "{gap.turn}", checks.rival(site, number)]
+    :disagrees(gap) => ["disagrees", "{gap.shift}", "{gap.turn}", describe_loop(site, number)]
     :unanchored => ["unanchored", "", "", ""]
   }
 

@@ -1,5 +1,6 @@
 // Checks the links that no chain used against the positions that the chains gave.
-import ./chains { Chain, Step, Variance }
+import ./chains { Variance }
+import ./loops { loop_variance }
 import ./measures { Gap, gap_between }
 import ./poses
 import ./sites { Site }
@@ -84,62 +85,4 @@ pub spec fn is_explained(gap: Gap, allowed: Gap, variance: Int) -> Bool {
   (micrometres, microdegrees) = (gap.shift.units * 100, gap.turn.units * 1000)
   (gap.shift <= allowed.shift or micrometres * micrometres <= 3 * 3 * variance)
     and (gap.turn <= allowed.turn or microdegrees * microdegrees <= 30 * 30 * variance)
-}
-
-// The variance of an unused link and the rest of its loop, without what its ends' chains share.
-fn loop_variance(site: Site, number: Int) -> Variance {
-  link = site.survey.links[number]
-  var ends = [link.scan, link.reference], variance = link.variance()
-  while step_back(site, ends) is some((side, step)) {
-    variance += site.survey.links[step.edge].variance()
-    ends[side] = step.previous
-  }
-
-  variance
-}
-
-// Says what a link disagrees with. The mistake is in the link, or in something that this names.
-pub fn rival(site: Site, number: Int) -> Text {
-  link = site.survey.links[number]
-  var names = other_route(site, number)
-  markers = [link.scan, link.reference].map(frame => chain_of(site, frame).marker)
-  if markers[0] != markers[1] {
-    names.append(markers.map(marker => "marker {site.survey.frames[marker].name}"))
-  }
-
-  names.join(", ")
-}
-
-// One wrong link can be in the loop of every later scan, and naming each loop in full would make
-// the archive grow as the square of the survey.
-const max_named_links = 50
-
-// Names the used links that an unused one was checked against, in order from its scan to its
-// reference. Whatever the two chains share is left out, since it can't cause a disagreement.
-fn other_route(site: Site, number: Int) -> List<Text> {
-  (links, frames) = (site.survey.links, site.survey.frames)
-  var ends = [links[number].scan, links[number].reference], routes = [List<Text>(), List<Text>()]
-  while step_back(site, ends) is some((side, step)) {
-    if routes[0].size + routes[1].size == max_named_links {
-      routes[0].push("the used links between {frames[ends[0]].name} and {frames[ends[1]].name}")
-      break
-    }
-
-    routes[side].push("link {links[step.edge].name}")
-    ends[side] = step.previous
-  }
-
-  routes[0] + routes[1].reversed()
-}
-
-// Says which of two frames has the longer chain, and gives that chain's last step. Returns none
-// once the chains have met, or have ended at different markers.
-fn step_back(site: Site, ends: [Size; 2]) -> (Int, Step)? {
-  if ends[0] == ends[1] { return none }
-  side = if chain_of(site, ends[0]).length >= chain_of(site, ends[1]).length { 0 } else { 1 }
-  (side, try chain_of(site, ends[side]).last)
-}
-
-fn chain_of(site: Site, frame: Int) -> Chain {
-  site.anchors[frame]?.chain else panic("a checked link and its chains are anchored")
 }

@@ -1,5 +1,6 @@
+import ./loops { describe_loop }
+import ./measures { Degrees, Millimetres }
 import ./samples { site_with }
-import ./survey { Survey }
 
 const allowed = Gap { shift: 10.0, turn: 0.1 }
 
@@ -13,7 +14,7 @@ fn verdict_on(position: Str, rotation: Str) -> Verdict {
   ])
   verdicts = check_links(site, allowed)
   expect verdicts[..3].all(verdict => verdict is :used)
-  expect rival(site, 3) == "link 3, link 2"
+  expect describe_loop(site, 3) == "link 3, link 2"
   verdicts[3]
 }
 
@@ -33,7 +34,8 @@ test "chains to different markers are checked against each other" {
   site = site_with(["1,A,M,0,2,0,0 0 0,1", "2,N,A,0,8.05,0,-90 0 0,2", "3,N,M,0,10,0,-90 0 0,1"])
   expect check_links(site, allowed)
     == [:used, :disagrees(Gap { shift: 50.0, turn: 0.0 }), :agrees(Gap { shift: 0.0, turn: 0.0 })]
-  expect rival(site, 1) == "link 1, marker N, marker M" and rival(site, 2) == "marker N, marker M"
+  expect describe_loop(site, 1) == "link 1, marker N, marker M"
+    and describe_loop(site, 2) == "marker N, marker M"
 }
 
 test "a link between unanchored scans can't be checked" {
@@ -45,35 +47,6 @@ test "a link's gap is measured at its scan's origin" {
   site = site_with(["1,A,N,0,5,0,0 0 0,1", "2,A,N,0,5,0,90 0 0,2", "3,N,A,5,0,0,-90 0 0,2"])
   expect check_links(site, allowed)[1..]
     == [:disagrees(Gap { shift: 0.0, turn: 90.0 }), :disagrees(Gap { shift: 7071.1, turn: 90.0 })]
-}
-
-test "a loop's links are named in order, from the scan to the reference" {
-  site = site_with([
-    "1,A,M,0,0,0,0 0 0,1",
-    "2,B,A,0,0,0,0 0 0,1",
-    "3,C,M,0,0,0,0 0 0,1",
-    "4,D,C,0,0,0,0 0 0,1",
-    "5,B,D,1,0,0,0 0 0,9",
-  ])
-  expect rival(site, 4) == "link 2, link 1, link 3, link 4"
-}
-
-// Says what a link to the marker disagrees with, at the end of a chain of this many links.
-fn rival_after(length: Int) -> Text {
-  var scans = "scan,unit,axes\n", links = samples.link_columns + "X,S{length},M,1,0,0,0 0 0,99\n"
-  for n in 1..=length {
-    scans.add("S{n},m,RFU\n")
-    links.add("{n},S{n},{if n == 1 { "M" } else { "S{n - 1}" }},0,0,0,0 0 0,1\n")
-  }
-
-  rival(Site.solve(Survey.read(scans, samples.markers, links)), length)
-}
-
-fn fifty_links_from(last: Int) -> Text { List.filled_by(50, n => "link {last - n}").join(", ") }
-
-test "a long loop names 50 links, and says where the rest are" {
-  expect rival_after(50) == fifty_links_from(50)
-  expect rival_after(300) == "{fifty_links_from(300)}, the used links between S250 and M"
 }
 
 fn conflicts(shift: measures.Millimetres, turn: measures.Degrees, squared_mm: Int) -> Bool {
@@ -95,19 +68,4 @@ test "each limit is widened by itself" {
   wide = Gap { shift: 100.0, turn: 0.1 }
   expect not is_conflict(Gap { shift: 100.0, turn: 0.15 }, wide, 25_000_000)
   expect is_conflict(Gap { shift: 100.0, turn: 0.151 }, wide, 25_000_000)
-}
-
-test "a loop's error leaves out what the chains share" {
-  site = site_with([
-    "1,A,M,0,0,0,0 0 0,100",
-    "2,B,A,0,0,0,0 0 0,1",
-    "3,C,A,0,0,0,0 0 0,2",
-    "4,D,N,0,0,0,0 0 0,30",
-    "5,B,C,0,0,0,0 0 0,4",
-    "6,A,B,0,0,0,0 0 0,5",
-    "7,D,B,0,0,0,0 0 0,200",
-    "8,M,N,0,0,0,0 0 0,6",
-  ])
-  expect [4, 5, 6, 7].map(number => loop_variance(site, number) / 1_000_000)
-    == [16 + 1 + 4, 25 + 1, 40_000 + 900 + 1 + 10_000, 36]
 }

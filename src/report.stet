@@ -1,8 +1,8 @@
 // The summary for people: what was converted, and what someone should look at.
 import printf
-import ./checks
 import ./conversion { Conversion }
 import ./filing { Filed }
+import ./loops { describe_loop }
 
 pub fn text(done: Conversion) -> Text {
   allowed = done.tolerances.gap
@@ -50,8 +50,8 @@ fn disagreements(done: Conversion) -> List<Text> {
   var lines = List<Text>()
   for number, link in done.site.survey.links {
     :disagrees(gap) = done.verdicts[number] else continue
-    rival = checks.rival(done.site, number)
-    lines.push("{link.name}: {gap.shift} mm and {gap.turn} degrees, against {rival}")
+    rest_of_loop = describe_loop(done.site, number)
+    lines.push("{link.name}: {gap.shift} mm and {gap.turn} degrees, against {rest_of_loop}")
   }
 
   lines
