@@ -8,6 +8,7 @@ import ./filing { Filed, Unplaced }
 import ./loops { describe_loop }
 import ./sites { Site }
 import ./survey { DiscardedLink, RejectedLink, Survey }
+import ./measures
 
 type Row = List<Text>
 
@@ -190,7 +191,7 @@ fn link_table(site: Site, verdicts: [Verdict]) -> Table {
   claim every name: Text { result.rows_named(name) == site.survey.links_named(name) }
   claim shows_links(site.survey, verdicts, result.rows)
 
-  columns = names("link,scan,reference,status,shift_mm,turn_degrees,detail")
+  columns = names(link_headings)
   var rows =
     List.filled_by(site.survey.links.size, number => link_row(site, number, verdicts[number]))
   rows.append(site.survey.discarded.map(discarded_row))
@@ -241,34 +242,45 @@ spec fn status_of(verdict: Verdict) -> Str {
   }
 }
 
+// What became of a link.
+data Outcome { status: Text, gap: measures.Gap? = none, detail: Text = "" }
+
+const link_headings = "link,scan,reference,status,shift_mm,turn_degrees,detail"
+
+fn link_cells(name: Str, scan: Str, reference: Str, take outcome: Outcome) -> Row {
+  shift = outcome.gap.map(gap => "{gap.shift}") else ""
+  turn = outcome.gap.map(gap => "{gap.turn}") else ""
+  [name, scan, reference, outcome.status, shift, turn, outcome.detail]
+}
+
 fn link_row(site: Site, number: Int, verdict: Verdict) -> Row {
   claim shows_verdict(site.survey.links[number].name, verdict, result)
 
-  outcome: List<Text> = match verdict {
-    :used => ["used", "", "", ""]
-    :agrees(gap) => ["agrees", "{gap.shift}", "{gap.turn}", ""]
-    :disagrees(gap) => ["disagrees", "{gap.shift}", "{gap.turn}", describe_loop(site, number)]
-    :unanchored => ["unanchored", "", "", ""]
+  (link, frames) = (site.survey.links[number], site.survey.frames)
+  outcome = match verdict {
+    :used => Outcome { status: "used" }
+    :agrees(gap) => Outcome { status: "agrees", gap }
+    :disagrees(gap) => Outcome { status: "disagrees", gap, detail: describe_loop(site, number) }
+    :unanchored => Outcome { status: "unanchored" }
   }
 
-  link = site.survey.links[number]
-  ends = [link.scan, link.reference].map(frame => site.survey.frames[frame].name)
-  [link.name] + ends + outcome
+  link_cells(link.name, frames[link.scan].name, frames[link.reference].name, outcome)
 }
 
 fn discarded_row(link: DiscardedLink) -> Row {
   claim shows_discard(link, result)
 
-  outcome: List<Text> = match link.reason {
-    :by_hand(reason) => ["discarded", "", "", reason]
-    :outvoted(gap, detail) => ["discarded", "{gap.shift}", "{gap.turn}", detail]
+  outcome = match link.reason {
+    :by_hand(reason) => Outcome { status: "discarded", detail: reason }
+    :outvoted(gap, detail) => Outcome { status: "discarded", gap, detail }
   }
 
-  [link.name, link.scan, link.reference] + outcome
+  link_cells(link.name, link.scan, link.reference, outcome)
 }
 
 fn rejected_row(link: RejectedLink) -> Row {
-  [link.name, link.scan, link.reference, "rejected", "", "", link.reason.text()]
+  outcome = Outcome { status: "rejected", detail: link.reason.text() }
+  link_cells(link.name, link.scan, link.reference, outcome)
 }
 
 const filed_columns = "annotation,chamber,east,north,up"
