@@ -10,6 +10,12 @@ import ./sites { Site }
 import ./survey { DiscardedLink, RejectedLink, Survey }
 import ./measures
 
+// These are decimal places. The spec functions repeat them as numbers, so that a slip is caught.
+const position_places = 4  // An annotation's position has been rounded to 0.1 mm.
+const origin_places = 6    // A micrometre, so that a scan's formula adds little to that rounding.
+const matrix_places = 14   // Even a point that's 10,000 km away moves by less than a micrometre.
+const error_places = 3     // It's in millimetres, and a link's error is read to the micrometre.
+
 type Row = List<Text>
 
 // A row with no cells would be written as a blank line, which readers skip.
@@ -137,11 +143,11 @@ spec fn shows_scan(site: Site, number: Int, row: [Text]) -> Bool {
   frame = site.survey.frames[number]
   columns = anchor.placement.matrix_for(frame.convention.axes)
   row.first() == frame.name
-    and shows_point(row, 1, anchor.placement.origin, 6)
+    and shows_point(row, 1, anchor.placement.origin, places: 6)
     and row.get(4) == unit_cell(frame.convention.unit)
-    and shows_point(row, 5, Point { x: columns.x.x, y: columns.y.x, z: columns.z.x }, 14)
-    and shows_point(row, 8, Point { x: columns.x.y, y: columns.y.y, z: columns.z.y }, 14)
-    and shows_point(row, 11, Point { x: columns.x.z, y: columns.y.z, z: columns.z.z }, 14)
+    and shows_point(row, 5, Point { x: columns.x.x, y: columns.y.x, z: columns.z.x }, places: 14)
+    and shows_point(row, 8, Point { x: columns.x.y, y: columns.y.y, z: columns.z.y }, places: 14)
+    and shows_point(row, 11, Point { x: columns.x.z, y: columns.y.z, z: columns.z.z }, places: 14)
     and shows_chain(site.survey, anchor.chain, row)
 }
 
@@ -164,17 +170,17 @@ fn scan_row(site: Site, number: Int) -> Row? {
   frame = site.survey.frames[number]
   matrix = anchor.placement.matrix_for(frame.convention.axes).transpose()
   [frame.name]
-    + point_cells(anchor.placement.origin, 6)
+    + point_cells(anchor.placement.origin, origin_places)
     + [unit_cell(frame.convention.unit)]
-    + point_cells(matrix.x, 14)
-    + point_cells(matrix.y, 14)
-    + point_cells(matrix.z, 14)
+    + point_cells(matrix.x, matrix_places)
+    + point_cells(matrix.y, matrix_places)
+    + point_cells(matrix.z, matrix_places)
     + [
       site.survey.frames[anchor.chain.marker].name,
       site.survey.frames[step.previous].name,
       site.survey.links[step.edge].name,
       "{anchor.chain.length}",
-      fixed(anchor.error_mm(), 3),
+      fixed(anchor.error_mm(), error_places),
     ]
 }
 
@@ -315,7 +321,7 @@ spec fn shows_annotation(done: Conversion, number: Int, row: [Text]) -> Bool {
 spec fn shows_position(done: Conversion, number: Int, row: [Text]) -> Bool {
   if done.notes.all.get(number)?.source is some(:point(frame, point))
       and done.site.anchors.get(frame) is some(some(anchor)) {
-    shows_point(row, 2, anchor.placement.locate(point), 4)
+    shows_point(row, 2, anchor.placement.locate(point), places: 4)
   } else {
     row.get(2) == "" and row.get(3) == "" and row.get(4) == ""
   }
@@ -332,7 +338,9 @@ fn annotation_row(done: Conversion, filed: Filed) -> Row {
   claim shows_filed(done, filed, result)
 
   note = done.notes.all[filed.annotation]
-  [note.name, done.rooms[filed.home.chamber].name] + point_cells(filed.position, 4) + note.cells
+  [note.name, done.rooms[filed.home.chamber].name]
+    + point_cells(filed.position, position_places)
+    + note.cells
 }
 
 fn unplaced_table(done: Conversion) -> Table {
@@ -362,7 +370,7 @@ fn unplaced_row(done: Conversion, unplaced: Unplaced) -> Row {
 
   note = done.notes.all[unplaced.annotation]
   position: Row = if unplaced.reason is :outside_chambers(at) {
-    point_cells(at, 4)
+    point_cells(at, position_places)
   } else {
     ["", "", ""]
   }
