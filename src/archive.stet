@@ -6,9 +6,9 @@ import ./conventions { Point, Unit }
 import ./conversion { Conversion }
 import ./filing { Filed, Unplaced }
 import ./loops { describe_loop }
+import ./measures { Gap }
 import ./sites { Site }
 import ./survey { DiscardedLink, RejectedLink, Survey }
-import ./measures
 
 // These are decimal places. The spec functions repeat them as numbers, so that a slip is caught.
 const position_places = 4  // An annotation's position has been rounded to 0.1 mm.
@@ -249,7 +249,7 @@ spec fn status_of(verdict: Verdict) -> Str {
 }
 
 // What became of a link.
-data Outcome { status: Text, gap: measures.Gap? = none, detail: Text = "" }
+data Outcome { status: Text, gap: Gap? = none, detail: Text = "" }
 
 const link_headings = "link,scan,reference,status,shift_mm,turn_degrees,detail"
 

@@ -49,7 +49,7 @@ test "a link's gap is measured at its scan's origin" {
     == [:disagrees(Gap { shift: 0.0, turn: 90.0 }), :disagrees(Gap { shift: 7071.1, turn: 90.0 })]
 }
 
-fn conflicts(shift: measures.Millimetres, turn: measures.Degrees, squared_mm: Int) -> Bool {
+fn conflicts(shift: Millimetres, turn: Degrees, squared_mm: Int) -> Bool {
   is_conflict(Gap { shift, turn }, allowed, squared_mm * 1_000_000)
 }
 
