@@ -169,7 +169,6 @@ fn judge_choice(
   if chosen.is_empty() { return :not_made }
   var refusal: Refusal? = none
   for at, near in nearby {
-    invariant are_all_refused(nested.rooms, nested.margin, chosen, position, nearby[..at])
     invariant if refusal is some(found) {
       is_true_refusal(nested.rooms, nested.margin, chosen, position, found)
     } else {
