@@ -35,8 +35,6 @@ These are the ones that neither SPEC.md nor README.md gives.
 - Errors of angle aren't weighed, so a long, precise link with a poor bearing needs a larger stated error.
 - A link's error is rounded to 0.001 mm before chains are compared. Of two chains with the same error, the one with fewer links wins, and then the one whose last link's name sorts first.
 - A link between two markers is only checked.
-- A disagreement is reported, and not averaged away: the scan stays where its chain put it.
-- A link's gap is measured at its scan's origin.
 - A gap is rounded to 0.1 mm and 0.001 degrees, and a depth to 0.1 mm, before it's compared. A value that equals its limit is within it.
 
 ### Vetting
@@ -48,7 +46,6 @@ These are the ones that neither SPEC.md nor README.md gives.
 
 ### Chambers and annotations
 - A chamber's floor and ceiling are flat. A sloping corridor is given its lowest floor and highest ceiling.
-- A chamber that only touches another may be inside it, as a false door is that's 40 mm deep and drawn against its hall's wall.
 - To tell whether a chamber is inside another, its points are measured and rounded as an annotation's depth is. Volumes are compared exactly, from the corners and the height rounded to 0.001 mm.
 - Each pair of chambers is judged by itself. A chest that sticks out of its niche, which sticks out of its hall, can be inside the niche and not inside the hall. The hall still gives way to the niche, though that gives way itself.
 - An annotation may name a marker in place of a scan.
