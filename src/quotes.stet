@@ -1,5 +1,5 @@
 // Finds stray quotes in a table. CSV takes a quote at the start of a cell to open it, and then
-// swallows the lines up to the next quote, so several rows become one. Three tests look for that,
+// swallows the lines up to the next quote, so several rows become one. Three checks look for that,
 // and each catches what the ones before it miss:
 //
 // 1. `has_ditto_mark` finds every ditto mark, by how the cell starts.
